@@ -1,0 +1,64 @@
+// Blisters divide when they're pinched in two, and join when they touch.
+import ./blister { Blister }
+import ./grid { Spot, steps }
+
+// A piece with fewer spots than this empties into the rest as it's pinched off.
+const smallest_piece = 9
+
+// Gives each separate piece of a blister its share of the air, in whole units.
+pub fn split(take blister: Blister) -> List<Blister> {
+  var pieces = pieces_of(blister.spots)
+  pieces.sort_by(piece => piece.size)
+  largest = pieces.pop() else return [blister]
+
+  var parts = List<Blister>(), air_left = blister.air
+  for spots in take pieces {
+    air = blister.air * spots.size / blister.spots.size
+    if spots.size < smallest_piece or not (0 < air < air_left) { continue }
+    parts.push(Blister { spots, air })
+    air_left -= air
+  }
+
+  // The units that didn't divide evenly stay with the largest piece.
+  parts.push(Blister { spots: largest, air: air_left })
+  parts
+}
+
+fn pieces_of(spots: Set<Spot>) -> List<Set<Spot>> {
+  var pieces = List<Set<Spot>>()
+  for spot in spots {
+    if not pieces.any(piece => piece.has(spot)) { pieces.push(piece_around(spot, spots)) }
+  }
+
+  pieces
+}
+
+fn piece_around(start: Spot, spots: Set<Spot>) -> Set<Spot> {
+  var piece = Set.of([start])
+  var waiting: List<Spot> = [start]
+  while waiting.pop() is some(spot) {
+    for step in steps {
+      if spots.has(spot + step) and piece.add(spot + step) { waiting.push(spot + step) }
+    }
+  }
+
+  piece
+}
+
+// Adds a blister to the others, joining it to each one that it touches. Returns whether it met any.
+pub fn merge_into(edit blisters: List<Blister>, take arrival: Blister) -> Bool {
+  var joined = arrival, has_met = false
+  while blisters.find_where(other => touches(joined, other)) is some(index) {
+    other = blisters.remove(index)
+    joined.spots.add_all(other.spots)
+    joined.air += other.air
+    has_met = true
+  }
+
+  blisters.push(joined)
+  has_met
+}
+
+fn touches(a: Blister, b: Blister) -> Bool {
+  a.spots.any(spot => b.spots.has(spot) or b.borders(spot))
+}
