@@ -19,6 +19,9 @@ const slack = 14
 const wet_drag = 4
 const dry_drag = 40
 
+// A leaking blister sags most where it's furthest from the leak, and so drains toward it.
+const sag = 7.0
+
 pub data Blister { spots: Set<Spot>, air: Int }
 
 // Pressure grows with the square of how tightly the air is packed.
@@ -36,6 +39,12 @@ pub fn Blister.center(self) -> Point {
 pub fn Blister.borders(self, spot: Spot) -> Bool { steps.any(step => @spots.has(spot + step)) }
 
 fn Blister.surrounds(self, spot: Spot) -> Bool { steps.all(step => @spots.has(spot + step)) }
+
+// The opening that the blister is leaking from, if it has reached one.
+pub fn Blister.outlet(self, paper: Paper) -> Spot? {
+  mouth = @spots.keys().filter(spot => paper.is_opening(spot)).sorted()
+  if mouth.is_empty() { none } else { mouth[mouth.size / 2] }
+}
 
 // Peels the spots round the blister, weakest first, for as long as its pressure lasts.
 pub fn Blister.advance(edit self, paper: Paper, press: Press?) {
@@ -61,8 +70,9 @@ fn Blister.peel(edit self, spot: Spot, paper: Paper) {
 pub fn Blister.retreat(edit self, paper: Paper, press: Press?) {
   var burdens = List<(Int, Spot)>()
   pressure = @pressure()
+  outlet = @outlet(paper)
   for spot in @spots {
-    burden = @burden_at(spot, paper, press)
+    burden = weight_at(press, spot) + @cling_at(spot, paper, outlet)
     if burden > pressure { burdens.push((burden, spot)) }
   }
 
@@ -75,11 +85,12 @@ pub fn Blister.retreat(edit self, paper: Paper, press: Press?) {
   }
 }
 
-// Air that's rushing out through an opening keeps the paper there from sticking.
-fn Blister.burden_at(self, spot: Spot, paper: Paper, press: Press?) -> Int {
-  weight = weight_at(press, spot)
-  if @surrounds(spot) or paper.is_opening(spot) { return weight }
-  weight + @tension_at(spot) + Int(paper.wet_paste[spot]) - slack
+// How hard a spot on the rim is drawn back to the wall. Escaping air keeps an opening from
+// sticking.
+fn Blister.cling_at(self, spot: Spot, paper: Paper, outlet: Spot?) -> Int {
+  if @surrounds(spot) or paper.is_opening(spot) { return 0 }
+  from_outlet = center_of(spot).distance_to(center_of(outlet else spot))
+  @tension_at(spot) + Int(paper.wet_paste[spot]) - slack + (sag * from_outlet).to_int_clamped()
 }
 
 fn Blister.frontier(self, paper: Paper) -> Set<Spot> {
