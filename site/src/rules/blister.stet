@@ -22,7 +22,9 @@ const dry_drag = 40
 // A leaking blister sags most where it's furthest from the leak, and so drains toward it.
 const sag = 7.0
 
-pub data Blister { spots: Set<Spot>, air: Int }
+pub type Air = Int where it >= 0
+
+pub data Blister { spots: Set<Spot>, air: Air }
 
 // Pressure grows with the square of how tightly the air is packed.
 pub fn Blister.pressure(self) -> Int {
@@ -42,32 +44,77 @@ fn Blister.surrounds(self, spot: Spot) -> Bool { steps.all(step => @spots.has(sp
 
 // The opening that the blister is leaking from, if it has reached one.
 pub fn Blister.outlet(self, paper: Paper) -> Spot? {
+  claim if result is some(spot) { @spots.has(spot) and paper.is_opening(spot) }
+  claim if result is none {
+    every spot in @spots { not paper.is_opening(spot) }
+  }
+
   mouth = @spots.keys().filter(spot => paper.is_opening(spot)).sorted()
   if mouth.is_empty() { none } else { mouth[mouth.size / 2] }
 }
 
-// Peels the spots round the blister, weakest first, for as long as its pressure lasts.
-pub fn Blister.advance(edit self, paper: Paper, press: Press?) {
-  drag = wet_drag + (dry_drag - wet_drag) * paper.dryness / fully_dry
-  var holds = @frontier(paper).map(spot => {
-    (paper.paste_at(spot) + @tension_at(spot) + weight_at(press, spot), spot)
-  })
-
-  holds.sort()
-
-  for peeled, (hold, spot) in holds {
-    if @pressure() <= hold + drag * peeled { return }
-    @peel(spot, paper)
+pub spec fn is_beside(spot: Spot, blister: Blister) -> Bool {
+  any own in blister.spots {
+    spot == own - 1 or spot == own + 1 or spot == own - side or spot == own + side
   }
 }
 
-// This is the only place where paper comes off the wall.
-fn Blister.peel(edit self, spot: Spot, paper: Paper) {
-  if paper.covers(spot) and @pressure() > paper.paste_at(spot) { @spots.add(spot) }
+// The blister has kept its air. Each spot that it has gained is paper that lay right beside it, and
+// whose paste was weaker than its pressure.
+pub spec fn moved_fairly(before: Blister, after: Blister, paper: Paper) -> Bool {
+  after.air == before.air and every spot in after.spots {
+    before.spots.has(spot)
+      or (is_beside(spot, before)
+        and paper.covers(spot)
+        and before.pressure() > paper.paste_at(spot))
+  }
+}
+
+// Peels the spots round the blister, weakest first, for as long as its pressure lasts.
+pub fn Blister.advance(edit self, paper: Paper, press: Press?) {
+  claim moved_fairly(old self, self, paper)
+
+  drag = wet_drag + (dry_drag - wet_drag) * paper.dryness / fully_dry
+  holds = @peelable(paper).map(spot => (@hold_at(spot, paper, press), spot)).sorted()
+  for peeled, (hold, spot) in holds {
+    if @pressure() <= hold + drag * peeled { return }
+    @spots.add(spot)
+  }
+}
+
+// The spots beside the blister whose paste is weaker than its pressure.
+fn Blister.peelable(self, paper: Paper) -> List<Spot> {
+  claim every spot in result {
+    is_beside(spot, self) and paper.covers(spot) and @pressure() > paper.paste_at(spot)
+  }
+
+  pressure = @pressure()
+  @frontier().keys().filter(spot => paper.covers(spot) and pressure > paper.paste_at(spot))
+}
+
+fn Blister.frontier(self) -> Set<Spot> {
+  claim every spot in result { is_beside(spot, self) }
+
+  var frontier = Set<Spot>()
+  for spot in @spots {
+    for step in steps {
+      if not @spots.has(spot + step) { frontier.add(spot + step) }
+    }
+  }
+
+  frontier
+}
+
+// All that holds a flat spot to the wall.
+fn Blister.hold_at(self, spot: Spot, paper: Paper, press: Press?) -> Int {
+  paper.paste_at(spot) + @tension_at(spot) + weight_at(press, spot)
 }
 
 // Gives up the spots that the air can't hold open, the most heavily pressed first.
 pub fn Blister.retreat(edit self, paper: Paper, press: Press?) {
+  claim @air == old @air
+  claim every spot in @spots { (old @spots).has(spot) }
+
   var burdens = List<(Int, Spot)>()
   pressure = @pressure()
   outlet = @outlet(paper)
@@ -91,17 +138,6 @@ fn Blister.cling_at(self, spot: Spot, paper: Paper, outlet: Spot?) -> Int {
   if @surrounds(spot) or paper.is_opening(spot) { return 0 }
   from_outlet = center_of(spot).distance_to(center_of(outlet else spot))
   @tension_at(spot) + Int(paper.wet_paste[spot]) - slack + (sag * from_outlet).to_int_clamped()
-}
-
-fn Blister.frontier(self, paper: Paper) -> Set<Spot> {
-  var frontier = Set<Spot>()
-  for spot in @spots {
-    for step in steps {
-      if not @spots.has(spot + step) and paper.covers(spot + step) { frontier.add(spot + step) }
-    }
-  }
-
-  frontier
 }
 
 fn Blister.tension_at(self, spot: Spot) -> Int {

@@ -44,9 +44,8 @@ test "squeezed air heads for the weaker paste" {
 
 test "pressure that only equals the paste peels nothing" {
   (paste, peeled) = each((u8(179), true), (u8(180), false))
-  var blister = Blister { spots: Set.of([5050]), air: 2 }
-  blister.peel(5051, evenly_pasted(paste))
-  expect blister.spots.has(5051) == peeled
+  blister = Blister { spots: Set.of([5050]), air: 2 }
+  expect blister.peelable(evenly_pasted(paste)).has(5051) == peeled
 }
 
 test "a squeeze that peels wet paste can't peel dry paste" {

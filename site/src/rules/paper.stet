@@ -46,7 +46,11 @@ pub fn Paper.covers(self, spot: Spot) -> Bool { @surfaces[spot] is :paper | :edg
 
 pub fn Paper.is_edge(self, spot: Spot) -> Bool { @surfaces[spot] == :edge }
 
-pub fn Paper.is_opening(self, spot: Spot) -> Bool { @is_edge(spot) or @pinholes.has(spot) }
+pub fn Paper.is_opening(self, spot: Spot) -> Bool {
+  claim result == (@surfaces[spot] == :edge or @pinholes.has(spot))
+
+  @is_edge(spot) or @pinholes.has(spot)
+}
 
 // How much pressure the paste at a spot can stand just now.
 pub fn Paper.paste_at(self, spot: Spot) -> Int {
@@ -56,6 +60,12 @@ pub fn Paper.paste_at(self, spot: Spot) -> Int {
 
 // Paste never gets wetter, so a lower figure is ignored.
 pub fn Paper.dry_to(edit self, dryness: Dryness) { @dryness = max(@dryness, dryness) }
+
+pub proof fn drier_paste_is_never_weaker(wetter: Paper, drier: Paper, spot: Spot) {
+  require wetter.wet_paste == drier.wet_paste and wetter.dryness <= drier.dryness
+  require 0 <= spot < wetter.wet_paste.size
+  claim wetter.paste_at(spot) <= drier.paste_at(spot)
+}
 
 // Returns false if there's no paper at the spot, or it has a hole already.
 pub fn Paper.prick(edit self, spot: Spot) -> Bool {

@@ -5,8 +5,19 @@ import ./grid { Spot, steps }
 // A piece with fewer spots than this empties into the rest as it's pinched off.
 const smallest_piece = 9
 
+pub spec fn air_in(blisters: [Blister]) -> Int { blisters.sum(blister => blister.air) }
+
+pub spec fn is_lifted(spot: Spot, blisters: [Blister]) -> Bool {
+  any blister in blisters { blister.spots.has(spot) }
+}
+
 // Gives each separate piece of a blister its share of the air, in whole units.
 pub fn split(take blister: Blister) -> List<Blister> {
+  claim air_in(result) == blister.air
+  claim every part in result {
+    every spot in part.spots { blister.spots.has(spot) }
+  }
+
   var pieces = pieces_of(blister.spots)
   pieces.sort_by(piece => piece.size)
   largest = pieces.pop() else return [blister]
@@ -25,6 +36,10 @@ pub fn split(take blister: Blister) -> List<Blister> {
 }
 
 fn pieces_of(spots: Set<Spot>) -> List<Set<Spot>> {
+  claim every piece in result {
+    every spot in piece { spots.has(spot) }
+  }
+
   var pieces = List<Set<Spot>>()
   for spot in spots {
     if not pieces.any(piece => piece.has(spot)) { pieces.push(piece_around(spot, spots)) }
@@ -34,6 +49,8 @@ fn pieces_of(spots: Set<Spot>) -> List<Set<Spot>> {
 }
 
 fn piece_around(start: Spot, spots: Set<Spot>) -> Set<Spot> {
+  claim every spot in result { spot == start or spots.has(spot) }
+
   var piece = Set.of([start])
   var waiting: List<Spot> = [start]
   while waiting.pop() is some(spot) {
@@ -47,6 +64,11 @@ fn piece_around(start: Spot, spots: Set<Spot>) -> Set<Spot> {
 
 // Adds a blister to the others, joining it to each one that it touches. Returns whether it met any.
 pub fn merge_into(edit blisters: List<Blister>, take arrival: Blister) -> Bool {
+  claim air_in(blisters) == air_in(old blisters) + arrival.air
+  claim every blister in blisters {
+    every spot in blister.spots { arrival.spots.has(spot) or is_lifted(spot, old blisters) }
+  }
+
   var joined = arrival, has_met = false
   while blisters.find_where(other => touches(joined, other)) is some(index) {
     other = blisters.remove(index)

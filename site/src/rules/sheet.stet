@@ -1,9 +1,9 @@
 // A hung sheet: its paper, the blisters beneath it, and an account of where all the air has gone.
-import ./blister { Blister }
+import ./blister { Blister, is_beside, moved_fairly }
 import ./grid { Point, Spot, center_of }
 import ./paper { Dryness, Paper }
 import ./press { Press }
-import ./regroup
+import ./regroup { air_in, is_lifted }
 
 // How many units can leave a blister in one tick.
 const edge_flow = 5
@@ -22,6 +22,9 @@ pub type Sheet {
   pub readonly out_by_edges: Int = 0,
   pub readonly out_by_pinholes: Int = 0,
 }
+  // Every unit that was trapped is still in a blister, or has been counted out.
+  claim air_in(@blisters) + @out_by_edges + @out_by_pinholes == @air_at_first
+  claim if @paper.pinholes.is_empty() { @out_by_pinholes == 0 }
 
 pub fn Sheet.new(take paper: Paper, take blisters: List<Blister>) -> Sheet {
   Sheet { paper, air_at_first: blisters.sum(blister => blister.air), blisters }
@@ -35,14 +38,47 @@ pub fn Sheet.prick(edit self, spot: Spot) -> Bool { @paper.prick(spot) }
 
 // Moves the air on by one tick.
 pub fn Sheet.tick(edit self, press: Press?, edit events: List<Event>) {
+  claim identical(@paper, old @paper) and @air_at_first == old @air_at_first
+  claim air_in(@blisters) <= air_in(old @blisters)
+
+  // However hard it's pressed, a sheet that has no way out loses nothing.
+  claim if @paper.pinholes.is_empty() and not @paper.surfaces.has(:edge) {
+    air_in(@blisters) == air_in(old @blisters)
+  }
+
+  // Paper never comes away where the paste is a match for every blister.
+  claim every blister in @blisters {
+    every spot in blister.spots {
+      any before in old @blisters {
+        before.spots.has(spot)
+          or (is_beside(spot, before) and before.pressure() > @paper.paste_at(spot))
+      }
+    }
+  }
+
   @shift(press)
   @divide(edit events)
   @join(edit events)
-  for index in 0..@blisters.size { @vent(index, edit events) }
-  @blisters.retain(blister => blister.air > 0)
+  @exhale(edit events)
+}
+
+spec fn only_blisters_differ(before: Sheet, after: Sheet) -> Bool {
+  identical(after.paper, before.paper)
+    and after.air_at_first == before.air_at_first
+    and after.out_by_edges == before.out_by_edges
+    and after.out_by_pinholes == before.out_by_pinholes
+}
+
+spec fn lifts_nothing_new(before: [Blister], after: [Blister]) -> Bool {
+  every blister in after {
+    every spot in blister.spots { is_lifted(spot, before) }
+  }
 }
 
 fn Sheet.shift(edit self, press: Press?) {
+  claim only_blisters_differ(old self, self) and @blisters.size == old @blisters.size
+  claim every index, before in old @blisters { moved_fairly(before, @blisters[index], @paper) }
+
   for edit blister in @blisters {
     blister.advance(@paper, press)
     blister.retreat(@paper, press)
@@ -50,6 +86,8 @@ fn Sheet.shift(edit self, press: Press?) {
 }
 
 fn Sheet.divide(edit self, edit events: List<Event>) {
+  claim only_blisters_differ(old self, self) and lifts_nothing_new(old @blisters, @blisters)
+
   var divided = List<Blister>()
   for blister in @blisters {
     parts = regroup.split(blister)
@@ -61,6 +99,8 @@ fn Sheet.divide(edit self, edit events: List<Event>) {
 }
 
 fn Sheet.join(edit self, edit events: List<Event>) {
+  claim only_blisters_differ(old self, self) and lifts_nothing_new(old @blisters, @blisters)
+
   var joined = List<Blister>()
   for blister in @blisters {
     if regroup.merge_into(edit joined, blister) { events.push(:merge(blister.center())) }
@@ -69,8 +109,36 @@ fn Sheet.join(edit self, edit events: List<Event>) {
   @blisters = joined
 }
 
+fn Sheet.exhale(edit self, edit events: List<Event>) {
+  claim identical(@paper, old @paper) and @air_at_first == old @air_at_first
+  claim lifts_nothing_new(old @blisters, @blisters)
+  claim @out_by_edges >= old @out_by_edges and @out_by_pinholes >= old @out_by_pinholes
+  claim @out_by_edges == old @out_by_edges or @paper.surfaces.has(:edge)
+
+  for index in 0..@blisters.size { @vent(index, edit events) }
+  @blisters.retain(blister => blister.air > 0)
+}
+
 // Lets some air out of a blister that has reached an opening.
 fn Sheet.vent(edit self, index: Int, edit events: List<Event>) {
+  spec spots = (old @blisters)[index].spots
+  claim if @out_by_edges != old @out_by_edges {
+    any spot in spots { @paper.surfaces[spot] == :edge }
+  }
+
+  claim if @out_by_pinholes != old @out_by_pinholes {
+    any spot in spots { @paper.pinholes.has(spot) }
+  }
+
+  claim every other, before in old @blisters {
+    other == index or identical(@blisters[other], before)
+  }
+
+  // A blister that has reached an opening does lose air.
+  claim if any spot in spots { @paper.is_opening(spot) } {
+    @blisters[index].air < (old @blisters)[index].air or @blisters[index].air == 0
+  }
+
   outlet = @blisters[index].outlet(@paper) else return
   flow = if @paper.is_edge(outlet) { edge_flow } else { pinhole_flow }
   air = @blisters[index].air
