@@ -5,7 +5,7 @@ import ./press { Press }
 
 // A blister with this many units of air under each spot has the resting pressure.
 pub const resting_depth = 2
-const resting_pressure = 180
+pub const resting_pressure = 180
 
 // The paper's stiffness holds a spot down by this much for each flat spot near it. That's what
 // keeps a blister round.

@@ -1,19 +1,23 @@
 // A hung sheet: its paper, the blisters beneath it, and an account of where all the air has gone.
-import ./blister { Blister, is_beside, moved_fairly }
+import ./blister { Blister, is_beside, moved_fairly, resting_pressure }
 import ./grid { Point, Spot, center_of }
 import ./paper { Dryness, Paper }
 import ./press { Press }
 import ./regroup { air_in, is_lifted }
 
-// How many units can leave a blister in one tick.
-const edge_flow = 5
+// How many units can leave a blister in one tick. Squeezing drives more out of an edge.
+const edge_flow = 4
 const pinhole_flow = 2
 
 // A blister that's down to this much air empties at once, so that it leaves no speck behind.
 const last_gasp = 16
 
 // Something that happened in a tick, for the page to show or sound.
-pub type Event = split(at: Point) | merge(at: Point) | sigh(at: Point, units: Int)
+pub type Event =
+  | split(at: Point)
+  | merge(at: Point)
+  | sigh(at: Point, units: Int)
+  | crease(at: Point)
 
 pub type Sheet {
   pub readonly paper: Paper,
@@ -140,9 +144,10 @@ fn Sheet.vent(edit self, index: Int, edit events: List<Event>) {
   }
 
   outlet = @blisters[index].outlet(@paper) else return
-  flow = if @paper.is_edge(outlet) { edge_flow } else { pinhole_flow }
+  squeeze = max(0, @blisters[index].pressure() - resting_pressure)
+  flow = if @paper.is_edge(outlet) { edge_flow + squeeze / 10 } else { pinhole_flow }
   air = @blisters[index].air
-  units = if air <= last_gasp { air } else { flow }
+  units = if air <= last_gasp { air } else { min(flow, air) }
   @blisters[index].air -= units
   if @paper.is_edge(outlet) { @out_by_edges += units } else { @out_by_pinholes += units }
   events.push(:sigh(center_of(outlet), units))

@@ -1,0 +1,121 @@
+// One go at smoothing a sheet: the drying paste, the pins, the creases and how it all turns out.
+import ./blister { Blister }
+import ./grid { Point, spot_at }
+import ./paper { fully_dry }
+import ./press { Press }
+import ./sheet { Event, Sheet }
+
+pub const ticks_a_second = 100
+
+// A blister that's pressed above this pressure is being forced, and strains the paper.
+pub const safe_pressure = 520
+pub const breaking_strain = 40
+
+// Paper that has creased has some give, and doesn't crease again within this distance.
+const crease_spacing = 7.0
+
+// The clock waits for the first touch. A job ends smooth, or with the paste set over some air.
+pub type Stage = waiting | working | smooth | set
+
+pub data Crease { center: Point, across: Point, length: F64 }
+
+pub type Job {
+  pub readonly sheet: Sheet,
+  pub readonly stage: Stage = :waiting,
+  pub readonly ticks: Int = 0,
+  pub readonly creases: List<Crease> = [],
+  pub readonly strain: Int = 0,
+  pub readonly pins: Size,
+  drying_seconds: Int?,
+}
+  claim @sheet.paper.pinholes.size <= @pins
+  claim if @stage == :smooth { @sheet.blisters.is_empty() }
+
+// Without `drying_seconds`, the paste stays wet.
+pub fn Job.new(take sheet: Sheet, pins: Size, drying_seconds: Int?) -> Job {
+  require sheet.paper.pinholes.is_empty()
+
+  Job { sheet, pins, drying_seconds }
+}
+
+pub fn Job.is_over(self) -> Bool { @stage is :smooth | :set }
+
+pub fn Job.pins_left(self) -> Int { @pins - @sheet.paper.pinholes.size }
+
+pub fn Job.seconds_taken(self) -> Int { @ticks / ticks_a_second }
+
+pub fn Job.seconds_left(self) -> Int? { (try @drying_seconds) - @seconds_taken() }
+
+// Getting all the air out earns a star, and opens the way to one for no creases and one for no
+// pins.
+pub fn Job.stars(self) -> Int {
+  claim 0 <= result <= 3
+  claim if result > 0 {
+    @sheet.out_by_edges + @sheet.out_by_pinholes == @sheet.air_at_first
+  }
+
+  claim if result == 3 {
+    @creases.is_empty() and @sheet.out_by_edges == @sheet.air_at_first
+  }
+
+  if @stage != :smooth { return 0 }
+  [true, @creases.is_empty(), @sheet.paper.pinholes.is_empty()].count(is_earned => is_earned)
+}
+
+// Returns false if no hole was made, and then no pin is used up.
+pub fn Job.prick(edit self, at: Point) -> Bool {
+  claim identical(@creases, old @creases)
+
+  if @is_over() or @pins_left() == 0 or not @sheet.prick(spot_at(at)) { return false }
+  @stage = :working
+  true
+}
+
+pub fn Job.tick(edit self, press: Press?, edit events: List<Event>) {
+  // A crease is permanent, and only pressing makes one.
+  claim @creases.size >= old @creases.size
+  claim every index, crease in old @creases { identical(@creases[index], crease) }
+  claim if press is none { @creases.size == old @creases.size }
+  claim @sheet.paper.dryness >= old @sheet.paper.dryness
+  claim if old @is_over() { identical(self, old self) }
+
+  if @stage == :waiting and press is not none { @stage = :working }
+  if @stage != :working { return }
+
+  @ticks += 1
+  if @drying_seconds is some(seconds) {
+    @sheet.dry_to(fully_dry * @ticks / (seconds * ticks_a_second))
+  }
+
+  @sheet.tick(press, edit events)
+  @strain = max(0, @strain - 1)
+  if press is some(tool) { @force(tool, edit events) }
+
+  if @sheet.blisters.is_empty() {
+    @stage = :smooth
+  } else if @sheet.paper.dryness == fully_dry {
+    @stage = :set
+  }
+}
+
+// Of the blisters that the tool is touching, the one with the highest pressure.
+pub fn Job.tightest_under(self, press: Press) -> Blister? {
+  touched = @sheet.blisters.filter(blister => blister.spots.any(spot => press.weight_at(spot) > 0))
+  touched.max_by(blister => blister.pressure())
+}
+
+// The harder a blister is forced, the sooner the paper gives.
+fn Job.force(edit self, press: Press, edit events: List<Event>) {
+  forced = @tightest_under(press) else return
+  excess = forced.pressure() - safe_pressure
+  if excess <= 0 { return }
+
+  @strain += min(2 + excess / 60, 10)
+  if @strain < breaking_strain { return }
+
+  @strain = 0
+  center = forced.center()
+  if @creases.any(crease => crease.center.distance_to(center) < crease_spacing) { return }
+  @creases.push(Crease { center, across: press.across, length: 6.0 + 0.7 * F64(forced.air).sqrt() })
+  events.push(:crease(center))
+}

@@ -1,0 +1,93 @@
+import ./blister { round_blister }
+import ./hand { Hand }
+import ./helpers { evenly_pasted }
+
+const middle = Point { x: 50.0, y: 50.0 }
+
+fn new_job(drying_seconds: Int? = 20) -> Job {
+  paper = evenly_pasted(paste: 50)
+  Job(Sheet(paper, [round_blister(middle, 7.0, paper)]), 2, drying_seconds)
+}
+
+fn idle(edit job: Job, seconds: Int) {
+  var events = List<Event>()
+  for _ in 0..seconds * ticks_a_second { job.tick(none, edit events) }
+}
+
+fn touch_a_corner(edit job: Job) {
+  var events = List<Event>()
+  job.tick(Press { center: Point(10.0, 10.0), reach: 5.0 }, edit events)
+}
+
+// Sweeps a blade to the right edge, at `speed` spots a tick.
+fn sweep(edit job: Job, speed: F64) {
+  var events = List<Event>(), x = 35.0
+  while x < 100.0 {
+    blade = Press { center: Point(x, 50.0), reach: 7.0, across: Point(0.0, 1.0), half_width: 30.0 }
+    job.tick(blade, edit events)
+    x += speed
+  }
+}
+
+test "the paste doesn't start to dry until the first touch" {
+  var job = new_job()
+  idle(edit job, 5)
+  expect job.stage == :waiting and job.seconds_left() == 20
+  touch_a_corner(edit job)
+  idle(edit job, 5)
+  expect job.seconds_left() == 15 and job.sheet.paper.dryness == 250
+}
+
+test "air that's left when the paste sets earns nothing, and can't be pricked" {
+  var job = new_job()
+  touch_a_corner(edit job)
+  idle(edit job, 25)
+  expect job.stage == :set and job.seconds_left() == 0 and job.stars() == 0
+  expect not job.prick(middle)
+}
+
+test "paste with no drying time stays wet" {
+  var job = new_job(drying_seconds: none)
+  touch_a_corner(edit job)
+  idle(edit job, 5)
+  expect job.sheet.paper.dryness == 0 and job.seconds_left() is none
+}
+
+test "a steady stroke on wet paste earns three stars" {
+  var job = new_job()
+  sweep(edit job, 0.45)
+  idle(edit job, 1)
+  expect job.stage == :smooth and job.stars() == 3
+}
+
+test "the same stroke creases the paper once the paste is nearly dry" {
+  var job = new_job()
+  touch_a_corner(edit job)
+  idle(edit job, 16)
+  sweep(edit job, 0.45)
+  expect not job.creases.is_empty()
+}
+
+test "a wild stroke creases even wet paper" {
+  var job = new_job()
+  sweep(edit job, 1.5)
+  expect not job.creases.is_empty()
+}
+
+test "pins run out, a miss off the paper is free, and a pinhole costs a star" {
+  var job = new_job()
+  expect not job.prick(Point(1.0, 1.0)) and job.pins_left() == 2 and job.stage == :waiting
+  expect job.prick(Point(20.0, 20.0)) and job.prick(middle)
+  expect not job.prick(Point(30.0, 30.0)) and job.pins_left() == 0
+  idle(edit job, 3)
+  expect job.stage == :smooth and job.stars() == 2
+}
+
+test "just putting a thumb on a wet blister does no harm" {
+  paper = evenly_pasted(paste: 50)
+  var job = Job(Sheet(paper, [round_blister(middle, each(3.5, 7.0, 14.0), paper)]), 0, 60)
+  var events = List<Event>()
+  thumb = Hand { position: Point(each(50.0, 52.3), 50.0), is_down: true }
+  for _ in 0..100 { job.tick(thumb.press(), edit events) }
+  expect job.creases.is_empty()
+}
