@@ -40,6 +40,10 @@ pub fn Blister.center(self) -> Point {
 
 pub fn Blister.borders(self, spot: Spot) -> Bool { steps.any(step => @spots.has(spot + step)) }
 
+pub fn Blister.is_under(self, press: Press) -> Bool {
+  @spots.any(spot => press.weight_at(spot) > 0)
+}
+
 fn Blister.surrounds(self, spot: Spot) -> Bool { steps.all(step => @spots.has(spot + step)) }
 
 // The opening that the blister is leaking from, if it has reached one.

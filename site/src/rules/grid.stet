@@ -43,5 +43,11 @@ pub fn Area.has(self, spot: Spot) -> Bool {
   @left <= spot % side < @right and @top <= spot / side < @bottom
 }
 
+pub fn Area.distance_to(self, point: Point) -> F64 {
+  x = point.x.clamp(F64(@left), F64(@right))
+  y = point.y.clamp(F64(@top), F64(@bottom))
+  point.distance_to(Point(x, y))
+}
+
 expect center_of(spot_at(Point(12.9, 40.1))) == Point(12.5, 40.5)
 expect spot_at(Point(-5.0, 900.0)) == 9900

@@ -99,9 +99,9 @@ pub fn Job.tick(edit self, press: Press?, edit events: List<Event>) {
 }
 
 // Of the blisters that the tool is touching, the one with the highest pressure.
-pub fn Job.tightest_under(self, press: Press) -> Blister? {
-  touched = @sheet.blisters.filter(blister => blister.spots.any(spot => press.weight_at(spot) > 0))
-  touched.max_by(blister => blister.pressure())
+pub fn Job.tightest_under(self, press: Press) -> read Blister? {
+  tightest = try @sheet.blisters.max_by(blister => (blister.is_under(press), blister.pressure()))
+  if tightest.is_under(press) { tightest } else { none }
 }
 
 // The harder a blister is forced, the sooner the paper gives.
@@ -110,12 +110,12 @@ fn Job.force(edit self, press: Press, edit events: List<Event>) {
   excess = forced.pressure() - safe_pressure
   if excess <= 0 { return }
 
+  (center, length) = (forced.center(), 6.0 + 0.7 * F64(forced.air).sqrt())
   @strain += min(2 + excess / 60, 10)
   if @strain < breaking_strain { return }
 
   @strain = 0
-  center = forced.center()
   if @creases.any(crease => crease.center.distance_to(center) < crease_spacing) { return }
-  @creases.push(Crease { center, across: press.across, length: 6.0 + 0.7 * F64(forced.air).sqrt() })
+  @creases.push(Crease { center, across: press.across, length })
   events.push(:crease(center))
 }

@@ -1,0 +1,58 @@
+import ./hand { Hand }
+
+test "a fresh sheet keeps all its air until someone chases it" {
+  var sheet = copy hang(Room.all[each(0..Room.all.size)], 1).sheet, events = List<Event>()
+  for _ in 0..200 { sheet.tick(none, edit events) }
+  expect sheet.air_at_first > 0 and sheet.trapped_air() == sheet.air_at_first
+}
+
+test "no air is lost while a sheet is hung in the attic" {
+  sheet = hang(:attic, each(0..25)).sheet
+  expect sheet.trapped_air() == sheet.air_at_first
+}
+
+test "only the attic differs from one sheet to the next" {
+  expect hang(:hallway, 1).sheet.blisters == hang(:hallway, 2).sheet.blisters
+  expect hang(:attic, 1).sheet.blisters != hang(:attic, 2).sheet.blisters
+}
+
+test "the kitchen's pipe strengthens the paste, apart from a gap" {
+  paper = hang(:kitchen, 0).sheet.paper
+  expect paper.paste_at(2065) >= 100 and paper.paste_at(4865) <= 66
+}
+
+// Scrapes the first blister toward its nearest edge, and eases off as the pressure rises.
+fn scrape_with_care(edit job: Job) {
+  center = job.sheet.blisters[0].center()
+  edges = List.filled_by(spot_count, spot => spot).filter(spot => job.sheet.paper.is_edge(spot))
+  goal = edges.map(center_of).min_by(edge => edge.distance_to(center)) else panic("there's no edge")
+  forward = grid.heading(goal.minus(center).angle())
+  radius = (F64(job.sheet.blisters[0].spots.size) / 3.0).sqrt()
+  start = center.minus(forward.times(radius + 4.0))
+
+  var hand = Hand { tool: :scraper }, events = List<Event>()
+  hand.aim_at(start.minus(forward.times(3.0)))
+  hand.aim_at(start)
+  hand.is_down = true
+  while hand.position.distance_to(goal) > 2.0 and not job.is_over() {
+    press = hand.press() else panic("the hand is down")
+    pressure = job.tightest_under(press)?.pressure() else 0
+    speed = if pressure > 400 { 0.05 } else { 0.3 }
+    hand.aim_at(hand.position.plus(grid.heading(goal.minus(hand.position).angle()).times(speed)))
+    hand.tick()
+    job.tick(hand.press(), edit events)
+  }
+
+  // A person takes a moment to line up the next stroke.
+  for _ in 0..100 { job.tick(none, edit events) }
+}
+
+test "a careful player can earn three stars in every room" {
+  set_time_limit(120s)
+  var job = hang(Room.all[each(0..Room.all.size)], 1)
+  for _ in 0..40 {
+    if not job.is_over() { scrape_with_care(edit job) }
+  }
+
+  expect job.stars() == 3
+}

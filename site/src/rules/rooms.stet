@@ -1,0 +1,68 @@
+// The rooms of the house, and what's awkward about each.
+import ./grid { Area, side }
+import ./paper { Layout }
+
+pub table Room | title: Str | drying_seconds: Int? | pins: Size {
+  box_room     | "Box room" | 90                   | 2
+  nursery      | "Nursery"  | 80                   | 2
+  hallway      | "Hallway"  | 80                   | 2
+  kitchen      | "Kitchen"  | 90                   | 2
+  ballroom     | "Ballroom" | 60                   | 1
+  library      | "Library"  | 100                  | 1
+  attic        | "Attic"    | none                 | 5
+}
+
+pub fn Room.next(self) -> Room? { Room.all.get(Int(self) + 1) }
+
+pub table advice_for(room: Room) -> Str {
+  :box_room => "Press just behind a blister, and chase it to any edge of the paper."
+  :nursery  => "A rash of small ones. The scraper rounds up several at a stroke."
+  :hallway  => "Woodwork seals the paper. Head for the open side, or the gap round the switch."
+  :kitchen  => "A hot pipe has dried a pale band of paste. Go through the damp gap, or go gently."
+  :ballroom => "One monster, and paste that dries fast. Slice it up before you shift it."
+  :library  => "Paneled on every side. The only way out is round the light switch."
+  :attic    => "It's so damp up here that the paste never dries, and no two sheets are alike."
+}
+
+const picture_rail = Area { left: 0, top: 0, right: side, bottom: 6 }
+const skirting = Area { left: 0, top: 90, right: side, bottom: side }
+const left_frame = Area { left: 0, top: 0, right: 7, bottom: side }
+const right_frame = Area { left: 93, top: 0, right: side, bottom: side }
+
+fn switch_at(left: Int, top: Int) -> Area { Area { left, top, right: left + 13, bottom: top + 13 } }
+
+pub table layout_of(room: Room) -> Layout {
+  :box_room or :attic => Layout {}
+  :nursery            => Layout { woodwork: [skirting] }
+  :hallway            => Layout { woodwork: [left_frame, picture_rail, skirting], cutouts: [switch_at(16, 36)] }
+  :kitchen            => Layout { woodwork: [left_frame, picture_rail, skirting] }
+  :ballroom           => Layout { woodwork: [picture_rail, skirting] }
+  :library            => Layout { woodwork: paneling, cutouts: [switch_at(44, 42)] }
+}
+
+const paneling: List<Area> = [left_frame, right_frame, picture_rail, skirting]
+
+// Where the wall is warm, and the paste has a head start.
+pub fn warm_patches_in(room: Room) -> List<Area> {
+  if room != :kitchen { return [] }
+  [
+    Area { left: 62, top: 0, right: 68, bottom: 30 },
+    Area { left: 62, top: 66, right: 68, bottom: side },
+  ]
+}
+
+// Each blister's x, y and radius. The attic's are scattered afresh for each sheet.
+pub fn blisters_in(room: Room) -> List<(Int, Int, Int)>? {
+  match room {
+    :box_room => [(36, 38, 10), (70, 60, 7), (38, 73, 5)]
+    :nursery => [
+      (24, 22, 4), (46, 19, 5), (72, 24, 4), (33, 40, 5), (56, 38, 4), (78, 47, 5),
+      (21, 60, 4), (47, 58, 6), (68, 70, 4), (36, 77, 4),
+    ]
+    :hallway => [(46, 24, 7), (72, 38, 6), (52, 56, 8), (28, 72, 6), (76, 74, 4)]
+    :kitchen => [(24, 26, 6), (44, 46, 8), (24, 62, 5), (46, 74, 5), (80, 22, 4)]
+    :ballroom => [(50, 48, 21)]
+    :library => [(26, 25, 7), (72, 24, 5), (76, 58, 6), (50, 75, 5), (24, 62, 6)]
+    :attic => none
+  }
+}
