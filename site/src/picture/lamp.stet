@@ -1,0 +1,87 @@
+// A lamp stands close to the wall on the left, so that even a low bump casts a shadow.
+import ../rules/grid { side }
+import ../rules/paper { Paper, fully_dry }
+import ./relief { sample_count, samples_a_spot, samples_across }
+
+// How the light's direction is shared between the left and above.
+const from_left = 0.78
+const from_above = 0.22
+
+// How far a ray falls toward the wall from one sample to the next, in spots.
+const ray_fall = 0.1
+
+// How the lamp lights one sample. `light` is about 1 on flat paper, `gloss` is added to each color,
+// and `lift` is the paper's height.
+pub data Glow { light: F64 = 0.0, gloss: F64 = 0.0, lift: F64 = 0.0 }
+
+// `is_changed` marks the samples that the last `shine` altered enough to see.
+pub type Lighting { pub readonly glows: List<Glow>, pub readonly is_changed: List<Bool> }
+
+pub fn Lighting.new() -> Lighting {
+  Lighting {
+    glows: List.filled(sample_count, Glow {}),
+    is_changed: List.filled(sample_count, true),
+  }
+}
+
+pub fn Lighting.shine(edit self, heights: [F64], paper: Paper) {
+  shadows = shadow_depths(heights)
+  wetness = 1.0 - F64(paper.dryness) / F64(fully_dry)
+  for row in 0..samples_across {
+    for column in 0..samples_across {
+      at = row * samples_across + column
+      spot = row / samples_a_spot * side + column / samples_a_spot
+      lift = if paper.covers(spot) { heights[at] } else { 0.0 }
+      damp = if paper.covers(spot) { wetness * dampness(paper.wet_paste[spot]) } else { 0.0 }
+      slope = slope_toward_lamp(heights, at)
+      light = reach(column, row) * brightness(slope, shadows[at]) * (1.0 - damp)
+
+      was = @glows[at]
+      @is_changed[at] = (light - was.light).abs() > 0.004 or (lift - was.lift).abs() > 0.02
+      if @is_changed[at] {
+        @glows[at] = Glow { light, gloss: gloss(slope, wetness), lift }
+      }
+    }
+  }
+}
+
+// How far each sample lies below the lowest ray that gets past the bumps on the lamp's side.
+fn shadow_depths(heights: [F64]) -> List<F64> {
+  var depths = List.filled(sample_count, 0.0)
+  for at in samples_across + 1..sample_count {
+    (left, corner) = (at - 1, at - 1 - samples_across)
+    ray = from_left * (heights[left] + depths[left])
+      + from_above * (heights[corner] + depths[corner])
+    depths[at] = max(0.0, ray - ray_fall - heights[at])
+  }
+
+  depths
+}
+
+fn slope_toward_lamp(heights: [F64], at: Int) -> F64 {
+  if not (samples_across <= at < sample_count - samples_across) { return 0.0 }
+  across = heights[at + 1] - heights[at - 1]
+  down = heights[at + samples_across] - heights[at - samples_across]
+  0.9 * across + 0.4 * down
+}
+
+// The last term is light that bounces round the room, which gives shape to what's in shadow.
+fn brightness(slope: F64, shadow_depth: F64) -> F64 {
+  direct = if slope > 0.0 { 1.0 + slope / (0.9 + slope) } else { max(0.0, 1.0 + 1.5 * slope) }
+  0.75 * direct / (1.0 + 3.0 * shadow_depth) + 0.25 * (1.0 + slope)
+}
+
+fn gloss(slope: F64, wetness: F64) -> F64 {
+  facing = slope.clamp(0.0, 0.6)
+  facing * facing * (70.0 + 110.0 * wetness)
+}
+
+// Weak paste is the wettest, and soaks through as a darker patch.
+fn dampness(paste: u8) -> F64 { max(-0.25, (54.0 - F64(paste)) * 0.005) }
+
+// The light fades with distance from the lamp.
+fn reach(column: Int, row: Int) -> F64 {
+  across = F64(column) / F64(samples_across)
+  down = F64(row) / F64(samples_across) - 0.38
+  1.1 - 0.28 * across - 0.4 * down * down
+}

@@ -1,0 +1,68 @@
+// Turns the flat print and its lighting into the canvas's pixels, of four bytes each.
+import ./lamp { Glow, Lighting }
+import ./relief { samples_across }
+
+pub const pixels_across = 1000
+const pixels_a_sample = pixels_across / samples_across
+const row_bytes = pixels_across * 4
+
+// Over a bump, the pattern shifts up and to the left by this many pixels for each spot of height.
+const bulge = 4.5
+
+// This is less than the margin round the paper, so a shifted pixel always comes from the print.
+const longest_shift = 48
+
+// Repaints only the squares whose lighting has changed, which is a small part of most frames.
+pub fn repaint(edit pixels: [u8], print: [u8], lighting: Lighting) {
+  for row in 0..samples_across {
+    for column in 0..samples_across {
+      at = row * samples_across + column
+      right = if column + 1 < samples_across { 1 } else { 0 }
+      below = if row + 1 < samples_across { at + samples_across } else { at }
+      changed = lighting.is_changed
+      if changed[at] or changed[at + right] or changed[below] or changed[below + right] {
+        first_byte = pixels_a_sample * (row * row_bytes + column * 4)
+        glows = lighting.glows
+        for down in 0..pixels_a_sample {
+          share = F64(down) / F64(pixels_a_sample)
+          from = between(glows[at], glows[below], share)
+          to = between(glows[at + right], glows[below + right], share)
+          paint_run(edit pixels, print, first_byte + down * row_bytes, from, to)
+        }
+      }
+    }
+  }
+}
+
+// Paints one row of a square. Lamplight is warm, and the shadows are a little blue.
+fn paint_run(edit pixels: [u8], print: [u8], first_byte: Int, from: Glow, to: Glow) {
+  for across in 0..pixels_a_sample {
+    glow = between(from, to, F64(across) / F64(pixels_a_sample))
+    at = first_byte + across * 4
+
+    // The shift is rarely a whole number of pixels, so two neighbors on the diagonal are mixed.
+    shift = (glow.lift * bulge).clamp(0.0, F64(longest_shift))
+    near = at + shift.to_int_clamped(0, longest_shift) * (row_bytes + 4)
+    far = if shift > 0.0 { near + row_bytes + 4 } else { near }
+    part = shift - shift.floor()
+
+    red = mix(F64(print[near]), F64(print[far]), part)
+    green = mix(F64(print[near + 1]), F64(print[far + 1]), part)
+    blue = mix(F64(print[near + 2]), F64(print[far + 2]), part)
+    pixels[at] = to_byte(red * (0.33 + 0.69 * glow.light) + glow.gloss)
+    pixels[at + 1] = to_byte(green * (0.34 + 0.65 * glow.light) + glow.gloss)
+    pixels[at + 2] = to_byte(blue * (0.42 + 0.52 * glow.light) + 0.85 * glow.gloss)
+  }
+}
+
+fn between(a: Glow, b: Glow, share: F64) -> Glow {
+  Glow {
+    light: mix(a.light, b.light, share),
+    gloss: mix(a.gloss, b.gloss, share),
+    lift: mix(a.lift, b.lift, share),
+  }
+}
+
+fn mix(from: F64, to: F64, share: F64) -> F64 { from + (to - from) * share }
+
+fn to_byte(level: F64) -> u8 { u8(level.to_int_clamped(0, 255)) }
