@@ -2,4 +2,4 @@
 
 /* The build works out the page's colors from this one. `stet doc PAGE-PARTS.look` has the other settings, and the classes. */
 @palette { color: #2a5bd7 }
-canvas { width: min(100vw, 100vh) }
+canvas { width: min(100vw, 100vh); touch-action: none; cursor: none }

@@ -1,7 +1,9 @@
+import ./toolbox { Toolbox }
 import ./wall { Wall }
 
 view Page() {
   <main>
     <Wall/>
+    <Toolbox/>
   </main>
 }

@@ -1,25 +1,73 @@
-// The canvas, and the loop that keeps it moving.
+// The canvas, the pointer that works on it, and the loop that keeps it moving.
 import browser
 import ./picture/pixels { pixels_across }
 import ./picture/scene { Scene }
-import ./rules/hanging
+import ./play
+import ./rules/grid { Point, side }
+
+// A hidden tab gets no frames, and its paste shouldn't dry while the player is away.
+const longest_frame_ms = 100.0
+
+// The pointer that's pressing. Any other finger is ignored until it lifts.
+var holder: Int? = none
 
 fn animate(canvas: HTMLCanvasElement) {
   pen = canvas.get_context("2d", will_read_frequently: true) else return
+  loop { await animate_sheet(pen) }
+}
+
+// Returns when another sheet has been hung.
+fn animate_sheet(pen: CanvasRenderingContext2D) {
+  sheet_number = play.sheets_hung
   var scene = Scene(pen)
-  job = hanging.hang(:box_room, 0)
-  loop {
-    _ = await Window.next_frame()
-    scene.draw(job)
+  var last_frame = await Window.next_frame(), seconds = 0.0
+  while play.sheets_hung == sheet_number {
+    _ = play.advance(seconds)
+    scene.draw(play.job, if play.is_hand_shown { play.hand } else { none })
+
+    now = await Window.next_frame()
+    seconds = min(now - last_frame, longest_frame_ms) / 1000.0
+    last_frame = now
   }
+}
+
+fn point_of(event: PointerEvent) -> Point {
+  Point(event.x / event.width, event.y / event.height).times(F64(side))
+}
+
+fn press(event: PointerEvent) {
+  if event.button != 0 or is_intruder(event) { return }
+  @holder = event.id
+  play.aim_at(point_of(event))
+  play.push()
+}
+
+fn move(event: PointerEvent) {
+  if not is_intruder(event) { play.aim_at(point_of(event)) }
+}
+
+fn release(event: PointerEvent) {
+  if @holder != event.id { return }
+  @holder = none
+  play.lift()
+}
+
+fn is_intruder(event: PointerEvent) -> Bool {
+  play.hand.is_down and @holder is some(id) and id != event.id
 }
 
 pub view Wall() {
   <canvas
+    id="wall"
     width={pixels_across}
     height={pixels_across}
     role="img"
-    aria-label="The wallpaper"
+    aria-label="Wallpaper with {play.job.sheet.blisters.size.with_noun("blister", "blisters")}"
     on.mount={await animate(element)}
+    on.pointerdown={press(event)}
+    on.pointermove={move(event)}
+    on.pointerup={release(event)}
+    on.pointercancel={release(event)}
+    on.pointerleave={if @holder is none { play.withdraw() }}
   ></canvas>
 }

@@ -6,6 +6,8 @@ import ../rules/rooms { Room }
 import ./lamp { Lighting }
 import ./pixels { pixels_across }
 import ./relief { Relief }
+import ./tools { draw_hand }
+import ../rules/hand { Hand }
 
 pub type Scene {
   pen: CanvasRenderingContext2D,
@@ -30,9 +32,10 @@ pub fn Scene.new(pen: CanvasRenderingContext2D) -> Scene {
   Scene { pen, print: image.data.list(), image, relief: Relief(), lighting: Lighting() }
 }
 
-pub fn Scene.draw(edit self, job: Job) {
+pub fn Scene.draw(edit self, job: Job, hand: Hand?) {
   @relief.follow(job.sheet.blisters)
   @lighting.shine(@relief.heights, job.sheet.paper)
   @image.data.update((edit bytes) => pixels.repaint(edit bytes, @print, @lighting))
   @pen.put_image_data(@image, 0, 0)
+  if hand is some(shown) { draw_hand(@pen, shown) }
 }

@@ -1,0 +1,45 @@
+// Steps that the page tests share. Places on the wall are given in spots, from 0 to 100.
+import test_tabs { BrowserTab, css, open_tab, wait }
+
+pub fn wall() -> Text { css("#wall") }
+
+pub fn open_game() -> BrowserTab {
+  tab = open_tab("/")
+  tab.set_frame_rate(10)
+  wait(300ms)
+  tab
+}
+
+pub fn pixels(tab: BrowserTab, spots: Int) -> F64 {
+  F64(spots) * tab.bounding_box(wall()).width / 100.0
+}
+
+pub fn point(tab: BrowserTab, x: Int, y: Int) {
+  tab.point_at(wall(), pixels(tab, x), pixels(tab, y))
+}
+
+pub fn pick(tab: BrowserTab, tool: Str) { tab.click(css(".toolbox button", showing: tool)) }
+
+pub fn poke(tab: BrowserTab, x: Int, y: Int) {
+  point(tab, x, y)
+  tab.pointer_down()
+  wait(100ms)
+  tab.pointer_up()
+}
+
+// Drags in a straight line, taking a tenth of a second for each move.
+pub fn drag(tab: BrowserTab, from: (Int, Int), to: (Int, Int), moves: Int) {
+  point(tab, from.0, from.1)
+  tab.pointer_down()
+  for move in 1..=moves {
+    point(tab, from.0 + (to.0 - from.0) * move / moves, from.1 + (to.1 - from.1) * move / moves)
+    wait(100ms)
+  }
+
+  tab.pointer_up()
+}
+
+pub fn brightness(tab: BrowserTab, x: Int, y: Int) -> Int {
+  color = tab.color_at(wall(), pixels(tab, x), pixels(tab, y))
+  (color.r + color.g + color.b) / 3
+}

@@ -1,0 +1,64 @@
+// The game in progress: the sheet that's on the wall, and the hand that's working on it.
+import ./rules/grid { Point }
+import ./rules/hand { Hand, Tool }
+import ./rules/hanging
+import ./rules/job { ticks_a_second }
+import ./rules/rooms { Room }
+import ./rules/sheet { Event }
+
+pub var room = Room.box_room
+pub var job = hanging.hang(:box_room, 0)
+pub var sheets_hung = 1
+pub var hand = Hand {}
+pub var is_hand_shown = false
+
+// The part of a tick that the last frame didn't have time for.
+var ticks_owed = 0.0
+
+pub fn hang(next_room: Room) {
+  @room = next_room
+  @job = hanging.hang(next_room, Random.below(1_000_000))
+  @sheets_hung += 1
+  pick_up(if @hand.tool == :pin { :thumb } else { @hand.tool })
+}
+
+// Changing tools ends the stroke.
+pub fn pick_up(tool: Tool) {
+  if tool == :pin and @job.pins_left() == 0 { return }
+  @hand.tool = tool
+  lift()
+}
+
+pub fn aim_at(point: Point) {
+  @hand.aim_at(point)
+  @is_hand_shown = true
+}
+
+pub fn push() {
+  @hand.is_down = true
+  @is_hand_shown = true
+  if @hand.tool == :pin { _ = @job.prick(@hand.position) }
+}
+
+pub fn lift() {
+  @hand.is_down = false
+  if @hand.tool == :pin and @job.pins_left() == 0 { @hand.tool = :thumb }
+}
+
+pub fn withdraw() {
+  lift()
+  @is_hand_shown = false
+}
+
+// The rules move in ticks of one length, so the game plays alike at any frame rate.
+pub fn advance(seconds: F64) -> List<Event> {
+  var events = List<Event>()
+  @ticks_owed += seconds * F64(ticks_a_second)
+  while @ticks_owed >= 1.0 {
+    @ticks_owed -= 1.0
+    @hand.tick()
+    @job.tick(@hand.press(), edit events)
+  }
+
+  events
+}
