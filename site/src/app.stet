@@ -1,3 +1,4 @@
+import ./room_picker { RoomPicker }
 import ./toolbox { Toolbox }
 import ./wall { Wall }
 
@@ -5,5 +6,6 @@ view Page() {
   <main>
     <Wall/>
     <Toolbox/>
+    <RoomPicker/>
   </main>
 }

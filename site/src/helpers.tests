@@ -43,3 +43,8 @@ pub fn brightness(tab: BrowserTab, x: Int, y: Int) -> Int {
   color = tab.color_at(wall(), pixels(tab, x), pixels(tab, y))
   (color.r + color.g + color.b) / 3
 }
+
+pub fn enter(tab: BrowserTab, room: Str) {
+  tab.click(css(".rooms button", showing: room))
+  wait(300ms)
+}

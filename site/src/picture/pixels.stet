@@ -1,4 +1,5 @@
 // Turns the flat print and its lighting into the canvas's pixels, of four bytes each.
+import random
 import ./lamp { Glow, Lighting }
 import ./relief { samples_across }
 
@@ -11,6 +12,21 @@ const bulge = 4.5
 
 // This is less than the margin round the paper, so a shifted pixel always comes from the print.
 const longest_shift = 48
+
+// The grain repeats after this many pixels, which is prime so that it makes no visible pattern.
+const grain_period = 7919
+
+// Speckles a print a little, so that it looks like paper.
+pub fn with_grain(take print: List<u8>) -> List<u8> {
+  var rng = random.new(1)
+  specks = List.filled_by(grain_period, _ => 9.0 * rng.float() - 4.0)
+  for pixel in 0..print.size / 4 {
+    speck = specks[pixel % grain_period]
+    for at in pixel * 4..pixel * 4 + 3 { print[at] = to_byte(F64(print[at]) + speck) }
+  }
+
+  print
+}
 
 // Repaints only the squares whose lighting has changed, which is a small part of most frames.
 pub fn repaint(edit pixels: [u8], print: [u8], lighting: Lighting) {

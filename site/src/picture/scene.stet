@@ -3,33 +3,30 @@ import browser
 import ../rules/grid { side }
 import ../rules/job { Job }
 import ../rules/rooms { Room }
+import ./decor { decorate }
+import ./pen { Pen }
 import ./lamp { Lighting }
 import ./pixels { pixels_across }
 import ./relief { Relief }
 import ./tools { draw_hand }
 import ../rules/hand { Hand }
 
-pub type Scene {
-  pen: CanvasRenderingContext2D,
-  print: List<u8>,
-  image: ImageData,
-  relief: Relief,
-  lighting: Lighting,
-}
+pub type Scene { pen: Pen, print: List<u8>, image: ImageData, relief: Relief, lighting: Lighting }
 
-pub fn Scene.new(pen: CanvasRenderingContext2D) -> Scene {
+pub fn Scene.new(pen: Pen, room: Room) -> Scene {
   // Everything is drawn in spots, as the rules measure it.
   scale = pixels_across / side
   pen.set_transform(scale, 0, 0, scale, 0, 0)
-  pen.fill_style = "#cdbfa8"
-  pen.fill_rect(0, 0, side, side)
-  for stripe in 0..30 {
-    pen.fill_style = if stripe % 2 == 0 { "#e6dcc0" } else { "#8fae98" }
-    pen.fill_rect(5 + 3 * stripe, 5, 3, 90)
-  }
+  decorate(pen, room)
 
   image = pen.get_image_data(0, 0, pixels_across, pixels_across)
-  Scene { pen, print: image.data.list(), image, relief: Relief(), lighting: Lighting() }
+  Scene {
+    pen,
+    print: pixels.with_grain(image.data.list()),
+    image,
+    relief: Relief(),
+    lighting: Lighting(),
+  }
 }
 
 pub fn Scene.draw(edit self, job: Job, hand: Hand?) {

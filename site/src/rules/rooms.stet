@@ -3,12 +3,12 @@ import ./grid { Area, side }
 import ./paper { Layout }
 
 pub table Room | title: Str | drying_seconds: Int? | pins: Size {
-  box_room     | "Box room" | 90                   | 2
-  nursery      | "Nursery"  | 80                   | 2
-  hallway      | "Hallway"  | 80                   | 2
-  kitchen      | "Kitchen"  | 90                   | 2
-  ballroom     | "Ballroom" | 60                   | 1
-  library      | "Library"  | 100                  | 1
+  box_room     | "Box room" | 60                   | 2
+  nursery      | "Nursery"  | 60                   | 2
+  hallway      | "Hallway"  | 45                   | 2
+  kitchen      | "Kitchen"  | 55                   | 2
+  ballroom     | "Ballroom" | 35                   | 1
+  library      | "Library"  | 45                   | 1
   attic        | "Attic"    | none                 | 5
 }
 
@@ -19,7 +19,7 @@ pub table advice_for(room: Room) -> Str {
   :nursery  => "A rash of small ones. The scraper rounds up several at a stroke."
   :hallway  => "Woodwork seals the paper. Head for the open side, or the gap round the switch."
   :kitchen  => "A hot pipe has dried a pale band of paste. Go through the damp gap, or go gently."
-  :ballroom => "One monster, and paste that dries fast. Slice it up before you shift it."
+  :ballroom => "A monster, and paste that dries fast. The bigger the blister, the slower you must go."
   :library  => "Paneled on every side. The only way out is round the light switch."
   :attic    => "It's so damp up here that the paste never dries, and no two sheets are alike."
 }
@@ -61,7 +61,7 @@ pub fn blisters_in(room: Room) -> List<(Int, Int, Int)>? {
     ]
     :hallway => [(46, 24, 7), (72, 38, 6), (52, 56, 8), (28, 72, 6), (76, 74, 4)]
     :kitchen => [(24, 26, 6), (44, 46, 8), (24, 62, 5), (46, 74, 5), (80, 22, 4)]
-    :ballroom => [(50, 48, 21)]
+    :ballroom => [(50, 48, 21), (34, 15, 4), (68, 16, 4), (32, 80, 4), (70, 80, 5)]
     :library => [(26, 25, 7), (72, 24, 5), (76, 58, 6), (50, 75, 5), (24, 62, 6)]
     :attic => none
   }

@@ -1,0 +1,14 @@
+// A swatch for each room. Picking one hangs a fresh sheet there.
+import ./play
+import ./rules/rooms { Room }
+
+pub view RoomPicker() {
+  <nav class="rooms" aria-label="Rooms">
+    for room in Room.all {
+      <button class="plain" aria-pressed={room == play.room} on.click={play.hang(room)}>
+        <span class="swatch swatch-{room.name}"></span>
+        <b>{room.title}</b>
+      </button>
+    }
+  </nav>
+}

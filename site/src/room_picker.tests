@@ -1,0 +1,14 @@
+import test_tabs { css }
+import ./helpers { enter, open_game, pixels, wall }
+
+with test_tabs
+
+test "another room has its own paper, blisters and pins" {
+  tab = open_game()
+  enter(tab, "Library")
+  expect tab.texts(css(".rooms [aria-pressed=true] b")) == ["Library"]
+  expect tab.name_of(wall()) == "Wallpaper with 5 blisters" and tab.is_visible("Pin 1 left")
+  paper = tab.color_at(wall(), pixels(tab, 48), pixels(tab, 14))
+  wood = tab.color_at(wall(), pixels(tab, 48), pixels(tab, 93))
+  expect paper.g > paper.r + 15 and wood.r > wood.g + 25
+}
