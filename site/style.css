@@ -1,5 +1,164 @@
 @import "stet/look";
 
-/* The build works out the page's colors from this one. `stet doc PAGE-PARTS.look` has the other settings, and the classes. */
-@palette { color: #2a5bd7 }
-canvas { width: min(100vw, 100vh); touch-action: none; cursor: none }
+@palette { color: #e2ac55 }
+
+:root {
+  --font-heading: "Iowan Old Style", "Palatino Linotype", Palatino, Georgia, serif;
+  --night: #1b1512;
+  --shelf: #2c231d;
+  --rule: #4a3c31;
+  --ink: #f3e7d3;
+  --faded: #bba88f;
+  --brass: #e9b963;
+  --harm: #ff9179;
+}
+
+body {
+  color: var(--ink);
+  background: radial-gradient(90rem 55rem at 0 35%, #4d3722, transparent 70%) no-repeat var(--night);
+}
+
+/* On a phone everything is in one column. Where there's room, the wall stands beside the rest. */
+
+.game {
+  display: grid;
+  grid-template-columns: minmax(0, 42rem);
+  gap: 0.8rem 2.5rem;
+  place-content: start center;
+  min-height: 100dvh;
+  padding: 0.75rem;
+  color: var(--ink);
+  background: none;
+}
+
+h1 {
+  font: 600 1.35rem/1.1 var(--font-heading);
+
+  em { color: var(--brass); font-weight: 400 }
+}
+
+.advice {
+  min-height: 2lh;
+  color: var(--faded);
+
+  b { color: var(--ink) }
+}
+
+.stage {
+  position: relative;
+  align-self: start;
+  overflow: hidden;
+  border-radius: 6px;
+}
+
+#wall {
+  display: block;
+  width: 100%;
+  height: auto;
+  background: #b9a48f;
+  cursor: none;
+  touch-action: none;
+  user-select: none;
+}
+
+.game > footer {
+  display: flex;
+  flex-wrap: wrap;
+  align-items: end;
+  justify-content: space-between;
+
+  button { color: var(--faded) }
+}
+
+@media (orientation: landscape) and (min-width: 44rem) {
+  .game {
+    grid-template-columns: min(100dvh - 2.5rem, 100vw - 27rem, 64rem) 21rem;
+    align-content: center;
+    padding: 1.25rem;
+  }
+
+  .stage {
+    position: sticky;
+    top: 1.25rem;
+    grid-area: 1 / 1 / span 6;
+    box-shadow: 0 1rem 3rem #0009;
+  }
+
+  .advice { min-height: 3lh }
+  h1 { font-size: 2.7rem }
+  h1 em { display: block; font-size: 0.62em }
+}
+
+/* Tools and rooms */
+
+.toolbox, .rooms {
+  display: grid;
+  gap: 0.5rem;
+  align-self: start;
+
+  button {
+    display: grid;
+    gap: 0;
+    justify-content: stretch;
+    justify-items: center;
+    overflow: hidden;
+    border: 1px solid var(--rule);
+    border-radius: 8px;
+    background: var(--shelf);
+  }
+
+  button:enabled:hover { border-color: var(--faded) }
+  button:disabled { opacity: 0.45 }
+  b { font-weight: 600 }
+}
+
+.toolbox {
+  grid-template-columns: repeat(3, 1fr);
+
+  button { padding: 0.55rem 0 0.4rem }
+  button[aria-pressed="true"] { color: var(--night); border-color: var(--brass); background: var(--brass) }
+  svg { width: 1.3rem; height: 1.3rem }
+  small { color: inherit; font-size: 0.72rem; opacity: 0.8 }
+}
+
+.rooms {
+  grid-template-columns: repeat(4, 1fr);
+  font-size: 0.78rem;
+
+  button { padding: 0 0 0.25rem }
+  button[aria-pressed="true"] { border-color: var(--brass); box-shadow: 0 0 0 1px var(--brass) }
+}
+
+.swatch { width: 100%; height: 1.9rem; margin-bottom: 0.25rem }
+.swatch-box_room { background: repeating-linear-gradient(90deg, #e9dfc4 0 10px, #8fb09a 0 16px) }
+.swatch-nursery { background: radial-gradient(#f4d880 2px, #8fb7cf 3px) center / 14px 14px }
+.swatch-hallway { background: radial-gradient(#c4745a 7px, #edd3b0 8px, #c4745a 9px) center / 16px 22px }
+.swatch-kitchen { background: radial-gradient(#edc43c 4px, #d5d9d0 5px 11px, #5d83b3 12px) center / 20px 20px }
+.swatch-ballroom { background: radial-gradient(circle at bottom, #529b95 8px, #d2b06a 10px, #3f8886 11px) center / 20px 11px }
+.swatch-library { background: repeating-conic-gradient(from 45deg, #688a60 0 25%, #82a074 0 50%) center / 16px 16px }
+.swatch-attic { background: radial-gradient(#dca63e 1px, #f6ecdf 2px 4px, #d9aaa6 5px) center / 17px 15px }
+
+/* Gauges */
+
+.gauges {
+  display: grid;
+  gap: 0.8rem;
+  align-self: start;
+  color: var(--faded);
+  font-variant-numeric: lining-nums tabular-nums;
+
+  strong { color: var(--ink); font-family: var(--font-heading); font-size: 1.6rem; line-height: 1.2 }
+  small { color: inherit }
+  .creased { color: var(--harm); font-weight: 600 }
+}
+
+.bar {
+  display: flex;
+  height: 0.6rem;
+  margin-block: 0.25rem;
+  border-radius: 1rem;
+  background: #0007;
+
+  i { border-radius: inherit; background: #b7d9dc; box-shadow: inset 0 0 0 1px var(--night) }
+  #paste & i { background: var(--brass) }
+}

@@ -1,0 +1,50 @@
+import test_tabs { css, wait }
+import ./helpers { drag, enter, open_game, pick, poke }
+
+with test_tabs
+
+// The box room's blisters cover 316, 156 and 80 spots, with two units of air under each spot.
+test "the gauge accounts for every unit of air" {
+  tab = open_game()
+  expect tab.texts(css("#air p")) == ["1,104 of 1,104 units trapped"]
+  pick(tab, "Scraper")
+  drag(tab, (54, 60), (96, 60), 21)
+  pick(tab, "Pin")
+  poke(tab, 38, 73)
+  wait(1s)
+  expect tab.texts(css("#air p")) == ["632 of 1,104 units trapped"]
+  expect tab.texts(css("#air small")) == ["Out by edges 312 · by pinholes 160"]
+  share = tab.bounding_box(css("#air i")).width / tab.bounding_box(css("#air .bar")).width
+  expect share.is_near(0.572, 0.005)
+}
+
+test "the paste dries from the first touch, but not while the tab is hidden" {
+  tab = open_game()
+  wait(1.5s)
+  expect tab.texts(css("#paste p")) == ["Wet paste, 60 s left"]
+  poke(tab, 80, 20)
+  wait(2.3s)
+  tab.hide()
+  wait(5m)
+  tab.show()
+  wait(200ms)
+  expect tab.texts(css("#paste p")) == ["Wet paste, 58 s left"]
+  share = tab.bounding_box(css("#paste i")).width / tab.bounding_box(css("#paste .bar")).width
+  expect share.is_near(0.957, 0.01)
+}
+
+test "the attic has no clock" {
+  tab = open_game()
+  enter(tab, "Attic")
+  expect tab.texts(css("#paste p")) == ["Wet paste that never dries"]
+}
+
+// The stroke forces the big blister far enough to crease the paper in two places.
+test "the creases from a wild stroke are counted, until the sheet is rehung" {
+  tab = open_game()
+  pick(tab, "Scraper")
+  drag(tab, (10, 38), (70, 38), 4)
+  expect tab.texts(css("#paste small")) == ["2 creases"]
+  tab.click("Rehang")
+  expect tab.texts(css("#paste")) == ["Wet paste, 60 s left No creases"]
+}
