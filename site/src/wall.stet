@@ -22,7 +22,7 @@ fn animate_sheet(pen: CanvasRenderingContext2D) {
   var scene = Scene(pen, play.room)
   var last_frame = await Window.next_frame(), seconds = 0.0
   while play.sheets_hung == sheet_number {
-    _ = play.advance(seconds)
+    scene.advance(seconds, play.advance(seconds))
     scene.draw(play.job, if play.is_hand_shown { play.hand } else { none })
 
     now = await Window.next_frame()

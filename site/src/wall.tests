@@ -45,3 +45,32 @@ test "a second finger is ignored until the first one's touch ends" {
   tab.finger_down(wall(), pixels(tab, 60), pixels(tab, 20), finger: 2)
   expect tab.is_visible("Pin 0 left")
 }
+
+test "a pinhole shows where the pin went in" {
+  tab = open_game()
+  pick(tab, "Pin")
+  (x, y) = (pixels(tab, 161) / 2.0, pixels(tab, 41) / 2.0)
+  expect tab.color_at(wall(), x, y).r > 150
+  tab.point_at(wall(), x, y)
+  tab.pointer_down()
+  tab.pointer_up()
+  point(tab, 10, 10)
+  wait(200ms)
+  expect tab.color_at(wall(), x, y).r < 60
+}
+
+test "forcing a blister makes the tool glow red" {
+  tab = open_game()
+  pick(tab, "Scraper")
+  point(tab, 4, 38)
+  point(tab, 10, 38)
+  tab.pointer_down()
+  wait(100ms)
+  calm = tab.color_at(wall(), pixels(tab, 14), pixels(tab, 30))
+  point(tab, 40, 38)
+  wait(200ms)
+  forced = tab.color_at(wall(), pixels(tab, 36), pixels(tab, 30))
+
+  // Both places are on green stripes, just beside the blade.
+  expect calm.r < calm.g and forced.r > forced.g + 30
+}

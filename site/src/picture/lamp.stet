@@ -67,13 +67,13 @@ fn slope_toward_lamp(heights: [F64], at: Int) -> F64 {
 
 // The last term is light that bounces round the room, which gives shape to what's in shadow.
 fn brightness(slope: F64, shadow_depth: F64) -> F64 {
-  direct = if slope > 0.0 { 1.0 + slope / (0.9 + slope) } else { max(0.0, 1.0 + 1.5 * slope) }
-  0.75 * direct / (1.0 + 3.0 * shadow_depth) + 0.25 * (1.0 + slope)
+  direct = if slope > 0.0 { 1.0 + slope / (1.1 + 3.0 * slope) } else { max(0.0, 1.0 + 1.5 * slope) }
+  0.75 * direct / (1.0 + 3.0 * shadow_depth) + 0.25 + 0.2 * slope
 }
 
 fn gloss(slope: F64, wetness: F64) -> F64 {
   facing = slope.clamp(0.0, 0.6)
-  facing * facing * (70.0 + 110.0 * wetness)
+  facing * facing * (60.0 + 70.0 * wetness)
 }
 
 // Weak paste is the wettest, and soaks through as a darker patch.

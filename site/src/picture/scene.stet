@@ -8,10 +8,20 @@ import ./pen { Pen }
 import ./lamp { Lighting }
 import ./pixels { pixels_across }
 import ./relief { Relief }
+import ./marks { draw_marks, draw_warning }
+import ./sighs { Sighs }
+import ../rules/sheet { Event }
 import ./tools { draw_hand }
 import ../rules/hand { Hand }
 
-pub type Scene { pen: Pen, print: List<u8>, image: ImageData, relief: Relief, lighting: Lighting }
+pub type Scene {
+  pen: Pen,
+  print: List<u8>,
+  image: ImageData,
+  relief: Relief,
+  lighting: Lighting,
+  sighs: Sighs,
+}
 
 pub fn Scene.new(pen: Pen, room: Room) -> Scene {
   // Everything is drawn in spots, as the rules measure it.
@@ -26,6 +36,14 @@ pub fn Scene.new(pen: Pen, room: Room) -> Scene {
     image,
     relief: Relief(),
     lighting: Lighting(),
+    sighs: Sighs(),
+  }
+}
+
+pub fn Scene.advance(edit self, seconds: F64, events: [Event]) {
+  @sighs.drift(seconds)
+  for event in events {
+    if event is :sigh(at, units) { @sighs.add(at, units) }
   }
 }
 
@@ -34,5 +52,8 @@ pub fn Scene.draw(edit self, job: Job, hand: Hand?) {
   @lighting.shine(@relief.heights, job.sheet.paper)
   @image.data.update((edit bytes) => pixels.repaint(edit bytes, @print, @lighting))
   @pen.put_image_data(@image, 0, 0)
+  draw_marks(@pen, job)
+  if hand?.press() is some(press) { draw_warning(@pen, press, job.danger_from(press)) }
   if hand is some(shown) { draw_hand(@pen, shown) }
+  @sighs.draw(@pen)
 }

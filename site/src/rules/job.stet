@@ -8,8 +8,9 @@ import ./sheet { Event, Sheet }
 pub const ticks_a_second = 100
 
 // A blister that's pressed above this pressure is being forced, and strains the paper.
-pub const safe_pressure = 520
-pub const breaking_strain = 40
+const safe_pressure = 520
+const worrying_pressure = 340
+const breaking_strain = 40
 
 // Paper that has creased has some give, and doesn't crease again within this distance.
 const crease_spacing = 7.0
@@ -102,6 +103,13 @@ pub fn Job.tick(edit self, press: Press?, edit events: List<Event>) {
 pub fn Job.tightest_under(self, press: Press) -> read Blister? {
   tightest = try @sheet.blisters.max_by(blister => (blister.is_under(press), blister.pressure()))
   if tightest.is_under(press) { tightest } else { none }
+}
+
+// How near the tool is to forcing a blister, from 0 to 1.
+pub fn Job.danger_from(self, press: Press) -> F64 {
+  if @is_over() { return 0.0 }
+  pressure = @tightest_under(press)?.pressure() else 0
+  (F64(pressure - worrying_pressure) / F64(safe_pressure - worrying_pressure)).clamp(0.0, 1.0)
 }
 
 // The harder a blister is forced, the sooner the paper gives.
