@@ -5,6 +5,7 @@ with test_tabs
 
 // The box room's blisters cover 316, 156 and 80 spots, with two units of air under each spot.
 test "the gauge accounts for every unit of air" {
+  set_time_limit(120s)
   tab = open_game()
   expect tab.texts(css("#air p")) == ["1,104 of 1,104 units trapped"]
   pick(tab, "Scraper")

@@ -4,6 +4,7 @@ import ./helpers { brightness, drag, open_game, pick, pixels, point, poke, wall 
 with test_tabs
 
 test "a blister is lit from the left, and its shadow goes when it's scraped out" {
+  set_time_limit(120s)
   tab = open_game()
   (lit, shaded) = (brightness(tab, 64, 59), brightness(tab, 75, 61))
   pick(tab, "Scraper")

@@ -10,9 +10,13 @@ import ./pixels { pixels_across }
 import ./relief { Relief }
 import ./marks { draw_marks, draw_warning }
 import ./sighs { Sighs }
-import ../rules/sheet { Event }
+import ../rules/sheet { Event, Sheet }
+import ../rules/blister { Blister }
 import ./tools { draw_hand }
 import ../rules/hand { Hand }
+
+// The relief takes this many frames to come to rest after the air has.
+const settling_frames = 30
 
 pub type Scene {
   pen: Pen,
@@ -21,6 +25,9 @@ pub type Scene {
   relief: Relief,
   lighting: Lighting,
   sighs: Sighs,
+  last_blisters: List<Blister> = [],
+  last_dryness: Int = 0,
+  still_frames: Int = 0,
 }
 
 pub fn Scene.new(pen: Pen, room: Room) -> Scene {
@@ -48,12 +55,25 @@ pub fn Scene.advance(edit self, seconds: F64, events: [Event]) {
 }
 
 pub fn Scene.draw(edit self, job: Job, hand: Hand?) {
-  @relief.follow(job.sheet.blisters)
-  @lighting.shine(@relief.heights, job.sheet.paper)
-  @image.data.update((edit bytes) => pixels.repaint(edit bytes, @print, @lighting))
+  @relight(job.sheet)
   @pen.put_image_data(@image, 0, 0)
   draw_marks(@pen, job)
   if hand?.press() is some(press) { draw_warning(@pen, press, job.danger_from(press)) }
   if hand is some(shown) { draw_hand(@pen, shown) }
   @sighs.draw(@pen)
+}
+
+// This is most of a frame's work, so it's skipped while the sheet is still.
+fn Scene.relight(edit self, sheet: Sheet) {
+  if sheet.blisters != @last_blisters or sheet.paper.dryness != @last_dryness {
+    @last_blisters = sheet.blisters
+    @last_dryness = sheet.paper.dryness
+    @still_frames = 0
+  }
+
+  if @still_frames == settling_frames { return }
+  @still_frames += 1
+  @relief.follow(sheet.blisters)
+  @lighting.shine(@relief.heights, sheet.paper)
+  @image.data.update((edit bytes) => pixels.repaint(edit bytes, @print, @lighting))
 }
