@@ -129,6 +129,7 @@ h1 {
   button[aria-pressed="true"] { border-color: var(--brass); box-shadow: 0 0 0 1px var(--brass) }
 }
 
+.stars { color: var(--brass); line-height: 1.1; letter-spacing: 0.1em }
 .swatch { width: 100%; height: 1.9rem; margin-bottom: 0.25rem }
 .swatch-box_room { background: repeating-linear-gradient(90deg, #e9dfc4 0 10px, #8fb09a 0 16px) }
 .swatch-nursery { background: radial-gradient(#f4d880 2px, #8fb7cf 3px) center / 14px 14px }
@@ -161,4 +162,34 @@ h1 {
 
   i { border-radius: inherit; background: #b7d9dc; box-shadow: inset 0 0 0 1px var(--night) }
   #paste & i { background: var(--brass) }
+}
+
+/* The verdict */
+
+.verdict {
+  position: absolute;
+  inset: auto 0 7%;
+  display: grid;
+  gap: 0.6rem;
+  justify-items: center;
+  width: min(25rem, 92%);
+  margin-inline: auto;
+  padding: 1.1rem 0.75rem;
+  color: #35261b;
+  border-radius: 4px;
+  outline: 1px solid #c9ab72;
+  outline-offset: -6px;
+  background: #faf2e0;
+  box-shadow: 0.8rem 0.4rem 1.4rem #1c121880;
+  animation: arrive 0.5s 0.3s backwards;
+
+  h2 { font: italic 600 1.7rem/1.1 var(--font-heading) }
+  ul { display: grid; grid-template-columns: repeat(3, 1fr); width: 100%; margin: 0; padding: 0 }
+  li { display: grid; justify-items: center; margin: 0 }
+  svg { width: 2.2rem; height: 2.2rem; color: #b9a585; stroke-width: 1.2 }
+  .earned svg { color: #a8761f; fill: var(--brass) }
+}
+
+@keyframes arrive {
+  from { opacity: 0 }
 }

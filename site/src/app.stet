@@ -4,6 +4,7 @@ import ./play
 import ./room_picker { RoomPicker }
 import ./rules/rooms { advice_for }
 import ./toolbox { Toolbox }
+import ./verdict { Verdict }
 import ./wall { Wall }
 
 view Page() {
@@ -12,6 +13,9 @@ view Page() {
     <p class="advice"><b>"{play.room.title}. "</b> {advice_for(play.room)}</p>
     <div class="stage">
       <Wall/>
+      <div role="status">
+        if play.job.is_over() { <Verdict/> }
+      </div>
     </div>
     <Toolbox/>
     <Gauges/>

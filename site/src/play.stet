@@ -1,4 +1,6 @@
 // The game in progress: the sheet that's on the wall, and the hand that's working on it.
+import storage
+import ./rules/scores { Score, Scores }
 import ./rules/grid { Point }
 import ./rules/hand { Hand, Tool }
 import ./rules/hanging
@@ -11,6 +13,7 @@ pub var job = hanging.hang(:box_room, 0)
 pub var sheets_hung = 1
 pub var hand = Hand {}
 pub var is_hand_shown = false
+pub live scores = storage.slot("scores", Scores {})
 
 // The part of a tick that the last frame didn't have time for.
 var ticks_owed = 0.0
@@ -52,6 +55,7 @@ pub fn withdraw() {
 
 // The rules move in ticks of one length, so the game plays alike at any frame rate.
 pub fn advance(seconds: F64) -> List<Event> {
+  was_over = @job.is_over()
   var events = List<Event>()
   @ticks_owed += seconds * F64(ticks_a_second)
   while @ticks_owed >= 1.0 {
@@ -60,5 +64,11 @@ pub fn advance(seconds: F64) -> List<Event> {
     @job.tick(@hand.press(), edit events)
   }
 
+  if @job.stage == :smooth and not was_over { record_score(@room) }
   events
+}
+
+fn record_score(finished: Room) {
+  score = Score { stars: @job.stars(), seconds: @job.seconds_taken() }
+  @scores.change(it => it.record(finished, score))
 }

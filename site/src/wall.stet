@@ -62,6 +62,7 @@ pub view Wall() {
     width={pixels_across}
     height={pixels_across}
     role="img"
+    tabindex="0"
     aria-label="Wallpaper with {play.job.sheet.blisters.size.with_noun("blister", "blisters")}"
     on.mount={await animate(element)}
     on.pointerdown={press(event)}

@@ -1,0 +1,60 @@
+// The card that says how a sheet turned out. It isn't modal, so the wall can still be admired.
+import icons { Icon }
+import ./play
+import ./rules/rooms { Room }
+
+table praise(stars: Int) -> Str {
+  3    => "Flat as a millpond"
+  2    => "Nobody will notice"
+  1    => "Hang a picture over it"
+  else => "The paste has set"
+}
+
+pub view Verdict() {
+  job = play.job
+  next_room = if job.stage == :smooth { play.room.next() } else { none }
+
+  <section class="verdict light">
+    <h2>{praise(job.stars())}</h2>
+    if job.stage == :smooth {
+      <Marks/>
+    } else {
+      <p>"You'll be living with {job.sheet.blisters.size.with_noun("blister", "blisters")}."</p>
+    }
+    if play.scores.value.best_in(play.room) is some(best) {
+      <small>"Your best here: {best.stars.with_noun("star", "stars")} in {best.seconds} s"</small>
+    }
+    <div class="row">
+      <button class.primary={next_room is none} on.click={leave_for(play.room)}>
+        "Hang it again"
+      </button>
+      if next_room is some(room) {
+        <button class="primary" on.click={leave_for(room)}>"Next: {room.title}"</button>
+      }
+    </div>
+  </section>
+}
+
+// The card is about to go, and would take the focus with it.
+fn leave_for(room: Room) {
+  play.hang(room)
+  Window.focus("wall")
+}
+
+view Marks() {
+  <ul>
+    <Mark is_earned={true}>"All out in {play.job.seconds_taken()} s"</Mark>
+    <Flaws count={play.job.creases.size} noun="crease"/>
+    <Flaws count={play.job.sheet.paper.pinholes.size} noun="pinhole"/>
+  </ul>
+}
+
+view Flaws(count: Int, noun: Str) {
+  <Mark is_earned={count == 0}>
+    if count == 0 { "No {noun}s" } else { "{count.with_noun(noun, "{noun}s")}" }
+  </Mark>
+}
+
+view Mark(is_earned: Bool, children: view()) {
+  <li class.earned={is_earned}><Icon name={icons.star}/> children()</li>
+}

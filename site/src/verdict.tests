@@ -1,0 +1,58 @@
+import test_tabs { BrowserTab, css, open_blank_tab, wait }
+import ./helpers { drag, enter, open_game, pick, poke, wall }
+
+with test_tabs
+
+fn finish_with_two_pins(tab: BrowserTab) {
+  pick(tab, "Pin")
+  poke(tab, 36, 38)
+  poke(tab, 38, 73)
+  pick(tab, "Scraper")
+  helpers.point(tab, 48, 60)
+  drag(tab, (54, 60), (96, 60), 14)
+  wait(2.5s)
+}
+
+// The big blister's 632 units take just over three seconds to leave by a pinhole.
+test "a smooth sheet is marked, remembered, and leads to the next room" {
+  set_time_limit(120s)
+  tab = open_game()
+  expect not tab.is_visible(css(".verdict"))
+  finish_with_two_pins(tab)
+  expect tab.texts(css(".verdict h2")) == ["Nobody will notice"]
+  expect tab.texts(css(".verdict li")) == ["All out in 3 s", "No creases", "2 pinholes"]
+  expect tab.texts(css(".verdict .earned")) == ["All out in 3 s", "No creases"]
+  expect tab.is_visible("Your best here: 2 stars in 3 s")
+
+  tab.click("Next: Nursery")
+  expect tab.name_of(wall()) == "Wallpaper with 10 blisters" and not tab.is_visible(css(".verdict"))
+  tab.reload()
+  expect tab.texts(css(".rooms .stars"))[..2] == ["★★☆", "☆☆☆"]
+}
+
+test "paste that sets over air earns nothing, and the room can be tried again" {
+  set_time_limit(180s)
+  tab = open_game()
+  enter(tab, "Ballroom")
+  poke(tab, 10, 50)
+  wait(10s)
+  expect tab.texts(css("#paste p")) == ["Tacky paste, 25 s left"]
+  wait(24s)
+  expect tab.texts(css("#paste p")) == ["Stubborn paste, 1 s left"]
+  wait(2s)
+  expect tab.texts(css("#paste p")) == ["Set hard"]
+  expect tab.texts(css(".verdict"))
+    == ["The paste has set You'll be living with 5 blisters. Hang it again"]
+  expect tab.count(css(".rooms .stars", text: "☆☆☆")) == 7
+
+  tab.click("Hang it again")
+  expect tab.texts(css("#paste p")) == ["Wet paste, 35 s left"]
+}
+
+test "saved scores that make no sense are ignored" {
+  (stars, shown) = each((3, "★★★"), (9, "☆☆☆"))
+  tab = open_blank_tab()
+  tab.store(:local, "scores", `{"by_room":{"box_room":{"seconds":4,"stars":` + "{stars}}}}")
+  tab.visit("/")
+  expect tab.texts(css(".rooms .stars"))[0] == shown
+}
