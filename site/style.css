@@ -193,3 +193,11 @@ h1 {
 @keyframes arrive {
   from { opacity: 0 }
 }
+
+/* Help */
+
+.help {
+  h2 { outline: none }
+  li + li { margin-top: 0.35rem }
+  dl { display: grid; grid-template-columns: 1fr 1fr; gap: 0 2rem }
+}

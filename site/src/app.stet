@@ -1,5 +1,8 @@
 import icons { Icon }
 import ./gauges { Gauges }
+import ./commands
+import ./help { Help }
+import ./steering
 import ./play
 import ./room_picker { RoomPicker }
 import ./rules/rooms { advice_for }
@@ -7,8 +10,13 @@ import ./toolbox { Toolbox }
 import ./verdict { Verdict }
 import ./wall { Wall }
 
+fn hear_key(event: KeyEvent) {
+  commands.hear(event)
+  steering.hold_arrow(event)
+}
+
 view Page() {
-  <main class="game dark">
+  <main class="game dark" on.keydown={hear_key(event)} on.keyup={steering.release(event)}>
     <h1>"The Bubble " <em>"Under the Wallpaper"</em></h1>
     <p class="advice"><b>"{play.room.title}. "</b> {advice_for(play.room)}</p>
     <div class="stage">
@@ -21,10 +29,15 @@ view Page() {
     <Gauges/>
     <RoomPicker/>
     <footer>
-      <button class="ghost small" on.click={play.hang(play.room)}>
+      <button class="ghost small" on.click={commands.run(:rehang)}>
         <Icon name={icons.rotate_ccw}/>
         "Rehang"
       </button>
+      <button class="ghost small" on.click={commands.run(:help)}>
+        <Icon name={icons.book_open}/>
+        "How to play"
+      </button>
     </footer>
+    if play.is_paused { <Help on.close={play.set_paused(false)}/> }
   </main>
 }

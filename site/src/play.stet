@@ -13,6 +13,7 @@ pub var job = hanging.hang(:box_room, 0)
 pub var sheets_hung = 1
 pub var hand = Hand {}
 pub var is_hand_shown = false
+pub var is_paused = false
 pub live scores = storage.slot("scores", Scores {})
 
 // The part of a tick that the last frame didn't have time for.
@@ -53,8 +54,12 @@ pub fn withdraw() {
   @is_hand_shown = false
 }
 
+pub fn set_paused(should_pause: Bool) { @is_paused = should_pause }
+
 // The rules move in ticks of one length, so the game plays alike at any frame rate.
 pub fn advance(seconds: F64) -> List<Event> {
+  if @is_paused { return [] }
+
   was_over = @job.is_over()
   var events = List<Event>()
   @ticks_owed += seconds * F64(ticks_a_second)

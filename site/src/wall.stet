@@ -4,6 +4,7 @@ import ./picture/pixels { pixels_across }
 import ./picture/scene { Scene }
 import ./play
 import ./rules/grid { Point, side }
+import ./steering
 
 // A hidden tab gets no frames, and its paste shouldn't dry while the player is away.
 const longest_frame_ms = 100.0
@@ -22,6 +23,7 @@ fn animate_sheet(pen: CanvasRenderingContext2D) {
   var scene = Scene(pen, play.room)
   var last_frame = await Window.next_frame(), seconds = 0.0
   while play.sheets_hung == sheet_number {
+    steering.steer(seconds)
     scene.advance(seconds, play.advance(seconds))
     scene.draw(play.job, if play.is_hand_shown { play.hand } else { none })
 
@@ -65,6 +67,7 @@ pub view Wall() {
     tabindex="0"
     aria-label="Wallpaper with {play.job.sheet.blisters.size.with_noun("blister", "blisters")}"
     on.mount={await animate(element)}
+    on.keydown.space.prevent={steering.hold_space(event)}
     on.pointerdown={press(event)}
     on.pointermove={move(event)}
     on.pointerup={release(event)}

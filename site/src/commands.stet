@@ -1,0 +1,32 @@
+// The keyboard's shortcuts.
+import widgets/shortcuts { Command }
+import ./play
+import ./rules/hand { Tool }
+import ./steering
+
+pub type Action = pick_up(Tool) | rehang | help
+
+pub const all: List<Command<Action>> = [
+  Command { id: Action.pick_up(:thumb), label: "Thumb", keys: "1" },
+  Command { id: Action.pick_up(:scraper), label: "Scraper", keys: "2" },
+  Command { id: Action.pick_up(:pin), label: "Pin", keys: "3" },
+  Command { id: Action.rehang, label: "Rehang the sheet", keys: "r" },
+  Command { id: Action.help, label: "How to play", keys: "?" },
+]
+
+var listener = shortcuts.Listener()
+
+pub fn hear(event: KeyEvent) {
+  if not event.repeat and @listener.press(event, all) is some(chosen) { run(chosen) }
+}
+
+pub fn run(chosen: Action) {
+  match chosen {
+    :pick_up(tool) => play.pick_up(tool)
+    :rehang => play.hang(play.room)
+    :help => {
+      steering.release_all()
+      play.set_paused(true)
+    }
+  }
+}
