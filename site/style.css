@@ -22,8 +22,8 @@ body {
 
 .game {
   display: grid;
-  grid-template-columns: minmax(0, 42rem);
-  gap: 0.8rem 2.5rem;
+  grid-template-columns: minmax(0, min(42rem, 100svh - 12rem));
+  gap: 0.8rem 3vw;
   place-content: start center;
   min-height: 100dvh;
   padding: 0.75rem;
@@ -70,9 +70,9 @@ h1 {
   button { color: var(--faded) }
 }
 
-@media (orientation: landscape) and (min-width: 44rem) {
+@media (orientation: landscape) and (min-width: 38rem) {
   .game {
-    grid-template-columns: min(100dvh - 2.5rem, 100vw - 27rem, 64rem) 21rem;
+    grid-template-columns: min(100dvh - 2.5rem, 97vw - 24.5rem, 64rem) 21rem;
     align-content: center;
     padding: 1.25rem;
   }

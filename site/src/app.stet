@@ -2,6 +2,7 @@ import icons { Icon }
 import ./gauges { Gauges }
 import ./commands
 import ./help { Help }
+import ./sounds
 import ./steering
 import ./play
 import ./room_picker { RoomPicker }
@@ -32,6 +33,10 @@ view Page() {
       <button class="ghost small" on.click={commands.run(:rehang)}>
         <Icon name={icons.rotate_ccw}/>
         "Rehang"
+      </button>
+      <button class="ghost small" on.click={commands.run(:toggle_sound)}>
+        <Icon name={if sounds.is_on.value { icons.volume_2 } else { icons.volume_x }}/>
+        if sounds.is_on.value { "Sound on" } else { "Sound off" }
       </button>
       <button class="ghost small" on.click={commands.run(:help)}>
         <Icon name={icons.book_open}/>

@@ -2,15 +2,17 @@
 import widgets/shortcuts { Command }
 import ./play
 import ./rules/hand { Tool }
+import ./sounds
 import ./steering
 
-pub type Action = pick_up(Tool) | rehang | help
+pub type Action = pick_up(Tool) | rehang | toggle_sound | help
 
 pub const all: List<Command<Action>> = [
   Command { id: Action.pick_up(:thumb), label: "Thumb", keys: "1" },
   Command { id: Action.pick_up(:scraper), label: "Scraper", keys: "2" },
   Command { id: Action.pick_up(:pin), label: "Pin", keys: "3" },
   Command { id: Action.rehang, label: "Rehang the sheet", keys: "r" },
+  Command { id: Action.toggle_sound, label: "Sound", keys: "m" },
   Command { id: Action.help, label: "How to play", keys: "?" },
 ]
 
@@ -24,6 +26,7 @@ pub fn run(chosen: Action) {
   match chosen {
     :pick_up(tool) => play.pick_up(tool)
     :rehang => play.hang(play.room)
+    :toggle_sound => sounds.toggle()
     :help => {
       steering.release_all()
       play.set_paused(true)

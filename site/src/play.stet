@@ -7,6 +7,7 @@ import ./rules/hanging
 import ./rules/job { ticks_a_second }
 import ./rules/rooms { Room }
 import ./rules/sheet { Event }
+import ./sounds
 
 pub var room = Room.box_room
 pub var job = hanging.hang(:box_room, 0)
@@ -39,6 +40,7 @@ pub fn aim_at(point: Point) {
 }
 
 pub fn push() {
+  sounds.wake()
   @hand.is_down = true
   @is_hand_shown = true
   if @hand.tool == :pin { _ = @job.prick(@hand.position) }
@@ -60,7 +62,7 @@ pub fn set_paused(should_pause: Bool) { @is_paused = should_pause }
 pub fn advance(seconds: F64) -> List<Event> {
   if @is_paused { return [] }
 
-  was_over = @job.is_over()
+  (was_over, start) = (@job.is_over(), @hand.position)
   var events = List<Event>()
   @ticks_owed += seconds * F64(ticks_a_second)
   while @ticks_owed >= 1.0 {
@@ -69,11 +71,17 @@ pub fn advance(seconds: F64) -> List<Event> {
     @job.tick(@hand.press(), edit events)
   }
 
-  if @job.stage == :smooth and not was_over { record_score(@room) }
+  if @hand.press() is not none and @hand.position != start {
+    sounds.rub(@hand.position.distance_to(start) / seconds)
+  }
+
+  for event in events { sounds.play(event) }
+  if @job.stage == :smooth and not was_over { finish(@room) }
   events
 }
 
-fn record_score(finished: Room) {
+fn finish(finished: Room) {
   score = Score { stars: @job.stars(), seconds: @job.seconds_taken() }
   @scores.change(it => it.record(finished, score))
+  sounds.chime(score.stars)
 }

@@ -4,6 +4,7 @@ import ./picture/pixels { pixels_across }
 import ./picture/scene { Scene }
 import ./play
 import ./rules/grid { Point, side }
+import ./sounds
 import ./steering
 
 // A hidden tab gets no frames, and its paste shouldn't dry while the player is away.
@@ -52,6 +53,7 @@ fn release(event: PointerEvent) {
   if @holder != event.id { return }
   @holder = none
   play.lift()
+  sounds.wake()
 }
 
 fn is_intruder(event: PointerEvent) -> Bool {

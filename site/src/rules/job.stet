@@ -125,5 +125,5 @@ fn Job.force(edit self, press: Press, edit events: List<Event>) {
   @strain = 0
   if @creases.any(crease => crease.center.distance_to(center) < crease_spacing) { return }
   @creases.push(Crease { center, across: press.across, length })
-  events.push(:crease(center))
+  events.push(:crease)
 }

@@ -13,11 +13,7 @@ const pinhole_flow = 2
 const last_gasp = 16
 
 // Something that happened in a tick, for the page to show or sound.
-pub type Event =
-  | split(at: Point)
-  | merge(at: Point)
-  | sigh(at: Point, units: Int)
-  | crease(at: Point)
+pub type Event = split | merge | sigh(at: Point, units: Int) | crease
 
 pub type Sheet {
   pub readonly paper: Paper,
@@ -95,7 +91,7 @@ fn Sheet.divide(edit self, edit events: List<Event>) {
   var divided = List<Blister>()
   for blister in @blisters {
     parts = regroup.split(blister)
-    if parts.size > 1 { events.push(:split(blister.center())) }
+    if parts.size > 1 { events.push(:split) }
     divided.append(parts)
   }
 
@@ -107,7 +103,7 @@ fn Sheet.join(edit self, edit events: List<Event>) {
 
   var joined = List<Blister>()
   for blister in @blisters {
-    if regroup.merge_into(edit joined, blister) { events.push(:merge(blister.center())) }
+    if regroup.merge_into(edit joined, blister) { events.push(:merge) }
   }
 
   @blisters = joined

@@ -51,14 +51,14 @@ test "a blade across a blister divides it" {
   var sheet = sheet_with([(50.0, 50.0, 8.0)])
   events = hold(edit sheet, upright_blade(50.0), 40)
   expect sheet.blisters.size == 2 and sheet.trapped_air() == 416
-  expect events.count(event => event is :split(_)) == 1
+  expect events.count(event => event is :split) == 1
 }
 
 test "one blister that's pushed into another joins it" {
   var sheet = sheet_with([(30.0, 50.0, 4.0), (50.0, 50.0, 8.0)])
   events = sweep(edit sheet, 20, 38)
   expect sheet.blisters.map(blister => blister.air) == [520]
-  expect events.count(event => event is :merge(_)) == 1
+  expect events.count(event => event is :merge) == 1
 }
 
 type Place = Int where 0 <= it < 100

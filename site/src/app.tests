@@ -1,0 +1,31 @@
+import test_tabs { css }
+import ./helpers { open_game, wall }
+
+with test_tabs
+
+test "turning the sound off is remembered" {
+  tab = open_game()
+  tab.click("Sound on")
+  tab.reload()
+  expect tab.is_visible("Sound off")
+  tab.press("m")
+  expect tab.is_visible("Sound on")
+}
+
+test "the whole wall fits in the window, and is square" {
+  set_time_limit(120s)
+  tab = open_game()
+  for (width, height) in [
+    (320, 568), (390, 800), (667, 375), (844, 390), (820, 1180), (1366, 650),
+  ] {
+    tab.resize(width, height)
+    box = tab.bounding_box(wall())
+    expect not tab.overflows_horizontally(css("html"))
+    expect box.width.is_near(box.height, 1.0) and box.y + box.height <= F64(height)
+  }
+}
+
+test "the page survives being used at random" {
+  set_time_limit(180s)
+  open_game().run_random_steps(25)
+}
