@@ -56,6 +56,7 @@ h1 {
   width: 100%;
   height: auto;
   background: #b9a48f;
+  outline-offset: -3px;
   cursor: none;
   touch-action: none;
   user-select: none;
@@ -167,13 +168,10 @@ h1 {
 /* The verdict */
 
 .verdict {
-  position: absolute;
-  inset: auto 0 7%;
   display: grid;
   gap: 0.6rem;
   justify-items: center;
-  width: min(25rem, 92%);
-  margin-inline: auto;
+  margin: 0.8rem auto 0;
   padding: 1.1rem 0.75rem;
   color: #35261b;
   border-radius: 4px;
@@ -187,7 +185,13 @@ h1 {
   ul { display: grid; grid-template-columns: repeat(3, 1fr); width: 100%; margin: 0; padding: 0 }
   li { display: grid; justify-items: center; margin: 0 }
   svg { width: 2.2rem; height: 2.2rem; color: #b9a585; stroke-width: 1.2 }
+  button:not(.primary) { background: #eadcbe }
   .earned svg { color: #a8761f; fill: var(--brass) }
+}
+
+/* A small wall would be hidden by the card, so on an upright phone the card goes below it. */
+@media (min-width: 38rem) {
+  .verdict { position: absolute; inset: auto 0 7%; width: min(25rem, 96%) }
 }
 
 @keyframes arrive {
@@ -197,6 +201,8 @@ h1 {
 /* Help */
 
 .help {
+  background: var(--shelf);
+
   h2 { outline: none }
   li + li { margin-top: 0.35rem }
   dl { display: grid; grid-template-columns: 1fr 1fr; gap: 0 2rem }

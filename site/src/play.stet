@@ -25,6 +25,10 @@ pub fn hang(next_room: Room) {
   @job = hanging.hang(next_room, Random.below(1_000_000))
   @sheets_hung += 1
   pick_up(if @hand.tool == :pin { :thumb } else { @hand.tool })
+
+  // On a phone, the button that was pressed may be a long way below the wall.
+  Window.focus("wall")
+  Window.scroll_into_view("wall")
 }
 
 // Changing tools ends the stroke.

@@ -12,3 +12,10 @@ test "another room has its own paper, blisters and pins" {
   wood = tab.color_at(wall(), pixels(tab, 48), pixels(tab, 93))
   expect paper.g > paper.r + 15 and wood.r > wood.g + 25
 }
+
+test "on a small phone, picking a room brings the wall back into view" {
+  tab = open_game()
+  tab.resize(320, 568)
+  enter(tab, "Attic")
+  expect tab.bounding_box(wall()).y >= 0.0 and tab.is_focused(wall())
+}

@@ -1,7 +1,6 @@
 // The card that says how a sheet turned out. It isn't modal, so the wall can still be admired.
 import icons { Icon }
 import ./play
-import ./rules/rooms { Room }
 
 table praise(stars: Int) -> Str {
   3    => "Flat as a millpond"
@@ -25,20 +24,14 @@ pub view Verdict() {
       <small>"Your best here: {best.stars.with_noun("star", "stars")} in {best.seconds} s"</small>
     }
     <div class="row">
-      <button class.primary={next_room is none} on.click={leave_for(play.room)}>
+      <button class.primary={next_room is none} on.click={play.hang(play.room)}>
         "Hang it again"
       </button>
       if next_room is some(room) {
-        <button class="primary" on.click={leave_for(room)}>"Next: {room.title}"</button>
+        <button class="primary" on.click={play.hang(room)}>"Next: {room.title}"</button>
       }
     </div>
   </section>
-}
-
-// The card is about to go, and would take the focus with it.
-fn leave_for(room: Room) {
-  play.hang(room)
-  Window.focus("wall")
 }
 
 view Marks() {
