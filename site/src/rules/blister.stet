@@ -1,4 +1,5 @@
 // One pocket of air. It travels by peeling the paper on one side, and losing it on the other.
+import math { pi }
 import ./grid { Point, Spot, center_of, side, steps }
 import ./paper { Paper, fully_dry }
 import ./press { Press }
@@ -11,6 +12,10 @@ pub const resting_pressure = 180
 // keeps a blister round.
 const stiffness = 6
 const nearby_steps = steps_within(3)
+
+// A spot is held down a little more for each spot that it lies from the blister's middle. Without
+// that, a large blister would drape itself round a thumb instead of dodging it.
+const plumpness = 3.0
 
 // Lifted paper sticks again once the pressure is this far below what would peel it when wet.
 const slack = 14
@@ -79,7 +84,11 @@ pub fn Blister.advance(edit self, paper: Paper, press: Press?) {
   claim moved_fairly(old self, self, paper)
 
   drag = wet_drag + (dry_drag - wet_drag) * paper.dryness / fully_dry
-  holds = @peelable(paper).map(spot => (@hold_at(spot, paper, press), spot)).sorted()
+  center = @center()
+  holds = @peelable(paper)
+    .map(spot => (paper.paste_at(spot) + @tension_at(spot, center) + weight_at(press, spot), spot))
+    .sorted()
+
   for peeled, (hold, spot) in holds {
     if @pressure() <= hold + drag * peeled { return }
     @spots.add(spot)
@@ -109,11 +118,6 @@ fn Blister.frontier(self) -> Set<Spot> {
   frontier
 }
 
-// All that holds a flat spot to the wall.
-fn Blister.hold_at(self, spot: Spot, paper: Paper, press: Press?) -> Int {
-  paper.paste_at(spot) + @tension_at(spot) + weight_at(press, spot)
-}
-
 // Gives up the spots that the air can't hold open, the most heavily pressed first.
 pub fn Blister.retreat(edit self, paper: Paper, press: Press?) {
   claim @air == old @air
@@ -121,9 +125,9 @@ pub fn Blister.retreat(edit self, paper: Paper, press: Press?) {
 
   var burdens = List<(Int, Spot)>()
   pressure = @pressure()
-  outlet = @outlet(paper)
+  (center, outlet) = (@center(), @outlet(paper))
   for spot in @spots {
-    burden = weight_at(press, spot) + @cling_at(spot, paper, outlet)
+    burden = weight_at(press, spot) + @cling_at(spot, paper, center, outlet)
     if burden > pressure { burdens.push((burden, spot)) }
   }
 
@@ -138,14 +142,16 @@ pub fn Blister.retreat(edit self, paper: Paper, press: Press?) {
 
 // How hard a spot on the rim is drawn back to the wall. Escaping air keeps an opening from
 // sticking.
-fn Blister.cling_at(self, spot: Spot, paper: Paper, outlet: Spot?) -> Int {
+fn Blister.cling_at(self, spot: Spot, paper: Paper, center: Point, outlet: Spot?) -> Int {
   if @surrounds(spot) or paper.is_opening(spot) { return 0 }
-  from_outlet = center_of(spot).distance_to(center_of(outlet else spot))
-  @tension_at(spot) + Int(paper.wet_paste[spot]) - slack + (sag * from_outlet).to_int_clamped()
+  droop = sag * center_of(spot).distance_to(center_of(outlet else spot))
+  @tension_at(spot, center) + Int(paper.wet_paste[spot]) - slack + droop.to_int_clamped()
 }
 
-fn Blister.tension_at(self, spot: Spot) -> Int {
-  stiffness * nearby_steps.count(step => not @spots.has(spot + step))
+fn Blister.tension_at(self, spot: Spot, center: Point) -> Int {
+  flat_nearby = nearby_steps.count(step => not @spots.has(spot + step))
+  overhang = center_of(spot).distance_to(center) - (F64(@spots.size) / pi).sqrt()
+  stiffness * flat_nearby + (plumpness * overhang).to_int_clamped()
 }
 
 fn weight_at(press: Press?, spot: Spot) -> Int { press?.weight_at(spot) else 0 }

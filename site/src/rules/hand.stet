@@ -44,7 +44,7 @@ pub fn Hand.press(self) -> Press? {
 
   across = heading(@facing + pi / 2.0)
   match @tool {
-    :thumb => Press { center: @position, reach: 11.0, across, half_width: 2.0 }
+    :thumb => Press { center: @position, reach: 9.0, across, half_width: 2.0 }
     :scraper => Press { center: @position, reach: 7.0, across, half_width: blade_half_width }
     :pin => none
   }

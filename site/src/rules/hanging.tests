@@ -21,11 +21,15 @@ test "the kitchen's pipe strengthens the paste, apart from a gap" {
   expect paper.paste_at(2065) >= 100 and paper.paste_at(4865) <= 66
 }
 
+fn nearest_edge(paper: Paper, point: Point) -> Point {
+  edges = List.filled_by(spot_count, spot => spot).filter(spot => paper.is_edge(spot))
+  edges.map(center_of).min_by(edge => edge.distance_to(point)) else panic("there's no edge")
+}
+
 // Scrapes the first blister toward its nearest edge, and eases off as the pressure rises.
 fn scrape_with_care(edit job: Job) {
   center = job.sheet.blisters[0].center()
-  edges = List.filled_by(spot_count, spot => spot).filter(spot => job.sheet.paper.is_edge(spot))
-  goal = edges.map(center_of).min_by(edge => edge.distance_to(center)) else panic("there's no edge")
+  goal = nearest_edge(job.sheet.paper, center)
   forward = grid.heading(goal.minus(center).angle())
   radius = (F64(job.sheet.blisters[0].spots.size) / 3.0).sqrt()
   start = center.minus(forward.times(radius + 4.0))
@@ -54,5 +58,28 @@ test "a careful player can earn three stars in every room" {
     if not job.is_over() { scrape_with_care(edit job) }
   }
 
+  expect job.stars() == 3
+}
+
+// Steers the thumb for a fifth of a second, which is about as often as a person can react.
+fn chase_with_thumb(edit job: Job, edit hand: Hand) {
+  center = job.sheet.blisters[0].center()
+  forward = grid.heading(nearest_edge(job.sheet.paper, center).minus(center).angle())
+  radius = (F64(job.sheet.blisters[0].spots.size) / 3.0).sqrt()
+  behind = center.minus(forward.times(radius + 1.0))
+  step = behind.minus(hand.position).times(1.0 / 20.0)
+  hand.is_down = step.length() < 0.5
+
+  var events = List<Event>()
+  for _ in 0..20 {
+    hand.aim_at(hand.position.plus(step))
+    hand.tick()
+    job.tick(hand.press(), edit events)
+  }
+}
+
+test "the first room can be finished cleanly with only a thumb" {
+  var job = hang(:box_room, 0), hand = Hand {}
+  while not job.is_over() { chase_with_thumb(edit job, edit hand) }
   expect job.stars() == 3
 }
