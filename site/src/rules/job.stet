@@ -114,6 +114,9 @@ pub fn Job.danger_from(self, press: Press) -> F64 {
 
 // The harder a blister is forced, the sooner the paper gives.
 fn Job.force(edit self, press: Press, edit events: List<Event>) {
+  claim @creases.size == old @creases.size
+    or any blister in @sheet.blisters { blister.pressure() > safe_pressure }
+
   forced = @tightest_under(press) else return
   excess = forced.pressure() - safe_pressure
   if excess <= 0 { return }

@@ -54,6 +54,8 @@ pub fn Paper.is_opening(self, spot: Spot) -> Bool {
 
 // How much pressure the paste at a spot can stand just now.
 pub fn Paper.paste_at(self, spot: Spot) -> Int {
+  claim result >= @wet_paste[spot]
+
   wet = Int(@wet_paste[spot])
   wet + wet * (dry_strength - 1) * @dryness / fully_dry
 }

@@ -46,6 +46,13 @@ pub fn Sheet.tick(edit self, press: Press?, edit events: List<Event>) {
     air_in(@blisters) == air_in(old @blisters)
   }
 
+  // No air is lost unless a blister is on an opening, or one step from it.
+  claim air_in(@blisters) == air_in(old @blisters) or any blister in old @blisters {
+    any spot: Spot {
+      (blister.spots.has(spot) or is_beside(spot, blister)) and @paper.is_opening(spot)
+    }
+  }
+
   // Paper never comes away where the paste is a match for every blister.
   claim every blister in @blisters {
     every spot in blister.spots {
@@ -114,6 +121,8 @@ fn Sheet.exhale(edit self, edit events: List<Event>) {
   claim lifts_nothing_new(old @blisters, @blisters)
   claim @out_by_edges >= old @out_by_edges and @out_by_pinholes >= old @out_by_pinholes
   claim @out_by_edges == old @out_by_edges or @paper.surfaces.has(:edge)
+  claim air_in(@blisters) == air_in(old @blisters)
+    or any spot: Spot { is_lifted(spot, old @blisters) and @paper.is_opening(spot) }
 
   for index in 0..@blisters.size { @vent(index, edit events) }
   @blisters.retain(blister => blister.air > 0)
