@@ -75,3 +75,19 @@ test "forcing a blister makes the tool glow red" {
   // Both places are on green stripes, just beside the blade.
   expect calm.r < calm.g and forced.r > forced.g + 30
 }
+
+test "a crease stays on the paper after its blister has gone" {
+  set_time_limit(120s)
+  tab = open_game()
+  pick(tab, "Scraper")
+  flat = List.filled_by(30, step => brightness(tab, 52 + step, 36))
+  drag(tab, (10, 38), (70, 38), 4)
+  drag(tab, (34, 38), (98, 38), 24)
+  wait(2s)
+  darkened = List
+    .filled_by(30, step => brightness(tab, 52 + step, 36) < flat[step] - 20)
+    .count(is_darker => is_darker)
+
+  // A blister's shadow would be far wider than this.
+  expect 1 <= darkened <= 3
+}

@@ -91,3 +91,11 @@ test "just putting a thumb on a wet blister does no harm" {
   for _ in 0..100 { job.tick(thumb.press(), edit events) }
   expect job.creases.is_empty()
 }
+
+test "a smooth sheet with a crease and a pinhole earns one star" {
+  var job = new_job()
+  sweep(edit job, 1.5)
+  for center in job.sheet.blisters.map(blister => blister.center()) { expect job.prick(center) }
+  idle(edit job, 3)
+  expect job.stage == :smooth and job.stars() == 1
+}

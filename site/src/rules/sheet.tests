@@ -86,3 +86,13 @@ test "whatever is done, blisters stay on the paper, in one piece and apart" (ste
     }
   }
 }
+
+test "a pinhole stays open for air that's chased to it later" {
+  var sheet = sheet_with([(30.0, 50.0, 4.0)])
+  expect sheet.prick(spot(50, 50))
+  _ = hold(edit sheet, none, 50)
+  expect sheet.trapped_air() == 104
+  _ = sweep(edit sheet, 20, 39)
+  _ = hold(edit sheet, none, 100)
+  expect sheet.out_by_pinholes == 104
+}
