@@ -41,6 +41,8 @@ test "a second finger is ignored until the first one's touch ends" {
   pick(tab, "Pin")
   tab.finger_down(wall(), pixels(tab, 80), pixels(tab, 20))
   tab.finger_down(wall(), pixels(tab, 60), pixels(tab, 20), finger: 2)
+  tab.finger_up(finger: 2)
+  tab.finger_down(wall(), pixels(tab, 50), pixels(tab, 20), finger: 2)
   expect tab.is_visible("Pin 1 left")
   tab.cancel_touch()
   tab.finger_down(wall(), pixels(tab, 60), pixels(tab, 20), finger: 2)
