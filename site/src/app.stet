@@ -1,12 +1,12 @@
 import icons { Icon }
-import ./gauges { Gauges }
 import ./commands
+import ./gauges { Gauges }
 import ./help { Help }
-import ./sounds
-import ./steering
 import ./play
 import ./room_picker { RoomPicker }
 import ./rules/rooms { advice_for }
+import ./sounds
+import ./steering
 import ./toolbox { Toolbox }
 import ./verdict { Verdict }
 import ./wall { Wall }

@@ -32,21 +32,29 @@ pub fn with_grain(take print: List<u8>) -> List<u8> {
 pub fn repaint(edit pixels: [u8], print: [u8], lighting: Lighting) {
   for row in 0..samples_across {
     for column in 0..samples_across {
-      at = row * samples_across + column
-      right = if column + 1 < samples_across { 1 } else { 0 }
-      below = if row + 1 < samples_across { at + samples_across } else { at }
-      changed = lighting.is_changed
-      if changed[at] or changed[at + right] or changed[below] or changed[below + right] {
+      corners = corners_of(column, row)
+      if corners.any(corner => lighting.is_changed[corner]) {
         first_byte = pixels_a_sample * (row * row_bytes + column * 4)
-        glows = lighting.glows
-        for down in 0..pixels_a_sample {
-          share = F64(down) / F64(pixels_a_sample)
-          from = between(glows[at], glows[below], share)
-          to = between(glows[at + right], glows[below + right], share)
-          paint_run(edit pixels, print, first_byte + down * row_bytes, from, to)
-        }
+        paint_square(edit pixels, print, first_byte, corners.map(corner => lighting.glows[corner]))
       }
     }
+  }
+}
+
+// The samples at a square's top left, top right, bottom left and bottom right.
+fn corners_of(column: Int, row: Int) -> [Int; 4] {
+  right = min(column + 1, samples_across - 1)
+  top = row * samples_across
+  bottom = min(row + 1, samples_across - 1) * samples_across
+  [top + column, top + right, bottom + column, bottom + right]
+}
+
+fn paint_square(edit pixels: [u8], print: [u8], first_byte: Int, corners: [Glow]) {
+  for down in 0..pixels_a_sample {
+    share = F64(down) / F64(pixels_a_sample)
+    from = between(corners[0], corners[2], share)
+    to = between(corners[1], corners[3], share)
+    paint_run(edit pixels, print, first_byte + down * row_bytes, from, to)
   }
 }
 

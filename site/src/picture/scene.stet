@@ -1,19 +1,19 @@
 // The picture of one sheet, which is drawn again for each frame.
 import browser
+import ../rules/blister { Blister }
 import ../rules/grid { side }
+import ../rules/hand { Hand }
 import ../rules/job { Job }
 import ../rules/rooms { Room }
+import ../rules/sheet { Event, Sheet }
 import ./decor { decorate }
-import ./pen { Pen }
 import ./lamp { Lighting }
+import ./marks { draw_marks, draw_warning }
+import ./pen { Pen }
 import ./pixels { pixels_across }
 import ./relief { Relief }
-import ./marks { draw_marks, draw_warning }
 import ./sighs { Sighs }
-import ../rules/sheet { Event, Sheet }
-import ../rules/blister { Blister }
 import ./tools { draw_hand }
-import ../rules/hand { Hand }
 
 // The relief takes this many frames to come to rest after the air has.
 const settling_frames = 30
