@@ -88,6 +88,14 @@ h1 {
   .advice { min-height: 3lh }
   h1 { font-size: 2.7rem }
   h1 em { display: block; font-size: 0.62em }
+
+  /* A laptop's window is short, and should still show the buttons at the bottom. */
+  @media (max-height: 45rem) {
+    .game { row-gap: 0.5rem }
+    .advice { min-height: 2lh }
+    h1 { font-size: 2rem }
+    .rooms .swatch { height: 1.1rem }
+  }
 }
 
 /* Tools and rooms */

@@ -25,6 +25,13 @@ test "the whole wall fits in the window, and is square" {
   }
 }
 
+test "a laptop's short window shows every control" {
+  tab = open_game()
+  tab.resize(1280, 640)
+  footer = tab.bounding_box(css("footer"))
+  expect footer.y + footer.height <= 640.0
+}
+
 test "the page survives being used at random" {
   set_time_limit(180s)
   open_game().run_random_steps(25)
