@@ -1,4 +1,4 @@
-import test_tabs { css, wait }
+import test_tabs { BrowserTab, css, wait }
 import ./helpers { open_game, point }
 
 with test_tabs
@@ -42,4 +42,41 @@ test "holding Space down uses only one pin" {
   wait(300ms)
   tab.key_repeat("space")
   expect tab.is_visible("Pin 1 left")
+}
+
+// The page hears that a hidden tab has lost the focus, and never hears what's let go meanwhile.
+fn look_away(tab: BrowserTab) {
+  tab.hide()
+  tab.show()
+}
+
+test "leaving the window ends a stroke, whether Space or the mouse's button was holding it" {
+  set_time_limit(120s)
+  (is_by_key, does_leave, trapped) =
+    each((true, true, "1,104"), (false, true, "1,104"), (true, false, "792"), (false, false, "792"))
+  tab = open_game()
+  tab.press("2")
+  point(tab, 53, 60)
+  tab.focus(helpers.wall())
+  if is_by_key { tab.key_down("space") } else { tab.pointer_down() }
+  if does_leave { look_away(tab) }
+  tab.key_down("right")
+  wait(2s)
+  expect tab.texts(css("#air strong")) == [trapped]
+}
+
+// The hand starts on the small blister, and a second of the up arrow takes it to the big one.
+test "leaving the window lets go of an arrow, and not only the first time" {
+  set_time_limit(120s)
+  (does_leave, drained) = each((true, 160), (false, 632))
+  tab = open_game()
+  look_away(tab)
+  tab.press("3")
+  point(tab, 38, 73)
+  tab.key_down("up")
+  if does_leave { look_away(tab) }
+  wait(1s)
+  tab.press("space")
+  wait(4s)
+  expect tab.texts(css("#air small")) == ["Out by edges 0 · by pinholes {drained}"]
 }
