@@ -1,7 +1,7 @@
 // One pocket of air. It travels by peeling the paper on one side, and losing it on the other.
 import math { pi }
 import ./grid { Point, Spot, center_of, side, steps }
-import ./paper { Paper, fully_dry }
+import ./paper { Paper, fully_dry, is_papered, strength_of }
 import ./press { Press }
 
 // A blister with this many units of air under each spot has the resting pressure.
@@ -31,8 +31,17 @@ pub type Air = Int where it >= 0
 
 pub data Blister { spots: Set<Spot>, air: Air }
 
-// Pressure grows with the square of how tightly the air is packed.
+// Pressure grows with the square of how tightly the air is packed, and is 180 at two units a spot.
+pub spec fn pressure_in(blister: Blister) -> Int {
+  opaque
+
+  spots = max(blister.spots.size, 1)
+  180 * blister.air * blister.air / ((spots * 2) * (spots * 2))
+}
+
 pub fn Blister.pressure(self) -> Int {
+  claim result == pressure_in(self)
+
   room = max(@spots.size, 1) * resting_depth
   resting_pressure * @air * @air / (room * room)
 }
@@ -68,15 +77,17 @@ pub spec fn is_beside(spot: Spot, blister: Blister) -> Bool {
   }
 }
 
-// The blister has kept its air. Each spot that it has gained is paper that lay right beside it, and
-// whose paste was weaker than its pressure.
+// The spot is paper that lies right beside the blister, and its paste is weaker than the pressure.
+pub spec fn can_peel(blister: Blister, spot: Spot, paper: Paper) -> Bool {
+  is_beside(spot, blister)
+    and is_papered(paper.surfaces, spot)
+    and pressure_in(blister) > strength_of(paper, spot)
+}
+
+// The blister has kept its air, and has gained only spots that it could peel.
 pub spec fn moved_fairly(before: Blister, after: Blister, paper: Paper) -> Bool {
-  after.air == before.air and every spot in after.spots {
-    before.spots.has(spot)
-      or (is_beside(spot, before)
-        and paper.covers(spot)
-        and before.pressure() > paper.paste_at(spot))
-  }
+  after.air == before.air
+    and every spot in after.spots { before.spots.has(spot) or can_peel(before, spot, paper) }
 }
 
 // Peels the spots round the blister, weakest first, for as long as its pressure lasts.
@@ -97,9 +108,7 @@ pub fn Blister.advance(edit self, paper: Paper, press: Press?) {
 
 // The spots beside the blister whose paste is weaker than its pressure.
 fn Blister.peelable(self, paper: Paper) -> List<Spot> {
-  claim every spot in result {
-    is_beside(spot, self) and paper.covers(spot) and @pressure() > paper.paste_at(spot)
-  }
+  claim every spot in result { can_peel(self, spot, paper) }
 
   pressure = @pressure()
   @frontier().keys().filter(spot => paper.covers(spot) and pressure > paper.paste_at(spot))

@@ -1,5 +1,5 @@
 // The paper and its paste: everything about a sheet apart from the air beneath it.
-import ./grid { Area, Spot, spot_count, steps }
+import ./grid { Area, Spot, side, spot_count, steps }
 
 // The margin round the sheet keeps every neighbor of a papered spot on the grid.
 pub const outline = Area { left: 5, top: 5, right: 95, bottom: 95 }
@@ -23,6 +23,13 @@ fn Layout.is_bare(self, spot: Spot) -> Bool {
   not @is_wood(spot) and (not outline.has(spot) or @cutouts.any(area => area.has(spot)))
 }
 
+// What a layout says should be at a spot, without telling an edge from the rest of the paper.
+spec fn agrees_with(layout: Layout, spot: Spot, surface: Surface) -> Bool {
+  if any area in layout.woodwork { area.has(spot) } { return surface == :wood }
+  is_hung = outline.has(spot) and every area in layout.cutouts { not area.has(spot) }
+  if is_hung { surface is :paper | :edge } else { surface == :bare }
+}
+
 fn Layout.surface_at(self, spot: Spot) -> Surface {
   if @is_wood(spot) { return :wood }
   if @is_bare(spot) { return :bare }
@@ -35,14 +42,46 @@ pub type Paper {
   pub readonly dryness: Dryness = 0,
   pub readonly pinholes: List<Spot> = [],
 }
+  claim @surfaces.size == spot_count and @wet_paste.size == spot_count
+  claim every spot in 0..spot_count { is_marked_rightly(@surfaces, spot) }
+  claim every hole in @pinholes { is_papered(@surfaces, hole) }
+  // Only the dryness and the pinholes ever change, and neither goes back.
+  claim every method { is_later_state(old self, self) }
+
+pub spec fn is_papered(surfaces: [Surface], spot: Spot) -> Bool {
+  surfaces.get(spot) is some(:paper | :edge)
+}
+
+// Paper is an edge just where there's bare wall above, below or to one side of it.
+spec fn is_marked_rightly(surfaces: [Surface], spot: Spot) -> Bool {
+  ends_here = surfaces.get(spot - 1) == :bare
+    or surfaces.get(spot + 1) == :bare
+    or surfaces.get(spot - side) == :bare
+    or surfaces.get(spot + side) == :bare
+  if is_papered(surfaces, spot) { outline.has(spot) and (surfaces[spot] == :edge) == ends_here }
+}
+
+pub spec fn is_later_state(before: Paper, after: Paper) -> Bool {
+  after.surfaces == before.surfaces
+    and after.wet_paste == before.wet_paste
+    and after.dryness >= before.dryness
+    and after.pinholes.size >= before.pinholes.size
+    and after.pinholes[..before.pinholes.size] == before.pinholes
+}
 
 pub fn Paper.new(layout: Layout, take wet_paste: List<u8>) -> Paper {
   require wet_paste.size == spot_count
+  claim every spot, surface in result.surfaces { agrees_with(layout, spot, surface) }
+  claim result.wet_paste == wet_paste and result.dryness == 0 and result.pinholes.is_empty()
 
   Paper { surfaces: List.filled_by(spot_count, spot => layout.surface_at(spot)), wet_paste }
 }
 
-pub fn Paper.covers(self, spot: Spot) -> Bool { @surfaces[spot] is :paper | :edge }
+pub fn Paper.covers(self, spot: Spot) -> Bool {
+  claim result == is_papered(@surfaces, spot)
+
+  @surfaces[spot] is :paper | :edge
+}
 
 pub fn Paper.is_edge(self, spot: Spot) -> Bool { @surfaces[spot] == :edge }
 
@@ -52,8 +91,18 @@ pub fn Paper.is_opening(self, spot: Spot) -> Bool {
   @is_edge(spot) or @pinholes.has(spot)
 }
 
+// Paste strengthens steadily, from its wet strength to five times that.
+pub spec fn strength_of(paper: Paper, spot: Spot) -> Int {
+  opaque
+
+  require 0 <= spot < spot_count
+
+  paper.wet_paste[spot] * (fully_dry + 4 * paper.dryness) / fully_dry
+}
+
 // How much pressure the paste at a spot can stand just now.
 pub fn Paper.paste_at(self, spot: Spot) -> Int {
+  claim 0 <= spot < spot_count and result == strength_of(self, spot)
   claim result >= @wet_paste[spot]
 
   wet = Int(@wet_paste[spot])
@@ -61,16 +110,24 @@ pub fn Paper.paste_at(self, spot: Spot) -> Int {
 }
 
 // Paste never gets wetter, so a lower figure is ignored.
-pub fn Paper.dry_to(edit self, dryness: Dryness) { @dryness = max(@dryness, dryness) }
+pub fn Paper.dry_to(edit self, dryness: Dryness) {
+  claim @dryness == max(old @dryness, dryness) and @pinholes == old @pinholes
+
+  @dryness = max(@dryness, dryness)
+}
 
 pub proof fn drier_paste_is_never_weaker(wetter: Paper, drier: Paper, spot: Spot) {
   require wetter.wet_paste == drier.wet_paste and wetter.dryness <= drier.dryness
   require 0 <= spot < wetter.wet_paste.size
-  claim wetter.paste_at(spot) <= drier.paste_at(spot)
+  claim strength_of(wetter, spot) <= strength_of(drier, spot)
 }
 
 // Returns false if there's no paper at the spot, or it has a hole already.
 pub fn Paper.prick(edit self, spot: Spot) -> Bool {
+  claim result == (is_papered(@surfaces, spot) and not (old @pinholes).has(spot))
+  claim if result { @pinholes == old @pinholes + [spot] } else { identical(self, old self) }
+  claim @dryness == old @dryness
+
   if not @covers(spot) or @pinholes.has(spot) { return false }
   @pinholes.push(spot)
   true

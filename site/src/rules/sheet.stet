@@ -1,5 +1,5 @@
 // A hung sheet: its paper, the blisters beneath it, and an account of where all the air has gone.
-import ./blister { Blister, is_beside, moved_fairly, resting_pressure }
+import ./blister { Blister, can_peel, is_beside, moved_fairly, resting_pressure }
 import ./grid { Point, Spot, center_of }
 import ./paper { Dryness, Paper }
 import ./press { Press }
@@ -53,13 +53,10 @@ pub fn Sheet.tick(edit self, press: Press?, edit events: List<Event>) {
     }
   }
 
-  // Paper never comes away where the paste is a match for every blister.
+  // Only paper comes away, and never where the paste is a match for every blister beside it.
   claim every blister in @blisters {
     every spot in blister.spots {
-      any before in old @blisters {
-        before.spots.has(spot)
-          or (is_beside(spot, before) and before.pressure() > @paper.paste_at(spot))
-      }
+      any before in old @blisters { before.spots.has(spot) or can_peel(before, spot, @paper) }
     }
   }
 
