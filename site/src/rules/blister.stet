@@ -71,6 +71,13 @@ pub fn Blister.outlet(self, paper: Paper) -> Spot? {
   if mouth.is_empty() { none } else { mouth[mouth.size / 2] }
 }
 
+pub spec fn holds_its_air(blister: Blister) -> Bool { blister.air == 0 or blister.spots.size > 0 }
+
+// The blister is all under paper, and any air that it has is somewhere.
+pub spec fn lies_under(paper: Paper, blister: Blister) -> Bool {
+  holds_its_air(blister) and every spot in blister.spots { is_papered(paper.surfaces, spot) }
+}
+
 pub spec fn is_beside(spot: Spot, blister: Blister) -> Bool {
   any own in blister.spots {
     spot == own - 1 or spot == own + 1 or spot == own - side or spot == own + side
@@ -92,7 +99,7 @@ pub spec fn moved_fairly(before: Blister, after: Blister, paper: Paper) -> Bool 
 
 // Peels the spots round the blister, weakest first, for as long as its pressure lasts.
 pub fn Blister.advance(edit self, paper: Paper, press: Press?) {
-  claim moved_fairly(old self, self, paper)
+  claim moved_fairly(old self, self, paper) and @spots.size >= old @spots.size
 
   drag = wet_drag + (dry_drag - wet_drag) * paper.dryness / fully_dry
   center = @center()
@@ -131,6 +138,7 @@ fn Blister.frontier(self) -> Set<Spot> {
 pub fn Blister.retreat(edit self, paper: Paper, press: Press?) {
   claim @air == old @air
   claim every spot in @spots { (old @spots).has(spot) }
+  claim @spots.size > 0 or old @spots.size == 0
 
   var burdens = List<(Int, Spot)>()
   pressure = @pressure()
@@ -179,6 +187,8 @@ fn steps_within(radius: Int) -> List<Int> {
 
 // A round blister at its resting pressure, or as much of one as there's paper for.
 pub fn round_blister(center: Point, radius: F64, paper: Paper) -> Blister {
+  claim lies_under(paper, result)
+
   var spots = Set<Spot>()
   for spot in 0..grid.spot_count {
     if paper.covers(spot) and center_of(spot).distance_to(center) <= radius { spots.add(spot) }

@@ -1,5 +1,5 @@
 // Blisters divide when they're pinched in two, and join when they touch.
-import ./blister { Blister }
+import ./blister { Blister, holds_its_air }
 import ./grid { Spot, steps }
 
 // A piece with fewer spots than this empties into the rest as it's pinched off.
@@ -17,6 +17,8 @@ pub fn split(take blister: Blister) -> List<Blister> {
   claim every part in result {
     every spot in part.spots { blister.spots.has(spot) }
   }
+
+  claim every part in result { part.spots.size > 0 or blister.spots.size == 0 }
 
   var pieces = pieces_of(blister.spots)
   pieces.sort_by(piece => piece.size)
@@ -37,7 +39,7 @@ pub fn split(take blister: Blister) -> List<Blister> {
 
 fn pieces_of(spots: Set<Spot>) -> List<Set<Spot>> {
   claim every piece in result {
-    every spot in piece { spots.has(spot) }
+    piece.size > 0 and every spot in piece { spots.has(spot) }
   }
 
   var pieces = List<Set<Spot>>()
@@ -49,7 +51,7 @@ fn pieces_of(spots: Set<Spot>) -> List<Set<Spot>> {
 }
 
 fn piece_around(start: Spot, spots: Set<Spot>) -> Set<Spot> {
-  claim every spot in result { spot == start or spots.has(spot) }
+  claim result.has(start) and every spot in result { spot == start or spots.has(spot) }
 
   var piece = Set.of([start])
   var waiting: List<Spot> = [start]
@@ -67,6 +69,10 @@ pub fn merge_into(edit blisters: List<Blister>, take arrival: Blister) -> Bool {
   claim air_in(blisters) == air_in(old blisters) + arrival.air
   claim every blister in blisters {
     every spot in blister.spots { arrival.spots.has(spot) or is_lifted(spot, old blisters) }
+  }
+
+  claim if holds_its_air(arrival) and every blister in old blisters { holds_its_air(blister) } {
+    every blister in blisters { holds_its_air(blister) }
   }
 
   var joined = arrival, has_met = false

@@ -1,5 +1,5 @@
 // A hung sheet: its paper, the blisters beneath it, and an account of where all the air has gone.
-import ./blister { Blister, can_peel, is_beside, moved_fairly, resting_pressure }
+import ./blister { Blister, can_peel, is_beside, lies_under, moved_fairly, resting_pressure }
 import ./grid { Point, Spot, center_of }
 import ./paper { Dryness, Paper }
 import ./press { Press }
@@ -25,8 +25,12 @@ pub type Sheet {
   // Every unit that was trapped is still in a blister, or has been counted out.
   claim air_in(@blisters) + @out_by_edges + @out_by_pinholes == @air_at_first
   claim if @paper.pinholes.is_empty() { @out_by_pinholes == 0 }
+  // There's never air under woodwork or on bare wall.
+  claim every blister in @blisters { lies_under(@paper, blister) }
 
 pub fn Sheet.new(take paper: Paper, take blisters: List<Blister>) -> Sheet {
+  proved require every blister in blisters { lies_under(paper, blister) }
+
   Sheet { paper, air_at_first: blisters.sum(blister => blister.air), blisters }
 }
 
