@@ -3,6 +3,7 @@ import ./blister { Blister }
 import ./grid { Point, spot_at }
 import ./paper { fully_dry }
 import ./press { Press }
+import ./regroup { are_all_apart }
 import ./sheet { Event, Sheet }
 
 pub const ticks_a_second = 100
@@ -31,10 +32,13 @@ pub type Job {
 }
   claim @sheet.paper.pinholes.size <= @pins
   claim if @stage == :smooth { @sheet.blisters.is_empty() }
+  // Blisters that meet become one at once.
+  claim are_all_apart(@sheet.blisters)
 
 // Without `drying_seconds`, the paste stays wet.
 pub fn Job.new(take sheet: Sheet, pins: Size, drying_seconds: Int?) -> Job {
   require sheet.paper.pinholes.is_empty()
+  proved require are_all_apart(sheet.blisters)
 
   Job { sheet, pins, drying_seconds }
 }

@@ -1,5 +1,5 @@
 // Blisters divide when they're pinched in two, and join when they touch.
-import ./blister { Blister, holds_its_air }
+import ./blister { Blister, holds_its_air, is_beside }
 import ./grid { Spot, steps }
 
 // A piece with fewer spots than this empties into the rest as it's pinched off.
@@ -9,6 +9,19 @@ pub spec fn air_in(blisters: [Blister]) -> Int { blisters.sum(blister => blister
 
 pub spec fn is_lifted(spot: Spot, blisters: [Blister]) -> Bool {
   any blister in blisters { blister.spots.has(spot) }
+}
+
+// They overlap, or one has a spot that's above, below or to one side of a spot of the other.
+pub spec fn are_touching(a: Blister, b: Blister) -> Bool {
+  opaque
+
+  any spot in a.spots { b.spots.has(spot) or is_beside(spot, b) }
+}
+
+pub spec fn are_all_apart(blisters: [Blister]) -> Bool {
+  every later in 0..blisters.size {
+    every earlier in 0..later { not are_touching(blisters[later], blisters[earlier]) }
+  }
 }
 
 // Gives each separate piece of a blister its share of the air, in whole units.
@@ -75,8 +88,19 @@ pub fn merge_into(edit blisters: List<Blister>, take arrival: Blister) -> Bool {
     every blister in blisters { holds_its_air(blister) }
   }
 
+  claim if are_all_apart(old blisters) { are_all_apart(blisters) }
+  claim result == any other in old blisters { are_touching(arrival, other) }
+  claim if not result { identical(blisters, old blisters + [arrival]) }
+
+  spec newcomer = arrival
   var joined = arrival, has_met = false
   while blisters.find_where(other => touches(joined, other)) is some(index) {
+    invariant if are_all_apart(old blisters) { are_all_apart(blisters) }
+    invariant has_met or (identical(joined, newcomer) and identical(blisters, old blisters))
+    invariant if has_met {
+      any other in old blisters { are_touching(newcomer, other) }
+    }
+
     other = blisters.remove(index)
     joined.spots.add_all(other.spots)
     joined.air += other.air
@@ -88,5 +112,7 @@ pub fn merge_into(edit blisters: List<Blister>, take arrival: Blister) -> Bool {
 }
 
 fn touches(a: Blister, b: Blister) -> Bool {
+  claim result == are_touching(a, b)
+
   a.spots.any(spot => b.spots.has(spot) or b.borders(spot))
 }

@@ -22,6 +22,21 @@ test "blisters with a line of paste between them stay apart" {
   expect blisters.map(blister => blister.air) == [7, 11]
 }
 
+test "blisters join along any side, but not at a corner" {
+  for (other, does_join) in [
+    (strip(10, 20, top: 47), true),
+    (strip(10, 20, top: 53), true),
+    (strip(5, 10), true),
+    (strip(20, 25), true),
+    (strip(10, 20, top: 54), false),
+    (strip(20, 25, top: 53), false),
+  ] {
+    var blisters: List<Blister> = [Blister { spots: strip(10, 20), air: 7 }]
+    expect merge_into(edit blisters, Blister { spots: other, air: 11 }) == does_join
+    expect blisters.map(blister => blister.air) == if does_join { [18] } else { [7, 11] }
+  }
+}
+
 test "a blister that bridges two others joins all three" {
   var blisters: List<Blister> = [
     Blister { spots: strip(10, 20), air: 7 },

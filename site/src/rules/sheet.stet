@@ -3,7 +3,7 @@ import ./blister { Blister, can_peel, is_beside, lies_under, moved_fairly, resti
 import ./grid { Point, Spot, center_of }
 import ./paper { Dryness, Paper }
 import ./press { Press }
-import ./regroup { air_in, is_lifted }
+import ./regroup { air_in, are_all_apart, is_lifted }
 
 // How many units can leave a blister in one tick. Squeezing drives more out of an edge.
 const edge_flow = 4
@@ -44,6 +44,7 @@ pub fn Sheet.prick(edit self, spot: Spot) -> Bool { @paper.prick(spot) }
 pub fn Sheet.tick(edit self, press: Press?, edit events: List<Event>) {
   claim identical(@paper, old @paper) and @air_at_first == old @air_at_first
   claim air_in(@blisters) <= air_in(old @blisters)
+  claim are_all_apart(@blisters)
 
   // However hard it's pressed, a sheet that has no way out loses nothing.
   claim if @paper.pinholes.is_empty() and not @paper.surfaces.has(:edge) {
@@ -108,6 +109,7 @@ fn Sheet.divide(edit self, edit events: List<Event>) {
 
 fn Sheet.join(edit self, edit events: List<Event>) {
   claim only_blisters_differ(old self, self) and lifts_nothing_new(old @blisters, @blisters)
+  claim are_all_apart(@blisters)
 
   var joined = List<Blister>()
   for blister in @blisters {
@@ -120,6 +122,7 @@ fn Sheet.join(edit self, edit events: List<Event>) {
 fn Sheet.exhale(edit self, edit events: List<Event>) {
   claim identical(@paper, old @paper) and @air_at_first == old @air_at_first
   claim lifts_nothing_new(old @blisters, @blisters)
+  claim if are_all_apart(old @blisters) { are_all_apart(@blisters) }
   claim @out_by_edges >= old @out_by_edges and @out_by_pinholes >= old @out_by_pinholes
   claim @out_by_edges == old @out_by_edges or @paper.surfaces.has(:edge)
   claim air_in(@blisters) == air_in(old @blisters)
