@@ -1,7 +1,7 @@
 // One pocket of air. It travels by peeling the paper on one side, and losing it on the other.
 import math { pi }
 import ./grid { Point, Spot, center_of, side, steps }
-import ./paper { Paper, fully_dry, is_papered, strength_of }
+import ./paper { Paper, fully_dry, is_papered, is_way_out, strength_of }
 import ./press { Press }
 
 // A blister with this many units of air under each spot has the resting pressure.
@@ -62,9 +62,9 @@ fn Blister.surrounds(self, spot: Spot) -> Bool { steps.all(step => @spots.has(sp
 
 // The opening that the blister is leaking from, if it has reached one.
 pub fn Blister.outlet(self, paper: Paper) -> Spot? {
-  claim if result is some(spot) { @spots.has(spot) and paper.is_opening(spot) }
+  claim if result is some(spot) { @spots.has(spot) and is_way_out(paper, spot) }
   claim if result is none {
-    every spot in @spots { not paper.is_opening(spot) }
+    every spot in @spots { not is_way_out(paper, spot) }
   }
 
   mouth = @spots.keys().filter(spot => paper.is_opening(spot)).sorted()
@@ -86,15 +86,21 @@ pub spec fn is_beside(spot: Spot, blister: Blister) -> Bool {
 
 // The spot is paper that lies right beside the blister, and its paste is weaker than the pressure.
 pub spec fn can_peel(blister: Blister, spot: Spot, paper: Paper) -> Bool {
+  opaque
+
   is_beside(spot, blister)
     and is_papered(paper.surfaces, spot)
     and pressure_in(blister) > strength_of(paper, spot)
 }
 
+// The blister is at the spot already, or could be by the end of a tick.
+pub spec fn can_reach(blister: Blister, spot: Spot, paper: Paper) -> Bool {
+  blister.spots.has(spot) or can_peel(blister, spot, paper)
+}
+
 // The blister has kept its air, and has gained only spots that it could peel.
 pub spec fn moved_fairly(before: Blister, after: Blister, paper: Paper) -> Bool {
-  after.air == before.air
-    and every spot in after.spots { before.spots.has(spot) or can_peel(before, spot, paper) }
+  after.air == before.air and every spot in after.spots { can_reach(before, spot, paper) }
 }
 
 // Peels the spots round the blister, weakest first, for as long as its pressure lasts.

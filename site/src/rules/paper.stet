@@ -85,8 +85,12 @@ pub fn Paper.covers(self, spot: Spot) -> Bool {
 
 pub fn Paper.is_edge(self, spot: Spot) -> Bool { @surfaces[spot] == :edge }
 
+pub spec fn is_way_out(paper: Paper, spot: Spot) -> Bool {
+  paper.surfaces.get(spot) == :edge or paper.pinholes.has(spot)
+}
+
 pub fn Paper.is_opening(self, spot: Spot) -> Bool {
-  claim result == (@surfaces[spot] == :edge or @pinholes.has(spot))
+  claim result == is_way_out(self, spot)
 
   @is_edge(spot) or @pinholes.has(spot)
 }

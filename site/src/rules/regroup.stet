@@ -1,6 +1,7 @@
 // Blisters divide when they're pinched in two, and join when they touch.
 import ./blister { Blister, holds_its_air, is_beside }
 import ./grid { Spot, steps }
+import ./regions { Region, air_within, are_clear_of_border, is_clear_of_border, share_of }
 
 // A piece with fewer spots than this empties into the rest as it's pinched off.
 const smallest_piece = 9
@@ -32,6 +33,14 @@ pub fn split(take blister: Blister) -> List<Blister> {
   }
 
   claim every part in result { part.spots.size > 0 or blister.spots.size == 0 }
+  claim every region: Region {
+    if is_clear_of_border(region, blister) {
+      are_clear_of_border(region, result)
+        and air_within(region, result) == share_of(region, blister)
+    }
+  } by {
+    regions.parts_share_alike(region, blister, result)
+  }
 
   var pieces = pieces_of(blister.spots)
   pieces.sort_by(piece => piece.size)
@@ -92,6 +101,14 @@ pub fn merge_into(edit blisters: List<Blister>, take arrival: Blister) -> Bool {
   claim result == any other in old blisters { are_touching(arrival, other) }
   claim if not result { identical(blisters, old blisters + [arrival]) }
 
+  claim every region: Region {
+    if are_clear_of_border(region, old blisters) and is_clear_of_border(region, arrival) {
+      are_clear_of_border(region, blisters)
+        and air_within(region, blisters)
+          == air_within(region, old blisters) + share_of(region, arrival)
+    }
+  }
+
   spec newcomer = arrival
   var joined = arrival, has_met = false
   while blisters.find_where(other => touches(joined, other)) is some(index) {
@@ -99,6 +116,15 @@ pub fn merge_into(edit blisters: List<Blister>, take arrival: Blister) -> Bool {
     invariant has_met or (identical(joined, newcomer) and identical(blisters, old blisters))
     invariant if has_met {
       any other in old blisters { are_touching(newcomer, other) }
+    }
+
+    invariant every region: Region {
+      if are_clear_of_border(region, old blisters) and is_clear_of_border(region, newcomer) {
+        are_clear_of_border(region, blisters)
+          and is_clear_of_border(region, joined)
+          and air_within(region, blisters) + share_of(region, joined)
+            == air_within(region, old blisters) + share_of(region, newcomer)
+      }
     }
 
     other = blisters.remove(index)

@@ -1,8 +1,12 @@
 // A hung sheet: its paper, the blisters beneath it, and an account of where all the air has gone.
-import ./blister { Blister, can_peel, is_beside, lies_under, moved_fairly, resting_pressure }
+import ./blister { Blister, can_reach, lies_under, moved_fairly, resting_pressure }
 import ./grid { Point, Spot, center_of }
-import ./paper { Dryness, Paper }
+import ./paper { Dryness, Paper, is_way_out }
 import ./press { Press }
+import ./regions {
+  Region, air_stayed_local, air_within, are_clear_of_border, has_only_leaked, regrouped_locally,
+  vented_locally,
+}
 import ./regroup { air_in, are_all_apart, is_lifted }
 
 // How many units can leave a blister in one tick. Squeezing drives more out of an edge.
@@ -51,24 +55,36 @@ pub fn Sheet.tick(edit self, press: Press?, edit events: List<Event>) {
     air_in(@blisters) == air_in(old @blisters)
   }
 
-  // No air is lost unless a blister is on an opening, or one step from it.
+  // No air is lost unless a blister is on an opening, or can peel one.
   claim air_in(@blisters) == air_in(old @blisters) or any blister in old @blisters {
     any spot: Spot {
-      (blister.spots.has(spot) or is_beside(spot, blister)) and @paper.is_opening(spot)
+      can_reach(blister, spot, @paper) and is_way_out(@paper, spot)
     }
   }
+
+  claim air_stayed_local(old @blisters, @blisters, @paper)
 
   // Only paper comes away, and never where the paste is a match for every blister beside it.
   claim every blister in @blisters {
     every spot in blister.spots {
-      any before in old @blisters { before.spots.has(spot) or can_peel(before, spot, @paper) }
+      any before in old @blisters { can_reach(before, spot, @paper) }
     }
   }
 
   @shift(press)
+  spec moved = @blisters
   @divide(edit events)
   @join(edit events)
+  spec joined = @blisters
+  prove regrouped_locally(moved, joined)
+  prove every blister in joined {
+    every spot in blister.spots {
+      any before in old @blisters { can_reach(before, spot, @paper) }
+    }
+  }
+
   @exhale(edit events)
+  proof regions.local_stages_make_a_local_tick(old @blisters, moved, joined, @blisters, @paper)
 }
 
 spec fn only_blisters_differ(before: Sheet, after: Sheet) -> Bool {
@@ -96,9 +112,17 @@ fn Sheet.shift(edit self, press: Press?) {
 
 fn Sheet.divide(edit self, edit events: List<Event>) {
   claim only_blisters_differ(old self, self) and lifts_nothing_new(old @blisters, @blisters)
+  claim regrouped_locally(old @blisters, @blisters)
 
   var divided = List<Blister>()
-  for blister in @blisters {
+  for done, blister in @blisters {
+    invariant every region: Region {
+      if are_clear_of_border(region, @blisters) {
+        are_clear_of_border(region, divided)
+          and air_within(region, divided) == air_within(region, @blisters[..done])
+      }
+    }
+
     parts = regroup.split(blister)
     if parts.size > 1 { events.push(:split) }
     divided.append(parts)
@@ -110,6 +134,7 @@ fn Sheet.divide(edit self, edit events: List<Event>) {
 fn Sheet.join(edit self, edit events: List<Event>) {
   claim only_blisters_differ(old self, self) and lifts_nothing_new(old @blisters, @blisters)
   claim are_all_apart(@blisters)
+  claim regrouped_locally(old @blisters, @blisters)
 
   var joined = List<Blister>()
   for blister in @blisters {
@@ -126,9 +151,17 @@ fn Sheet.exhale(edit self, edit events: List<Event>) {
   claim @out_by_edges >= old @out_by_edges and @out_by_pinholes >= old @out_by_pinholes
   claim @out_by_edges == old @out_by_edges or @paper.surfaces.has(:edge)
   claim air_in(@blisters) == air_in(old @blisters)
-    or any spot: Spot { is_lifted(spot, old @blisters) and @paper.is_opening(spot) }
+    or any spot: Spot { is_lifted(spot, old @blisters) and is_way_out(@paper, spot) }
+  claim vented_locally(old @blisters, @blisters, @paper)
 
-  for index in 0..@blisters.size { @vent(index, edit events) }
+  for index in 0..@blisters.size {
+    invariant @blisters.size == old @blisters.size
+    invariant every at, before in old @blisters { has_only_leaked(before, @blisters[at], @paper) }
+
+    @vent(index, edit events)
+  }
+
+  proof regions.leaks_are_local(old @blisters, @blisters, @paper)
   @blisters.retain(blister => blister.air > 0)
 }
 
@@ -143,12 +176,13 @@ fn Sheet.vent(edit self, index: Int, edit events: List<Event>) {
     any spot in spots { @paper.pinholes.has(spot) }
   }
 
+  claim has_only_leaked((old @blisters)[index], @blisters[index], @paper)
   claim every other, before in old @blisters {
     other == index or identical(@blisters[other], before)
   }
 
   // A blister that has reached an opening does lose air.
-  claim if any spot in spots { @paper.is_opening(spot) } {
+  claim if any spot in spots { is_way_out(@paper, spot) } {
     @blisters[index].air < (old @blisters)[index].air or @blisters[index].air == 0
   }
 
