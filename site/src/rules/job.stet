@@ -4,7 +4,7 @@ import ./grid { Point, spot_at }
 import ./paper { fully_dry }
 import ./press { Press }
 import ./regroup { are_all_apart }
-import ./sheet { Event, Sheet }
+import ./sheet { Event, Sheet, is_fair_step }
 
 pub const ticks_a_second = 100
 
@@ -34,6 +34,8 @@ pub type Job {
   claim if @stage == :smooth { @sheet.blisters.is_empty() }
   // Blisters that meet become one at once.
   claim are_all_apart(@sheet.blisters)
+  // These are all that the page can call, so the rules of the air hold for the whole game.
+  claim every pub method { is_fair_step(old @sheet, @sheet) and @pins == old @pins }
 
 // Without `drying_seconds`, the paste stays wet.
 pub fn Job.new(take sheet: Sheet, pins: Size, drying_seconds: Int?) -> Job {
@@ -81,7 +83,7 @@ pub fn Job.tick(edit self, press: Press?, edit events: List<Event>) {
   claim @creases.size >= old @creases.size
   claim every index, crease in old @creases { identical(@creases[index], crease) }
   claim if press is none { @creases.size == old @creases.size }
-  claim @sheet.paper.dryness >= old @sheet.paper.dryness
+  claim @sheet.paper.pinholes == old @sheet.paper.pinholes
   claim if old @is_over() { identical(self, old self) }
 
   if @stage == :waiting and press is not none { @stage = :working }

@@ -90,6 +90,11 @@ pub spec fn vented_locally(before: [Blister], after: [Blister], paper: Paper) ->
 
 // The rest of this file is proof, and changes the meaning of no claim.
 
+pub proof fn still_air_stays_local(blisters: [Blister], paper: Paper) {
+  about air_stayed_local
+  claim air_stayed_local(blisters, blisters, paper)
+}
+
 pub proof fn parts_share_alike(region: Region, whole: Blister, parts: [Blister]) {
   require is_clear_of_border(region, whole) and air_in(parts) == whole.air
   require every part in parts {

@@ -1,7 +1,7 @@
 // A hung sheet: its paper, the blisters beneath it, and an account of where all the air has gone.
 import ./blister { Blister, can_reach, lies_under, moved_fairly, resting_pressure }
 import ./grid { Point, Spot, center_of }
-import ./paper { Dryness, Paper, is_way_out }
+import ./paper { Dryness, Paper, is_later_state, is_way_out }
 import ./press { Press }
 import ./regions {
   Region, air_stayed_local, air_within, are_clear_of_border, has_only_leaked, regrouped_locally,
@@ -31,18 +31,70 @@ pub type Sheet {
   claim if @paper.pinholes.is_empty() { @out_by_pinholes == 0 }
   // There's never air under woodwork or on bare wall.
   claim every blister in @blisters { lies_under(@paper, blister) }
+  claim every pub method { is_fair_step(old self, self) }
+
+// The rules for all that can happen to a sheet in one call. The paste is judged as the call leaves
+// it, which is when it's strongest.
+pub spec fn is_fair_step(before: Sheet, after: Sheet) -> Bool {
+  after.air_at_first == before.air_at_first
+    and is_later_state(before.paper, after.paper)
+    and lifted_fairly(before.blisters, after.blisters, after.paper)
+    and air_stayed_local(before.blisters, after.blisters, after.paper)
+    and after.out_by_edges >= before.out_by_edges
+    and after.out_by_pinholes >= before.out_by_pinholes
+    and (after.out_by_edges == before.out_by_edges or can_reach_edge(before.blisters, after.paper))
+    and (after.out_by_pinholes == before.out_by_pinholes
+      or can_reach_pinhole(before.blisters, after.paper))
+}
+
+// Only paper comes away, and never where the paste is a match for every blister beside it.
+spec fn lifted_fairly(before: [Blister], after: [Blister], paper: Paper) -> Bool {
+  every blister in after {
+    every spot in blister.spots {
+      any origin in before { can_reach(origin, spot, paper) }
+    }
+  }
+}
+
+spec fn can_reach_edge(blisters: [Blister], paper: Paper) -> Bool {
+  any blister in blisters {
+    any spot: Spot {
+      can_reach(blister, spot, paper) and paper.surfaces.get(spot) == :edge
+    }
+  }
+}
+
+spec fn can_reach_pinhole(blisters: [Blister], paper: Paper) -> Bool {
+  any blister in blisters {
+    any hole in paper.pinholes { can_reach(blister, hole, paper) }
+  }
+}
 
 pub fn Sheet.new(take paper: Paper, take blisters: List<Blister>) -> Sheet {
   proved require every blister in blisters { lies_under(paper, blister) }
+  claim identical(result.paper, paper) and identical(result.blisters, blisters)
+  claim result.air_at_first == air_in(blisters) and result.out_by_edges == 0
 
   Sheet { paper, air_at_first: blisters.sum(blister => blister.air), blisters }
 }
 
-pub fn Sheet.trapped_air(self) -> Int { @blisters.sum(blister => blister.air) }
+pub fn Sheet.trapped_air(self) -> Int {
+  claim result == @air_at_first - @out_by_edges - @out_by_pinholes
 
-pub fn Sheet.dry_to(edit self, dryness: Dryness) { @paper.dry_to(dryness) }
+  @blisters.sum(blister => blister.air)
+}
 
-pub fn Sheet.prick(edit self, spot: Spot) -> Bool { @paper.prick(spot) }
+pub fn Sheet.dry_to(edit self, dryness: Dryness) {
+  claim identical(@blisters, old @blisters) and @paper.pinholes == old @paper.pinholes
+
+  @paper.dry_to(dryness)
+}
+
+pub fn Sheet.prick(edit self, spot: Spot) -> Bool {
+  claim identical(@blisters, old @blisters)
+
+  @paper.prick(spot)
+}
 
 // Moves the air on by one tick.
 pub fn Sheet.tick(edit self, press: Press?, edit events: List<Event>) {
@@ -55,34 +107,13 @@ pub fn Sheet.tick(edit self, press: Press?, edit events: List<Event>) {
     air_in(@blisters) == air_in(old @blisters)
   }
 
-  // No air is lost unless a blister is on an opening, or can peel one.
-  claim air_in(@blisters) == air_in(old @blisters) or any blister in old @blisters {
-    any spot: Spot {
-      can_reach(blister, spot, @paper) and is_way_out(@paper, spot)
-    }
-  }
-
-  claim air_stayed_local(old @blisters, @blisters, @paper)
-
-  // Only paper comes away, and never where the paste is a match for every blister beside it.
-  claim every blister in @blisters {
-    every spot in blister.spots {
-      any before in old @blisters { can_reach(before, spot, @paper) }
-    }
-  }
-
   @shift(press)
   spec moved = @blisters
   @divide(edit events)
   @join(edit events)
   spec joined = @blisters
   prove regrouped_locally(moved, joined)
-  prove every blister in joined {
-    every spot in blister.spots {
-      any before in old @blisters { can_reach(before, spot, @paper) }
-    }
-  }
-
+  prove lifted_fairly(old @blisters, joined, @paper)
   @exhale(edit events)
   proof regions.local_stages_make_a_local_tick(old @blisters, moved, joined, @blisters, @paper)
 }
@@ -149,9 +180,12 @@ fn Sheet.exhale(edit self, edit events: List<Event>) {
   claim lifts_nothing_new(old @blisters, @blisters)
   claim if are_all_apart(old @blisters) { are_all_apart(@blisters) }
   claim @out_by_edges >= old @out_by_edges and @out_by_pinholes >= old @out_by_pinholes
-  claim @out_by_edges == old @out_by_edges or @paper.surfaces.has(:edge)
-  claim air_in(@blisters) == air_in(old @blisters)
-    or any spot: Spot { is_lifted(spot, old @blisters) and is_way_out(@paper, spot) }
+  claim @out_by_edges == old @out_by_edges or any spot: Spot {
+    is_lifted(spot, old @blisters) and @paper.surfaces.get(spot) == :edge
+  }
+
+  claim @out_by_pinholes == old @out_by_pinholes
+    or any hole in @paper.pinholes { is_lifted(hole, old @blisters) }
   claim vented_locally(old @blisters, @blisters, @paper)
 
   for index in 0..@blisters.size {
