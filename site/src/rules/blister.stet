@@ -54,7 +54,15 @@ pub fn Blister.center(self) -> Point {
 
 pub fn Blister.borders(self, spot: Spot) -> Bool { steps.any(step => @spots.has(spot + step)) }
 
+pub spec fn is_pressed_by(press: Press, blister: Blister) -> Bool {
+  opaque
+
+  any spot in blister.spots { press.weight_at(spot) > 0 }
+}
+
 pub fn Blister.is_under(self, press: Press) -> Bool {
+  claim result == is_pressed_by(press, self)
+
   @spots.any(spot => press.weight_at(spot) > 0)
 }
 

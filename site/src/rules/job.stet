@@ -1,5 +1,5 @@
 // One go at smoothing a sheet: the drying paste, the pins, the creases and how it all turns out.
-import ./blister { Blister }
+import ./blister { Blister, is_pressed_by, pressure_in }
 import ./grid { Point, spot_at }
 import ./paper { fully_dry }
 import ./press { Press }
@@ -36,6 +36,10 @@ pub type Job {
   claim are_all_apart(@sheet.blisters)
   // These are all that the page can call, so the rules of the air hold for the whole game.
   claim every pub method { is_fair_step(old @sheet, @sheet) and @pins == old @pins }
+  claim every pub method except [tick] {
+    identical(@creases, old @creases) and @strain == old @strain
+  }
+  claim 0 <= @strain < breaking_strain
 
 // Without `drying_seconds`, the paste stays wet.
 pub fn Job.new(take sheet: Sheet, pins: Size, drying_seconds: Int?) -> Job {
@@ -71,20 +75,57 @@ pub fn Job.stars(self) -> Int {
 
 // Returns false if no hole was made, and then no pin is used up.
 pub fn Job.prick(edit self, at: Point) -> Bool {
-  claim identical(@creases, old @creases)
-
   if @is_over() or @pins_left() == 0 or not @sheet.prick(spot_at(at)) { return false }
   @stage = :working
   true
 }
 
+spec fn is_forced(blister: Blister, press: Press?) -> Bool {
+  press is some(tool) and is_pressed_by(tool, blister) and pressure_in(blister) > safe_pressure
+}
+
+spec fn is_forcing(press: Press?, blisters: [Blister]) -> Bool {
+  any blister in blisters { is_forced(blister, press) }
+}
+
+// A crease is permanent. There's at most one more, at the middle of a blister that's being forced.
+spec fn creased_fairly(
+  before: [Crease],
+  after: [Crease],
+  press: Press?,
+  blisters: [Blister],
+) -> Bool {
+  identical(after, before)
+    or (after.size == before.size + 1
+      and identical(after[..before.size], before)
+      and any blister in blisters {
+        is_forced(blister, press) and identical(after[before.size].center, blister.center())
+      })
+}
+
+// A blister that's being forced has a crease at its middle, or near enough to have some give.
+spec fn has_given_way(creases: [Crease], press: Press?, blisters: [Blister]) -> Bool {
+  any blister in blisters {
+    is_forced(blister, press) and any crease in creases {
+      identical(crease.center, blister.center())
+        or crease.center.distance_to(blister.center()) < crease_spacing
+    }
+  }
+}
+
 pub fn Job.tick(edit self, press: Press?, edit events: List<Event>) {
-  // A crease is permanent, and only pressing makes one.
-  claim @creases.size >= old @creases.size
-  claim every index, crease in old @creases { identical(@creases[index], crease) }
-  claim if press is none { @creases.size == old @creases.size }
+  claim creased_fairly(old @creases, @creases, press, @sheet.blisters)
   claim @sheet.paper.pinholes == old @sheet.paper.pinholes
   claim if old @is_over() { identical(self, old self) }
+
+  // Forcing adds to the strain until the paper gives, and anything less lets it ease.
+  claim if @ticks > old @ticks and is_forcing(press, @sheet.blisters) {
+    @strain > old @strain or has_given_way(@creases, press, @sheet.blisters)
+  }
+
+  claim if @ticks > old @ticks and not is_forcing(press, @sheet.blisters) {
+    @strain == max(0, old @strain - 1)
+  }
 
   if @stage == :waiting and press is not none { @stage = :working }
   if @stage != :working { return }
@@ -107,6 +148,16 @@ pub fn Job.tick(edit self, press: Press?, edit events: List<Event>) {
 
 // Of the blisters that the tool is touching, the one with the highest pressure.
 pub fn Job.tightest_under(self, press: Press) -> read Blister? {
+  claim if result is some(found) {
+    is_pressed_by(press, found) and any blister in @sheet.blisters { identical(blister, found) }
+  }
+
+  claim every blister in @sheet.blisters {
+    if is_pressed_by(press, blister) {
+      result is some(found) and pressure_in(found) >= pressure_in(blister)
+    }
+  }
+
   tightest = try @sheet.blisters.max_by(blister => (blister.is_under(press), blister.pressure()))
   if tightest.is_under(press) { tightest } else { none }
 }
@@ -120,8 +171,13 @@ pub fn Job.danger_from(self, press: Press) -> F64 {
 
 // The harder a blister is forced, the sooner the paper gives.
 fn Job.force(edit self, press: Press, edit events: List<Event>) {
-  claim @creases.size == old @creases.size
-    or any blister in @sheet.blisters { blister.pressure() > safe_pressure }
+  claim creased_fairly(old @creases, @creases, press, @sheet.blisters)
+  claim identical(self, Job { ..old self, creases: @creases, strain: @strain })
+  claim if is_forcing(press, @sheet.blisters) {
+    @strain >= old @strain + 2 or has_given_way(@creases, press, @sheet.blisters)
+  } else {
+    @strain == old @strain
+  }
 
   forced = @tightest_under(press) else return
   excess = forced.pressure() - safe_pressure

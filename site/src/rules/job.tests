@@ -1,6 +1,6 @@
 import ./blister { round_blister }
 import ./hand { Hand }
-import ./helpers { evenly_pasted }
+import ./helpers { evenly_pasted, strip }
 
 const middle = Point { x: 50.0, y: 50.0 }
 
@@ -98,4 +98,31 @@ test "a smooth sheet with a crease and a pinhole earns one star" {
   for center in job.sheet.blisters.map(blister => blister.center()) { expect job.prick(center) }
   idle(edit job, 3)
   expect job.stage == :smooth and job.stars() == 1
+}
+
+fn job_with(take blisters: List<Blister>) -> Job { Job(Sheet(evenly_pasted(), blisters), 0, none) }
+
+test "the safe pressure is 520, and a crease lies along the tool at the blister's middle" {
+  (air, pressure, creases) = each((612, 520, 0), (613, 521, 1))
+  var job = job_with([Blister { spots: strip(20, 80), air }]), events = List<Event>()
+  expect job.sheet.blisters[0].pressure() == pressure
+  thumb = Press { center: Point(30.0, 50.0), reach: 9.0, across: Point(0.0, 1.0) }
+  for _ in 0..19 { job.force(thumb, edit events) }
+  expect job.creases.is_empty()
+
+  // However long it's forced after that, the same place doesn't crease again.
+  for _ in 0..each(1, 100) { job.force(thumb, edit events) }
+  expect job.creases.size == creases and events.count(event => event is :crease) == creases
+  for crease in job.creases {
+    expect crease.center.distance_to(Point(50.0, 51.5)) < 0.001 and crease.across == thumb.across
+  }
+}
+
+test "a tight blister neither creases nor makes the tool glow, unless the tool is on it" {
+  (y, creases, danger) = each((21.0, 1, 1.0), (51.0, 0, 0.0), (85.0, 0, 0.0))
+  tight = Blister { spots: strip(20, 30, top: 20), air: 200 }
+  var job = job_with([tight, Blister { spots: strip(20, 30), air: 60 }]), events = List<Event>()
+  thumb = Press { center: Point(25.0, y), reach: 9.0 }
+  for _ in 0..100 { job.force(thumb, edit events) }
+  expect job.creases.size == creases and job.danger_from(thumb) == danger
 }

@@ -28,3 +28,15 @@ test "a blade presses evenly along its width, and less further off" {
   expect [5040, 5050, 5060].map(spot => blade.weight_at(spot)) == [900, 900, 900]
   expect [5063, 5350, 5650, 9000].map(spot => blade.weight_at(spot)) == [225, 225, 0, 0]
 }
+
+test "a blade bears on every spot that's well within its reach, and on none beyond it" {
+  across = each(Point(1.0, 0.0), Point(0.0, -1.0), Point(0.6, 0.8))
+  blade = Press { center: Point(30.0, 70.0), reach: 7.0, across, half_width: 12.0 }
+  line = List.filled_by(97, step => blade.center.plus(across.times(F64(step - 48) / 4.0)))
+  for spot in 0..grid.spot_count {
+    (x, y) = (F64(spot % 100) + 0.5, F64(spot / 100) + 0.5)
+    gap = line.map(point => (point.x - x).hypot(point.y - y)).min() else panic("there's a line")
+    if gap < 6.7 { expect blade.weight_at(spot) > 0 }
+    if gap > 7.0 { expect blade.weight_at(spot) == 0 }
+  }
+}
