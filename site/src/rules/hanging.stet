@@ -21,6 +21,9 @@ const settling_ticks = 60
 
 // Only the attic uses `seed`. Other rooms are always the same, so that times there can be compared.
 pub fn hang(room: Room, seed: Int) -> Job {
+  claim result.stage == :waiting and result.ticks == 0 and result.creases.is_empty()
+  claim result.pins_left() == room.pins and result.seconds_left() == room.drying_seconds
+
   var rng = random.new(if room == :attic { seed } else { Int(room) })
   paper = Paper(rooms.layout_of(room), brush_paste(rooms.warm_patches_in(room), edit rng))
   circles = rooms.blisters_in(room) else scatter(edit rng)

@@ -1,7 +1,7 @@
 // One go at smoothing a sheet: the drying paste, the pins, the creases and how it all turns out.
 import ./blister { Blister, is_pressed_by, pressure_in }
 import ./grid { Point, spot_at }
-import ./paper { fully_dry }
+import ./paper { fully_dry, is_papered }
 import ./press { Press }
 import ./regroup { are_all_apart }
 import ./sheet { Event, Sheet, is_fair_step }
@@ -32,24 +32,72 @@ pub type Job {
 }
   claim @sheet.paper.pinholes.size <= @pins
   claim if @stage == :smooth { @sheet.blisters.is_empty() }
+  claim if @stage == :set {
+    @sheet.paper.dryness == fully_dry and not @sheet.blisters.is_empty()
+  }
+  claim if @sheet.paper.dryness == fully_dry { @stage is :smooth | :set }
+  // The paste dries steadily, and is dry just as its time runs out.
+  claim @ticks >= 0 and match @drying_seconds {
+    some(seconds) => is_on_schedule(@sheet.paper.dryness, @ticks, seconds)
+    none => @sheet.paper.dryness == 0
+  }
   // Blisters that meet become one at once.
   claim are_all_apart(@sheet.blisters)
   // These are all that the page can call, so the rules of the air hold for the whole game.
-  claim every pub method { is_fair_step(old @sheet, @sheet) and @pins == old @pins }
+  claim every pub method { is_fair_step(old @sheet, @sheet) }
+  claim every pub method {
+    @pins == old @pins and @drying_seconds == old @drying_seconds
+  }
+  claim every pub method {
+    if old @is_over() { identical(self, old self) }
+  }
   claim every pub method except [tick] {
-    identical(@creases, old @creases) and @strain == old @strain
+    identical(@sheet.blisters, old @sheet.blisters)
+      and identical(@creases, old @creases)
+      and @strain == old @strain
+      and @ticks == old @ticks
   }
   claim 0 <= @strain < breaking_strain
+
+spec fn is_on_schedule(dryness: Int, ticks: Int, seconds: Int) -> Bool {
+  opaque
+
+  seconds > 0
+    and 0 <= ticks <= seconds * ticks_a_second
+    and dryness == fully_dry * ticks / (seconds * ticks_a_second)
+    and (dryness == fully_dry) == (ticks == seconds * ticks_a_second)
+}
+
+proof fn paste_starts_wet(seconds: Int) {
+  about is_on_schedule
+
+  require seconds > 0
+
+  claim is_on_schedule(0, 0, seconds)
+}
+
+proof fn paste_dries_on_schedule(dryness: Int, ticks: Int, seconds: Int) {
+  require is_on_schedule(dryness, ticks, seconds) and dryness != fully_dry
+
+  spec next = fully_dry * (ticks + 1) / (seconds * ticks_a_second)
+  claim seconds > 0 and dryness <= next <= fully_dry and is_on_schedule(next, ticks + 1, seconds)
+}
 
 // Without `drying_seconds`, the paste stays wet.
 pub fn Job.new(take sheet: Sheet, pins: Size, drying_seconds: Int?) -> Job {
   require sheet.paper.pinholes.is_empty()
-  proved require are_all_apart(sheet.blisters)
+  proved require are_all_apart(sheet.blisters) and sheet.paper.dryness == 0
+  proved require if drying_seconds is some(seconds) { seconds > 0 }
+  claim identical(result, Job { sheet, pins, drying_seconds })
 
   Job { sheet, pins, drying_seconds }
 }
 
-pub fn Job.is_over(self) -> Bool { @stage is :smooth | :set }
+pub fn Job.is_over(self) -> Bool {
+  claim result == (@stage == :smooth or @stage == :set)
+
+  @stage is :smooth | :set
+}
 
 pub fn Job.pins_left(self) -> Int { @pins - @sheet.paper.pinholes.size }
 
@@ -61,6 +109,11 @@ pub fn Job.seconds_left(self) -> Int? { (try @drying_seconds) - @seconds_taken()
 // pins.
 pub fn Job.stars(self) -> Int {
   claim 0 <= result <= 3
+  claim (result > 0) == (@stage == :smooth)
+  claim if @stage == :smooth {
+    result == 3 - min(@creases.size, 1) - min(@sheet.paper.pinholes.size, 1)
+  }
+
   claim if result > 0 {
     @sheet.out_by_edges + @sheet.out_by_pinholes == @sheet.air_at_first
   }
@@ -75,6 +128,18 @@ pub fn Job.stars(self) -> Int {
 
 // Returns false if no hole was made, and then no pin is used up.
 pub fn Job.prick(edit self, at: Point) -> Bool {
+  spec holes = old @sheet.paper.pinholes
+  claim result
+    == (not old @is_over()
+      and holes.size < @pins
+      and is_papered(@sheet.paper.surfaces, spot_at(at))
+      and not holes.has(spot_at(at)))
+  claim if result {
+    @sheet.paper.pinholes == holes + [spot_at(at)] and @stage == :working
+  } else {
+    identical(self, old self)
+  }
+
   if @is_over() or @pins_left() == 0 or not @sheet.prick(spot_at(at)) { return false }
   @stage = :working
   true
@@ -116,34 +181,46 @@ spec fn has_given_way(creases: [Crease], press: Press?, blisters: [Blister]) -> 
 pub fn Job.tick(edit self, press: Press?, edit events: List<Event>) {
   claim creased_fairly(old @creases, @creases, press, @sheet.blisters)
   claim @sheet.paper.pinholes == old @sheet.paper.pinholes
-  claim if old @is_over() { identical(self, old self) }
+
+  // From the first touch to the end, each call moves the clock and the air on once.
+  spec runs = old @stage == :working or (old @stage == :waiting and press is not none)
+  claim if runs {
+    @ticks == old @ticks + 1 and @stage != :waiting
+  } else {
+    identical(self, old self)
+  }
+
+  claim if runs {
+    Sheet.tick.calls.size == 1 and (@stage == :smooth) == @sheet.blisters.is_empty()
+  }
+
+  claim before Sheet.tick(_, passed, _) { identical(passed, press) }
 
   // Forcing adds to the strain until the paper gives, and anything less lets it ease.
-  claim if @ticks > old @ticks and is_forcing(press, @sheet.blisters) {
+  claim if runs and is_forcing(press, @sheet.blisters) {
     @strain > old @strain or has_given_way(@creases, press, @sheet.blisters)
   }
 
-  claim if @ticks > old @ticks and not is_forcing(press, @sheet.blisters) {
-    @strain == max(0, old @strain - 1)
-  }
+  claim if runs and not is_forcing(press, @sheet.blisters) { @strain == max(0, old @strain - 1) }
 
   if @stage == :waiting and press is not none { @stage = :working }
   if @stage != :working { return }
 
   @ticks += 1
   if @drying_seconds is some(seconds) {
+    proof paste_dries_on_schedule(@sheet.paper.dryness, @ticks - 1, seconds)
     @sheet.dry_to(fully_dry * @ticks / (seconds * ticks_a_second))
   }
 
   @sheet.tick(press, edit events)
-  @strain = max(0, @strain - 1)
-  if press is some(tool) { @force(tool, edit events) }
-
   if @sheet.blisters.is_empty() {
     @stage = :smooth
   } else if @sheet.paper.dryness == fully_dry {
     @stage = :set
   }
+
+  @strain = max(0, @strain - 1)
+  if press is some(tool) { @force(tool, edit events) }
 }
 
 // Of the blisters that the tool is touching, the one with the highest pressure.

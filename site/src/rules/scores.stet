@@ -12,17 +12,31 @@ fn Score.beats(self, other: Score) -> Bool {
   @stars > other.stars or (@stars == other.stars and @seconds < other.seconds)
 }
 
+spec fn is_no_worse(score: Score, other: Score) -> Bool {
+  score.stars >= other.stars and (score.stars > other.stars or score.seconds <= other.seconds)
+}
+
 pub data Scores { by_room: Map<Text, Score> = Map() }
 Scores is Json
 
 pub fn Scores.best_in(self, room: Room) -> Score? { @by_room.get(room.name) }
 
 pub fn Scores.record(edit self, room: Room, score: Score) {
-  claim @by_room.get(room.name) is some(best) and best.stars >= score.stars
-
   // Nobody loses a star that they've earned.
   claim every name, earlier in old @by_room {
     @by_room.get(name) is some(kept) and kept.stars >= earlier.stars
+  }
+
+  // A room's best is the better of the two, and no other room's changes.
+  claim @by_room.get(room.name) is some(best)
+    and is_no_worse(best, score)
+    and match (old @by_room).get(room.name) {
+      some(earlier) => is_no_worse(best, earlier) and (best == score or best == earlier)
+      none => best == score
+    }
+
+  claim every name: Text {
+    name == room.name or @by_room.get(name) == (old @by_room).get(name)
   }
 
   if @best_in(room) is some(best) and not score.beats(best) { return }

@@ -86,6 +86,7 @@ pub fn Sheet.trapped_air(self) -> Int {
 
 pub fn Sheet.dry_to(edit self, dryness: Dryness) {
   claim identical(@blisters, old @blisters) and @paper.pinholes == old @paper.pinholes
+  claim @paper.dryness == max(old @paper.dryness, dryness)
 
   @paper.dry_to(dryness)
 }
