@@ -3,7 +3,7 @@ import ./blister { Blister, is_pressed_by, pressure_in }
 import ./grid { Point, spot_at }
 import ./paper { fully_dry, is_papered }
 import ./press { Press }
-import ./regroup { are_all_apart }
+import ./regroup { are_all_apart, are_all_whole }
 import ./sheet { Event, Sheet, is_fair_step }
 
 pub const ticks_a_second = 100
@@ -41,8 +41,8 @@ pub type Job {
     some(seconds) => is_on_schedule(@sheet.paper.dryness, @ticks, seconds)
     none => @sheet.paper.dryness == 0
   }
-  // Blisters that meet become one at once.
-  claim are_all_apart(@sheet.blisters)
+  // Blisters that meet become one at once, and one that's pinched in two becomes two.
+  claim are_all_apart(@sheet.blisters) and are_all_whole(@sheet.blisters)
   // These are all that the page can call, so the rules of the air hold for the whole game.
   claim every pub method { is_fair_step(old @sheet, @sheet) }
   claim every pub method {
@@ -86,7 +86,8 @@ proof fn paste_dries_on_schedule(dryness: Int, ticks: Int, seconds: Int) {
 // Without `drying_seconds`, the paste stays wet.
 pub fn Job.new(take sheet: Sheet, pins: Size, drying_seconds: Int?) -> Job {
   require sheet.paper.pinholes.is_empty()
-  proved require are_all_apart(sheet.blisters) and sheet.paper.dryness == 0
+  proved require are_all_apart(sheet.blisters) and are_all_whole(sheet.blisters)
+  proved require sheet.paper.dryness == 0
   proved require if drying_seconds is some(seconds) { seconds > 0 }
   claim identical(result, Job { sheet, pins, drying_seconds })
 

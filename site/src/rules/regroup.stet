@@ -1,6 +1,6 @@
 // Blisters divide when they're pinched in two, and join when they touch.
 import ./blister { Blister, holds_its_air, is_beside }
-import ./grid { Spot, steps }
+import ./grid { Spot, side, steps }
 import ./regions { Region, air_within, are_clear_of_border, is_clear_of_border, share_of }
 
 // A piece with fewer spots than this empties into the rest as it's pinched off.
@@ -25,9 +25,82 @@ pub spec fn are_all_apart(blisters: [Blister]) -> Bool {
   }
 }
 
+// No spot is on the other side of the region's border from one of its neighbors.
+spec fn is_uncut_by(region: Region, spots: Set<Spot>) -> Bool {
+  every a in spots {
+    every b in spots {
+      if b == a + 1 or b == a + side { region.has(a) == region.has(b) }
+    }
+  }
+}
+
+// There's no way to part the spots without cutting between two neighbors.
+pub spec fn is_one_piece(spots: Set<Spot>) -> Bool {
+  opaque
+
+  every region: Region {
+    if is_uncut_by(region, spots) {
+      every a in spots {
+        every b in spots { region.has(a) == region.has(b) }
+      }
+    }
+  }
+}
+
+pub spec fn are_all_whole(blisters: [Blister]) -> Bool {
+  every blister in blisters { is_one_piece(blister.spots) }
+}
+
+proof fn a_speck_is_one_piece(spots: Set<Spot>) {
+  about is_one_piece
+
+  require spots.size <= 1
+
+  claim is_one_piece(spots)
+}
+
+proof fn pieces_that_touch_make_one(a: Set<Spot>, b: Set<Spot>, both: Set<Spot>) {
+  require is_one_piece(a) and is_one_piece(b)
+  require every spot: Spot { both.has(spot) == (a.has(spot) or b.has(spot)) }
+  require any own in a {
+    any other in b { own == other or steps.has(other - own) }
+  }
+
+  claim is_one_piece(both)
+
+  prove every region: Region {
+    if is_uncut_by(region, both) {
+      every one in both {
+        every other in both { region.has(one) == region.has(other) }
+      }
+    }
+  } by {
+    prove is_uncut_by(region, a) and is_uncut_by(region, b)
+    unfold is_one_piece(a)
+    unfold is_one_piece(b)
+  }
+
+  unfold is_one_piece(both)
+}
+
+proof fn blisters_that_touch_make_one(a: Blister, b: Blister, both: Set<Spot>) {
+  require are_touching(a, b)
+  require every spot: Spot { both.has(spot) == (a.spots.has(spot) or b.spots.has(spot)) }
+  claim if is_one_piece(a.spots) and is_one_piece(b.spots) { is_one_piece(both) }
+
+  unfold are_touching(a, b)
+  if is_one_piece(a.spots) and is_one_piece(b.spots) {
+    pieces_that_touch_make_one(a.spots, b.spots, both)
+  }
+}
+
 // Gives each separate piece of a blister its share of the air, in whole units.
 pub fn split(take blister: Blister) -> List<Blister> {
-  claim air_in(result) == blister.air
+  claim air_in(result) == blister.air and are_all_whole(result)
+  claim if is_one_piece(blister.spots) {
+    result.size == 1 and every spot in blister.spots { result[0].spots.has(spot) }
+  }
+
   claim every part in result {
     every spot in part.spots { blister.spots.has(spot) }
   }
@@ -61,7 +134,12 @@ pub fn split(take blister: Blister) -> List<Blister> {
 
 fn pieces_of(spots: Set<Spot>) -> List<Set<Spot>> {
   claim every piece in result {
-    piece.size > 0 and every spot in piece { spots.has(spot) }
+    piece.size > 0 and is_one_piece(piece) and every spot in piece { spots.has(spot) }
+  }
+
+  claim result.is_empty() == spots.is_empty()
+  claim if is_one_piece(spots) and not spots.is_empty() {
+    result.size == 1 and every spot in spots { result[0].has(spot) }
   }
 
   var pieces = List<Set<Spot>>()
@@ -72,14 +150,44 @@ fn pieces_of(spots: Set<Spot>) -> List<Set<Spot>> {
   pieces
 }
 
+spec fn is_hemmed_in(spot: Spot, piece: Set<Spot>, spots: Set<Spot>) -> Bool {
+  every step in steps { piece.has(spot + step) or not spots.has(spot + step) }
+}
+
 fn piece_around(start: Spot, spots: Set<Spot>) -> Set<Spot> {
   claim result.has(start) and every spot in result { spot == start or spots.has(spot) }
+  claim is_one_piece(result)
+  claim if is_one_piece(spots) and spots.has(start) {
+    every spot in spots { result.has(spot) }
+  } by {
+    prove is_uncut_by(result, spots)
+    unfold is_one_piece(spots)
+  }
 
   var piece = Set.of([start])
   var waiting: List<Spot> = [start]
   while waiting.pop() is some(spot) {
-    for step in steps {
-      if spots.has(spot + step) and piece.add(spot + step) { waiting.push(spot + step) }
+    invariant is_one_piece(piece) and every next in waiting { piece.has(next) }
+    invariant every found in piece { waiting.has(found) or is_hemmed_in(found, piece, spots) }
+
+    for done, step in steps {
+      invariant every found in piece {
+        found == spot or waiting.has(found) or is_hemmed_in(found, piece, spots)
+      }
+
+      invariant every earlier in steps[..done] {
+        piece.has(spot + earlier) or not spots.has(spot + earlier)
+      }
+
+      invariant is_one_piece(piece)
+        and piece.has(spot)
+        and every next in waiting { piece.has(next) }
+
+      spec before = piece
+      if spots.has(spot + step) and piece.add(spot + step) {
+        proof pieces_that_touch_make_one(before, Set.of([spot + step]), piece)
+        waiting.push(spot + step)
+      }
     }
   }
 
@@ -98,6 +206,7 @@ pub fn merge_into(edit blisters: List<Blister>, take arrival: Blister) -> Bool {
   }
 
   claim if are_all_apart(old blisters) { are_all_apart(blisters) }
+  claim if are_all_whole(old blisters) and is_one_piece(arrival.spots) { are_all_whole(blisters) }
   claim result == any other in old blisters { are_touching(arrival, other) }
   claim if not result { identical(blisters, old blisters + [arrival]) }
 
@@ -113,6 +222,10 @@ pub fn merge_into(edit blisters: List<Blister>, take arrival: Blister) -> Bool {
   var joined = arrival, has_met = false
   while blisters.find_where(other => touches(joined, other)) is some(index) {
     invariant if are_all_apart(old blisters) { are_all_apart(blisters) }
+    invariant if are_all_whole(old blisters) and is_one_piece(newcomer.spots) {
+      are_all_whole(blisters) and is_one_piece(joined.spots)
+    }
+
     invariant has_met or (identical(joined, newcomer) and identical(blisters, old blisters))
     invariant if has_met {
       any other in old blisters { are_touching(newcomer, other) }
@@ -128,7 +241,9 @@ pub fn merge_into(edit blisters: List<Blister>, take arrival: Blister) -> Bool {
     }
 
     other = blisters.remove(index)
+    spec before = joined
     joined.spots.add_all(other.spots)
+    proof blisters_that_touch_make_one(before, other, joined.spots)
     joined.air += other.air
     has_met = true
   }

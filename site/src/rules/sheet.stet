@@ -7,7 +7,7 @@ import ./regions {
   Region, air_stayed_local, air_within, are_clear_of_border, has_only_leaked, regrouped_locally,
   vented_locally,
 }
-import ./regroup { air_in, are_all_apart, is_lifted }
+import ./regroup { air_in, are_all_apart, are_all_whole, is_lifted }
 
 // How many units can leave a blister in one tick. Squeezing drives more out of an edge.
 const edge_flow = 4
@@ -101,7 +101,7 @@ pub fn Sheet.prick(edit self, spot: Spot) -> Bool {
 pub fn Sheet.tick(edit self, press: Press?, edit events: List<Event>) {
   claim identical(@paper, old @paper) and @air_at_first == old @air_at_first
   claim air_in(@blisters) <= air_in(old @blisters)
-  claim are_all_apart(@blisters)
+  claim are_all_apart(@blisters) and are_all_whole(@blisters)
 
   // However hard it's pressed, a sheet that has no way out loses nothing.
   claim if @paper.pinholes.is_empty() and not @paper.surfaces.has(:edge) {
@@ -144,6 +144,7 @@ fn Sheet.shift(edit self, press: Press?) {
 
 fn Sheet.divide(edit self, edit events: List<Event>) {
   claim only_blisters_differ(old self, self) and lifts_nothing_new(old @blisters, @blisters)
+  claim are_all_whole(@blisters)
   claim regrouped_locally(old @blisters, @blisters)
 
   var divided = List<Blister>()
@@ -166,6 +167,7 @@ fn Sheet.divide(edit self, edit events: List<Event>) {
 fn Sheet.join(edit self, edit events: List<Event>) {
   claim only_blisters_differ(old self, self) and lifts_nothing_new(old @blisters, @blisters)
   claim are_all_apart(@blisters)
+  claim if are_all_whole(old @blisters) { are_all_whole(@blisters) }
   claim regrouped_locally(old @blisters, @blisters)
 
   var joined = List<Blister>()
@@ -180,6 +182,7 @@ fn Sheet.exhale(edit self, edit events: List<Event>) {
   claim identical(@paper, old @paper) and @air_at_first == old @air_at_first
   claim lifts_nothing_new(old @blisters, @blisters)
   claim if are_all_apart(old @blisters) { are_all_apart(@blisters) }
+  claim if are_all_whole(old @blisters) { are_all_whole(@blisters) }
   claim @out_by_edges >= old @out_by_edges and @out_by_pinholes >= old @out_by_pinholes
   claim @out_by_edges == old @out_by_edges or any spot: Spot {
     is_lifted(spot, old @blisters) and @paper.surfaces.get(spot) == :edge
