@@ -96,3 +96,104 @@ test "a pinhole stays open for air that's chased to it later" {
   _ = hold(edit sheet, none, 100)
   expect sheet.out_by_pinholes == 104
 }
+
+// The rest of this file checks ticks against a plain model. It shares the game's code for moving a
+// blister, and none for splitting, merging or venting.
+
+// Blisters that have run into one another, and the air that they brought.
+data Huddle { spots: Set<Spot>, air: Int }
+
+fn is_near(spot: Spot, spots: Set<Spot>) -> Bool {
+  [0, -1, 1, -100, 100].any(step => spots.has(spot + step))
+}
+
+fn huddles_after_moving(sheet: Sheet, press: Press) -> List<Huddle> {
+  var huddles = List<Huddle>()
+  for blister in sheet.blisters {
+    var moved = copy blister
+    moved.advance(sheet.paper, press)
+    moved.retreat(sheet.paper, press)
+
+    var huddle = Huddle { spots: copy moved.spots, air: moved.air }, others = List<Huddle>()
+    for other in take huddles {
+      if moved.spots.any(at => is_near(at, other.spots)) {
+        huddle.spots.add_all(other.spots)
+        huddle.air += other.air
+      } else {
+        others.push(other)
+      }
+    }
+
+    others.push(huddle)
+    huddles = others
+  }
+
+  huddles
+}
+
+fn sighed_from(spots: Set<Spot>, events: [Event]) -> Int {
+  events.sum(event => {
+    if event is :sigh(at, units) and spots.has(grid.spot_at(at)) { units } else { 0 }
+  })
+}
+
+fn tick_against_the_model(edit sheet: Sheet, press: Press) -> List<Event> {
+  huddles = huddles_after_moving(sheet, press)
+  (by_edges, by_pinholes) = (sheet.out_by_edges, sheet.out_by_pinholes)
+  events = hold(edit sheet, press, 1)
+
+  for huddle in huddles {
+    within = sheet.blisters.filter(blister => blister.spots.all(at => huddle.spots.has(at)))
+    expect within.sum(blister => blister.air) == huddle.air - sighed_from(huddle.spots, events)
+  }
+
+  // The page shows and sounds the sighs, so they have to tell the same story as the counts.
+  holes = Set.of(sheet.paper.pinholes.filter(at => not sheet.paper.is_edge(at)))
+  expect sheet.out_by_pinholes - by_pinholes == sighed_from(holes, events)
+  expect sheet.out_by_edges - by_edges == events.sum(event => {
+    if event is :sigh(at, units) and sheet.paper.is_edge(grid.spot_at(at)) { units } else { 0 }
+  })
+
+  events
+}
+
+// Five blisters with very little room between them, in a corner that has two edges.
+fn crowded_sheet() -> Sheet {
+  sheet_with([
+    (13.0, 13.0, 4.0), (24.0, 13.0, 4.0), (14.0, 27.0, 6.0), (27.0, 24.0, 3.0), (28.0, 34.0, 4.0),
+  ])
+}
+
+test "air passes only between blisters that have met, as they're pinched and swept out" {
+  var sheet = crowded_sheet(), events = List<Event>()
+  pinch = Press { center: Point(14.0, 27.0), reach: 5.0, half_width: 8.0 }
+  for _ in 0..10 { events.append(tick_against_the_model(edit sheet, pinch)) }
+  expect sheet.prick(spot(9, 20))
+  for step in 0..45 {
+    blade = Press {
+      center: Point(38.0 - F64(step) * 0.7, 25.0),
+      reach: 7.0,
+      across: Point(0.0, 1.0),
+      half_width: 12.0,
+    }
+
+    events.append(tick_against_the_model(edit sheet, blade))
+  }
+
+  expect events.any(event => event is :merge) and events.any(event => event is :split)
+  expect sheet.out_by_edges > 0 and sheet.out_by_pinholes > 0
+}
+
+type Corner = Int where 0 <= it < 40
+data Jab { x: Corner, y: Corner, is_wide: Bool, is_pricked: Bool }
+type Jabs = List<Jab> where it.size <= 5
+
+test "air passes only between blisters that have met, wherever they're jabbed" (jabs: Jabs) {
+  var sheet = crowded_sheet()
+  for jab in jabs {
+    if jab.is_pricked { _ = sheet.prick(spot(jab.y, jab.x)) }
+    half_width = if jab.is_wide { 12.0 } else { 0.0 }
+    press = Press { center: Point(F64(jab.x), F64(jab.y)), reach: 9.0, half_width }
+    for _ in 0..4 { _ = tick_against_the_model(edit sheet, press) }
+  }
+}
