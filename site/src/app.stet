@@ -4,12 +4,19 @@ import ./gauges { Gauges }
 import ./help { Help }
 import ./play
 import ./room_picker { RoomPicker }
+import ./rules/hanging
+import ./rules/job { Job }
 import ./rules/rooms { advice_for }
+import ./rules/scores { Scores }
 import ./sounds
 import ./steering
 import ./toolbox { Toolbox }
 import ./verdict { Verdict }
 import ./wall { Wall }
+
+// The page can't get round the rules by making up a job, or record a score by a second route.
+claim never uses Job.new except [hanging.hang]
+claim never uses Scores.record except [play.finish]
 
 fn hear_key(event: KeyEvent) {
   commands.hear(event)
