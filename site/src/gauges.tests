@@ -49,3 +49,15 @@ test "the creases from a wild stroke are counted, until the sheet is rehung" {
   tab.click("Rehang")
   expect tab.texts(css("#paste")) == ["Wet paste, 60 s left No creases"]
 }
+
+// At 144 frames a second, no frame is long enough for a tick of its own.
+test "the paste dries as fast at any frame rate" {
+  set_time_limit(120s)
+  tab = open_game()
+  poke(tab, 80, 20)
+  tab.set_frame_rate(each(12, 144))
+  wait(800ms)
+  expect tab.texts(css("#paste p")) == ["Wet paste, 60 s left"]
+  wait(300ms)
+  expect tab.texts(css("#paste p")) == ["Wet paste, 59 s left"]
+}

@@ -56,3 +56,23 @@ test "saved scores that make no sense are ignored" {
   tab.visit("/")
   expect tab.texts(css(".rooms .stars"))[0] == shown
 }
+
+test "a score goes to the room that earned it, and leaves the others alone" {
+  set_time_limit(180s)
+  tab = open_blank_tab()
+  tab.store(:local, "scores", `{"by_room":{"box_room":{"seconds":4,"stars":1}}}`)
+  tab.visit("/")
+  tab.set_frame_rate(10)
+  enter(tab, "Ballroom")
+  pick(tab, "Pin")
+  poke(tab, 50, 48)
+  pick(tab, "Scraper")
+  for (from, to, y) in [(44, 2, 15), (58, 98, 16), (42, 2, 80), (60, 98, 80)] {
+    helpers.point(tab, from + (from - to).sign() * 4, y)
+    drag(tab, (from, y), (to, y), 16)
+  }
+
+  wait(9s)
+  expect tab.texts(css(".verdict h2")) == ["Nobody will notice"]
+  expect tab.texts(css(".rooms .stars")) == ["★☆☆", "☆☆☆", "☆☆☆", "☆☆☆", "★★☆", "☆☆☆", "☆☆☆"]
+}
