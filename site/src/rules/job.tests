@@ -126,3 +126,16 @@ test "a tight blister neither creases nor makes the tool glow, unless the tool i
   for _ in 0..100 { job.force(thumb, edit events) }
   expect job.creases.size == creases and job.danger_from(thumb) == danger
 }
+
+test "paper has some give within seven spots of a crease, and none further off" {
+  (gap, creases) = each((6, 1), (7, 2))
+  var job = job_with([50, 50 + gap].map(top => Blister { spots: strip(20, 30, top), air: 200 }))
+  var events = List<Event>()
+  for y in [49.0, 54.0 + F64(gap)] {
+    for _ in 0..20 {
+      job.force(Press { center: Point(25.0, y), reach: 3.0 }, edit events)
+    }
+  }
+
+  expect job.creases.size == creases
+}
