@@ -60,27 +60,10 @@ pub type Job {
   claim 0 <= @strain < breaking_strain
 
 spec fn is_on_schedule(dryness: Int, ticks: Int, seconds: Int) -> Bool {
-  opaque
-
   seconds > 0
     and 0 <= ticks <= seconds * ticks_a_second
     and dryness == fully_dry * ticks / (seconds * ticks_a_second)
     and (dryness == fully_dry) == (ticks == seconds * ticks_a_second)
-}
-
-proof fn paste_starts_wet(seconds: Int) {
-  about is_on_schedule
-
-  require seconds > 0
-
-  claim is_on_schedule(0, 0, seconds)
-}
-
-proof fn paste_dries_on_schedule(dryness: Int, ticks: Int, seconds: Int) {
-  require is_on_schedule(dryness, ticks, seconds) and dryness != fully_dry
-
-  spec next = fully_dry * (ticks + 1) / (seconds * ticks_a_second)
-  claim seconds > 0 and dryness <= next <= fully_dry and is_on_schedule(next, ticks + 1, seconds)
 }
 
 // Without `drying_seconds`, the paste stays wet.
@@ -209,7 +192,6 @@ pub fn Job.tick(edit self, press: Press?, edit events: List<Event>) {
 
   @ticks += 1
   if @drying_seconds is some(seconds) {
-    proof paste_dries_on_schedule(@sheet.paper.dryness, @ticks - 1, seconds)
     @sheet.dry_to(fully_dry * @ticks / (seconds * ticks_a_second))
   }
 

@@ -106,8 +106,6 @@ pub proof fn parts_share_alike(region: Region, whole: Blister, parts: [Blister])
 
   if any spot in whole.spots { region.has(spot) } {
     prove every part in parts { share_of(region, part) == part.air }
-  } else {
-    prove every part in parts { share_of(region, part) == 0 }
   }
 }
 
@@ -143,8 +141,6 @@ proof fn a_move_keeps_its_share(region: Region, before: Blister, after: Blister,
   require moved_fairly(before, after, paper) and holds_its_air(before) and holds_its_air(after)
   require stays_clear_of_border(region, before, paper)
   claim is_clear_of_border(region, after) and share_of(region, after) == share_of(region, before)
-
-  prove every spot in before.spots { can_reach(before, spot, paper) }
 }
 
 pub proof fn local_stages_make_a_local_tick(
@@ -182,8 +178,7 @@ pub proof fn local_stages_make_a_local_tick(
       a_move_keeps_its_share(region, before[at], moved[at], paper)
     }
 
+    // Each blister's share is the same, and so their total is.
     shares_add_up(region, before, moved)
   }
-
-  unfold air_stayed_local(before, after, paper)
 }

@@ -88,7 +88,6 @@ proof fn blisters_that_touch_make_one(a: Blister, b: Blister, both: Set<Spot>) {
   require every spot: Spot { both.has(spot) == (a.spots.has(spot) or b.spots.has(spot)) }
   claim if is_one_piece(a.spots) and is_one_piece(b.spots) { is_one_piece(both) }
 
-  unfold are_touching(a, b)
   if is_one_piece(a.spots) and is_one_piece(b.spots) {
     pieces_that_touch_make_one(a.spots, b.spots, both)
   }

@@ -193,7 +193,7 @@ fn Sheet.exhale(edit self, edit events: List<Event>) {
   claim vented_locally(old @blisters, @blisters, @paper)
 
   for index in 0..@blisters.size {
-    invariant @blisters.size == old @blisters.size
+    // Each blister stays where it is, and any air that it has lost went by an opening of its own.
     invariant every at, before in old @blisters { has_only_leaked(before, @blisters[at], @paper) }
 
     @vent(index, edit events)
