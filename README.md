@@ -23,34 +23,70 @@ It's written in Stet, whose pages are experimental. It has only been tried in Ch
 The wall is a grid of spots. A blister is a set of spots and a whole number of units of air, and its
 pressure comes from how tightly those are packed. The air moves in ticks, a hundred to the second.
 
+One go at a sheet is a `Job`. The page can change one only by its public methods, and the compiler
+checks that it gets one only from `hang`. The rules below bind each of those methods, including any
+that's added later, unless they name a tick or a pin.
+
 **Proved,** for every call that returns:
 
-- The units in the blisters, and those counted out by edges and pinholes, always add up to what the
-  sheet began with. Moving, splitting and merging neither make nor lose one.
-- A tick loses air only if a blister is on an edge or a pinhole, or one step from it. Venting takes
-  air only from a blister that covers such a spot. Working out which spots are edges is only tested.
-- A spot is lifted only if it lay beside a blister whose pressure, as the tick began, was greater
-  than the paste there. Drying never weakens paste. The formulas for pressure and for how fast the
-  paste strengthens are only tested.
-- No tick or pin removes or changes a crease. A new one appears only while a tool is pressing and
-  some blister is above the safe pressure.
-- A sheet has no more pinholes than it had pins. It earns no star while air is left, and three only
-  with no crease and all the air out by the edges. Recording a score never takes a star away.
+- **The count.** The units in the blisters, and those counted out by edges and pinholes, always add
+  up to what the sheet began with. That figure never changes, and air that's out never comes back.
+- **Air stays in its own part of the wall.** Draw any border that no blister is on, or could peel its
+  way to in one tick. The air inside it never grows. It shrinks only if a blister is on an edge or a
+  pinhole inside that border, or can peel its way onto one. So a leak in one place lets out nothing
+  elsewhere, and no air passes between blisters that are too far apart to meet.
+- **Peeling.** A spot is lifted only if it's paper, and lay beside a blister whose pressure, as the
+  tick began, was greater than the paste there. There's never air under woodwork or on bare wall.
+  Pressure grows with the square of the air to a spot, and paste to five times its wet strength.
+- **Edges.** Paper is an edge just where it has bare wall above, below or to one side.
+- **Splitting and merging.** Each blister is in one piece, and no two overlap or touch on any side.
+  The step that splits leaves a whole blister alone, and the step that merges joins one to others
+  only if it touches one.
+- **Creases.** Nothing removes or changes a crease. A tick adds at most one, at the middle of a
+  blister that's under the tool and above the safe pressure. Forcing adds to the strain on every
+  tick until the paper gives, and anything less lets it ease.
+- **The clock.** It waits for the first touch, and then each tick moves it on by one. The paste dries
+  steadily, never weakens, and is dry just as the time runs out. A job ends just when its air is gone
+  or its paste is dry, and nothing changes after that.
+- **Pins.** A pin makes a hole just when the job isn't over, one is left, and the spot is paper with
+  no hole. A hole never closes, and a miss changes nothing.
+- **Stars.** A sheet earns none while air is left. A smooth one earns three, less one for any creases
+  and one for any pinholes. Recording a score keeps the better of the old and the new, by stars and
+  then by time, and changes no other room's.
+
+**Where the proofs stop:**
+
+- They say where air may go, and not that it does go: a blister that never moved would keep them all.
+- For a whole tick, they don't follow air between blisters so near that no border fits between them,
+  which is about three spots. There it's proved of each step alone: moving, splitting, merging and
+  venting. The whole tick is tested against a plain model.
+- They take some geometry on trust, which is only tested: which spots a tool bears on, where a
+  blister's middle is, which spot a point is in, and which spots a room's woodwork and cutouts cover.
+- The safe pressure, the spacing of creases and the length of a tick are constants that the claims
+  share with the code. Tests pin them.
+- They don't show that a call returns, or that it never panics.
+
+**Checked at run time,** each time that a sheet is hung: that there's paste for every spot, and that
+a new job has no pinholes.
 
 **Only tested:**
 
 - That blisters do move: away from a press, toward weaker paste, and less readily as it dries. That
-  they split when pinched and merge when they touch, and that forcing one does crease the paper.
-- That each timed room, and one of the attic's sheets, can be finished with three stars. A scripted
-  player does it.
-- The page: the pointer, touch and keys, the gauges and the verdict, saved scores, the fit on small
-  screens, and the picture, by reading pixels back from the canvas.
+  a tool can pinch one in two or push two together, and that the pieces share the air by their size.
+- That a blister at an opening drains, and that the sighs add up to the air that's counted out.
+- How soon forcing makes a crease, and which way the crease lies.
+- That a fresh sheet has all its air, and that each timed room, and one of the attic's sheets, can be
+  finished with three stars. A scripted player does it.
+- The page: the pointer, touch and keys, letting go of them when the window loses focus, the clock's
+  pace at different frame rates, the gauges and the verdict, that a score is saved under its own room,
+  the fit on small screens, and the picture, by reading pixels back from the canvas.
 
 **Neither:** the sounds. Their code runs in the tests, but nobody has listened to them.
 
 ## The code
 
 - site/src/rules has the rules, with no vars or views. Start with sheet.stet, and then blister.stet.
+  regions.stet never runs: it says what it means for air to stay in its own part of the wall.
 - site/src/picture draws. relief.stet domes the blisters, lamp.stet lights them from the side, and
   pixels.stet bends the pattern over them.
 - site/src/play.stet has the state, and the files beside it have the views, the input and the sound.
