@@ -24,7 +24,7 @@ The wall is a grid of spots. A blister is a set of spots and a whole number of u
 pressure comes from how tightly those are packed. The air moves in ticks, a hundred to the second.
 
 One go at a sheet is a `Job`. The page can change one only by its public methods, and the compiler
-checks that it gets one only from `hang`. The rules below bind each of those methods, including any
+checks that only `hang` calls `Job.new`. The rules below bind each of those methods, including any
 that's added later, unless they name a tick or a pin.
 
 **Proved,** for every call that returns:
@@ -78,8 +78,8 @@ a new job has no pinholes.
 - That a fresh sheet has all its air, and that each timed room, and one of the attic's sheets, can be
   finished with three stars. A scripted player does it.
 - The page: the pointer, touch and keys, letting go of them when the window loses focus, the clock's
-  pace at different frame rates, the gauges and the verdict, that a score is saved under its own room,
-  the fit on small screens, and the picture, by reading pixels back from the canvas.
+  pace at different frame rates, the gauges and the verdict, that scores are saved and each under
+  its own room, the fit on small screens, and the picture, by reading pixels back from the canvas.
 
 **Neither:** the sounds. Their code runs in the tests, but nobody has listened to them.
 
