@@ -61,6 +61,22 @@ test "a careful player can earn three stars in every room" {
   expect job.stars() == 3
 }
 
+// The blade passes over the edge of the switch's cutout just as the last of a blister is leaving.
+test "a sheet can still be finished after a stroke that overtakes a leak" {
+  var job = hang(:library, 0), hand = Hand { tool: :scraper }, events = List<Event>()
+  (start, end) = (Point(16.0, 68.0), Point(48.0, 43.0))
+  hand.aim_at(start)
+  hand.is_down = true
+  for tick in 1..=100 {
+    hand.aim_at(start.plus(end.minus(start).times(F64(tick) / 100.0)))
+    hand.tick()
+    job.tick(hand.press(), edit events)
+  }
+
+  while not job.is_over() { scrape_with_care(edit job) }
+  expect job.sheet.trapped_air() == 0
+}
+
 // Steers the thumb for a fifth of a second, which is about as often as a person can react.
 fn chase_with_thumb(edit job: Job, edit hand: Hand) {
   center = job.sheet.blisters[0].center()
