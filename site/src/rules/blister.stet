@@ -27,6 +27,10 @@ const dry_drag = 40
 // A leaking blister sags most where it's furthest from the leak, and so drains toward it.
 const sag = 7.0
 
+// This much air or less is a speck. The smallest specks are too weak to peel anything, however hard
+// they're squeezed, so one that was left behind would make the sheet impossible to smooth.
+pub const largest_speck = 16
+
 pub type Air = Int where it >= 0
 
 pub data Blister { spots: Set<Spot>, air: Air }
@@ -44,6 +48,10 @@ pub fn Blister.pressure(self) -> Int {
 
   room = max(@spots.size, 1) * resting_depth
   resting_pressure * @air * @air / (room * room)
+}
+
+pub spec fn has_no_specks(blisters: [Blister]) -> Bool {
+  every blister in blisters { blister.air > largest_speck }
 }
 
 pub fn Blister.center(self) -> Point {

@@ -1,4 +1,6 @@
+import ./blister { Blister, largest_speck }
 import ./hand { Hand }
+import ./helpers { evenly_pasted, spot }
 
 test "a fresh sheet keeps all its air until someone chases it" {
   var sheet = copy hang(Room.all[each(0..Room.all.size)], 1).sheet, events = List<Event>()
@@ -75,6 +77,21 @@ test "a sheet can still be finished after a stroke that overtakes a leak" {
 
   while not job.is_over() { scrape_with_care(edit job) }
   expect job.sheet.trapped_air() == 0
+}
+
+test "the smallest blister can be swept out from the strongest paste in the house, when it's dry" {
+  pastes = Room.all.flat_map(room => hang(room, 1).sheet.paper.wet_paste)
+  var paper = evenly_pasted(pastes.max() else panic("there's paste"))
+  paper.dry_to(1000)
+  smallest = Blister { spots: Set.of([spot(80, 50)]), air: largest_speck + 1 }
+  var sheet = Sheet(paper, [smallest]), events = List<Event>()
+  var hand = Hand { tool: :scraper, facing: 0.0, is_down: true }
+  for step in 0..300 {
+    hand.position = Point(70.0 + 0.1 * F64(step), 50.0)
+    sheet.tick(hand.press(), edit events)
+  }
+
+  expect sheet.blisters.is_empty()
 }
 
 // Steers the thumb for a fifth of a second, which is about as often as a person can react.

@@ -1,5 +1,5 @@
 // One go at smoothing a sheet: the drying paste, the pins, the creases and how it all turns out.
-import ./blister { Blister, is_pressed_by, pressure_in }
+import ./blister { Blister, has_no_specks, is_pressed_by, largest_speck, pressure_in }
 import ./grid { Point, spot_at }
 import ./paper { fully_dry, is_papered }
 import ./press { Press }
@@ -43,6 +43,8 @@ pub type Job {
   }
   // Blisters that meet become one at once, and one that's pinched in two becomes two.
   claim are_all_apart(@sheet.blisters) and are_all_whole(@sheet.blisters)
+  // Whatever air is left can still be chased, and no empty blister keeps a job from ending.
+  claim has_no_specks(@sheet.blisters)
   // These are all that the page can call, so the rules of the air hold for the whole game.
   claim every pub method { is_fair_step(old @sheet, @sheet) }
   claim every pub method {
@@ -69,6 +71,7 @@ spec fn is_on_schedule(dryness: Int, ticks: Int, seconds: Int) -> Bool {
 // Without `drying_seconds`, the paste stays wet.
 pub fn Job.new(take sheet: Sheet, pins: Size, drying_seconds: Int?) -> Job {
   require sheet.paper.pinholes.is_empty()
+  require sheet.blisters.all(blister => blister.air > largest_speck)
   proved require are_all_apart(sheet.blisters) and are_all_whole(sheet.blisters)
   proved require sheet.paper.dryness == 0
   proved require if drying_seconds is some(seconds) { seconds > 0 }

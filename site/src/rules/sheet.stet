@@ -1,5 +1,5 @@
 // A hung sheet: its paper, the blisters beneath it, and an account of where all the air has gone.
-import ./blister { Blister, can_reach, lies_under, moved_fairly, resting_pressure }
+import ./blister { Blister, can_reach, has_no_specks, lies_under, moved_fairly, resting_pressure }
 import ./grid { Point, Spot, center_of }
 import ./paper { Dryness, Paper, is_later_state, is_way_out }
 import ./press { Press }
@@ -102,6 +102,7 @@ pub fn Sheet.tick(edit self, press: Press?, edit events: List<Event>) {
   claim identical(@paper, old @paper) and @air_at_first == old @air_at_first
   claim air_in(@blisters) <= air_in(old @blisters)
   claim are_all_apart(@blisters) and are_all_whole(@blisters)
+  claim if has_no_specks(old @blisters) { has_no_specks(@blisters) }
 
   // However hard it's pressed, a sheet that has no way out loses nothing.
   claim if @paper.pinholes.is_empty() and not @paper.surfaces.has(:edge) {
