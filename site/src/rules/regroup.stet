@@ -1,9 +1,9 @@
 // Blisters divide when they're pinched in two, and join when they touch.
-import ./blister { Blister, holds_its_air, is_beside }
+import ./blister { Blister, has_no_specks, holds_its_air, is_beside, largest_speck }
 import ./grid { Spot, side, steps }
 import ./regions { Region, air_within, are_clear_of_border, is_clear_of_border, share_of }
 
-// A piece with fewer spots than this empties into the rest as it's pinched off.
+// A piece with fewer spots than this empties into the rest as it's pinched off. So does a speck.
 const smallest_piece = 9
 
 pub spec fn air_in(blisters: [Blister]) -> Int { blisters.sum(blister => blister.air) }
@@ -96,6 +96,7 @@ proof fn blisters_that_touch_make_one(a: Blister, b: Blister, both: Set<Spot>) {
 // Gives each separate piece of a blister its share of the air, in whole units.
 pub fn split(take blister: Blister) -> List<Blister> {
   claim air_in(result) == blister.air and are_all_whole(result)
+  claim if blister.air > largest_speck { has_no_specks(result) }
   claim if is_one_piece(blister.spots) {
     result.size == 1 and every spot in blister.spots { result[0].spots.has(spot) }
   }
@@ -121,7 +122,7 @@ pub fn split(take blister: Blister) -> List<Blister> {
   var parts = List<Blister>(), air_left = blister.air
   for spots in take pieces {
     air = blister.air * spots.size / blister.spots.size
-    if spots.size < smallest_piece or not (0 < air < air_left) { continue }
+    if spots.size < smallest_piece or min(air, air_left - air) <= largest_speck { continue }
     parts.push(Blister { spots, air })
     air_left -= air
   }
@@ -204,6 +205,7 @@ pub fn merge_into(edit blisters: List<Blister>, take arrival: Blister) -> Bool {
     every blister in blisters { holds_its_air(blister) }
   }
 
+  claim if has_no_specks(old blisters) and arrival.air > largest_speck { has_no_specks(blisters) }
   claim if are_all_apart(old blisters) { are_all_apart(blisters) }
   claim if are_all_whole(old blisters) and is_one_piece(arrival.spots) { are_all_whole(blisters) }
   claim result == any other in old blisters { are_touching(arrival, other) }

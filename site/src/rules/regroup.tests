@@ -16,6 +16,12 @@ test "a crumb that's pinched off leaves its air with the rest" {
   expect parts == [Blister { spots: strip(20, 30), air: 72 }]
 }
 
+test "so does a piece whose share would be only a speck" {
+  (air, shares) = each((73, [73]), (74, [17, 57]))
+  parts = split(Blister { spots: strip(10, 13).union(strip(20, 30)), air })
+  expect parts.map(part => part.air) == shares
+}
+
 test "blisters with a line of paste between them stay apart" {
   var blisters: List<Blister> = [Blister { spots: strip(10, 20), air: 7 }]
   expect not merge_into(edit blisters, Blister { spots: strip(21, 30), air: 11 })

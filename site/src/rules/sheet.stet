@@ -1,5 +1,7 @@
 // A hung sheet: its paper, the blisters beneath it, and an account of where all the air has gone.
-import ./blister { Blister, can_reach, has_no_specks, lies_under, moved_fairly, resting_pressure }
+import ./blister {
+  Blister, can_reach, has_no_specks, largest_speck, lies_under, moved_fairly, resting_pressure,
+}
 import ./grid { Point, Spot, center_of }
 import ./paper { Dryness, Paper, is_later_state, is_way_out }
 import ./press { Press }
@@ -12,9 +14,6 @@ import ./regroup { air_in, are_all_apart, are_all_whole, is_lifted }
 // How many units can leave a blister in one tick. Squeezing drives more out of an edge.
 const edge_flow = 4
 const pinhole_flow = 2
-
-// A blister that's down to this much air empties at once, so that it leaves no speck behind.
-const last_gasp = 16
 
 // Something that happened in a tick, for the page to show or sound.
 pub type Event = split | merge | sigh(at: Point, units: Int) | crease
@@ -146,6 +145,7 @@ fn Sheet.shift(edit self, press: Press?) {
 fn Sheet.divide(edit self, edit events: List<Event>) {
   claim only_blisters_differ(old self, self) and lifts_nothing_new(old @blisters, @blisters)
   claim are_all_whole(@blisters)
+  claim if has_no_specks(old @blisters) { has_no_specks(@blisters) }
   claim regrouped_locally(old @blisters, @blisters)
 
   var divided = List<Blister>()
@@ -169,6 +169,7 @@ fn Sheet.join(edit self, edit events: List<Event>) {
   claim only_blisters_differ(old self, self) and lifts_nothing_new(old @blisters, @blisters)
   claim are_all_apart(@blisters)
   claim if are_all_whole(old @blisters) { are_all_whole(@blisters) }
+  claim if has_no_specks(old @blisters) { has_no_specks(@blisters) }
   claim regrouped_locally(old @blisters, @blisters)
 
   var joined = List<Blister>()
@@ -184,6 +185,7 @@ fn Sheet.exhale(edit self, edit events: List<Event>) {
   claim lifts_nothing_new(old @blisters, @blisters)
   claim if are_all_apart(old @blisters) { are_all_apart(@blisters) }
   claim if are_all_whole(old @blisters) { are_all_whole(@blisters) }
+  claim if has_no_specks(old @blisters) { has_no_specks(@blisters) }
   claim @out_by_edges >= old @out_by_edges and @out_by_pinholes >= old @out_by_pinholes
   claim @out_by_edges == old @out_by_edges or any spot: Spot {
     is_lifted(spot, old @blisters) and @paper.surfaces.get(spot) == :edge
@@ -216,6 +218,10 @@ fn Sheet.vent(edit self, index: Int, edit events: List<Event>) {
   }
 
   claim has_only_leaked((old @blisters)[index], @blisters[index], @paper)
+  claim if (old @blisters)[index].air > largest_speck {
+    @blisters[index].air > largest_speck or @blisters[index].air == 0
+  }
+
   claim every other, before in old @blisters {
     other == index or identical(@blisters[other], before)
   }
@@ -229,7 +235,9 @@ fn Sheet.vent(edit self, index: Int, edit events: List<Event>) {
   squeeze = max(0, @blisters[index].pressure() - resting_pressure)
   flow = if @paper.is_edge(outlet) { edge_flow + squeeze / 10 } else { pinhole_flow }
   air = @blisters[index].air
-  units = if air <= last_gasp { air } else { min(flow, air) }
+
+  // The last speck goes with the rest, since the blister may be off the opening by the next tick.
+  units = if air - flow > largest_speck { flow } else { air }
   @blisters[index].air -= units
   if @paper.is_edge(outlet) { @out_by_edges += units } else { @out_by_pinholes += units }
   events.push(:sigh(center_of(outlet), units))
