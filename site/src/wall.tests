@@ -1,5 +1,5 @@
 import test_tabs { css, wait }
-import ./helpers { brightness, drag, open_game, pick, pixels, point, poke, wall }
+import ./helpers { brightness, drag, enter, open_game, pick, pixels, point, poke, wall }
 
 with test_tabs
 
@@ -92,4 +92,18 @@ test "a crease stays on the paper after its blister has gone" {
 
   // A blister's shadow would be far wider than this.
   expect 1 <= darkened <= 3
+}
+
+// The stroke crushes a blister into the top left corner, and the crease lies across that corner.
+test "a crease stops at the woodwork" {
+  set_time_limit(120s)
+  tab = open_game()
+  enter(tab, "Library")
+  pick(tab, "Scraper")
+  before = List.filled_by(20, x => brightness(tab, x, 4))
+  drag(tab, (38, 37), (4, 4), 6)
+  point(tab, 80, 80)
+  wait(300ms)
+  expect tab.texts(css("#paste small")) == ["1 crease"]
+  for x in 0..20 { expect brightness(tab, x, 4) <= before[x] + 5 }
 }
