@@ -1,5 +1,8 @@
-import test_tabs { css, wait }
+import test_tabs { BrowserTab, css, wait }
 import ./helpers { brightness, drag, enter, open_game, pick, pixels, point, poke, wall }
+import ./rules/grid { center_of, spot_count, steps }
+import ./rules/hanging
+import ./rules/rooms { Room }
 
 with test_tabs
 
@@ -94,16 +97,42 @@ test "a crease stays on the paper after its blister has gone" {
   expect 1 <= darkened <= 3
 }
 
-// The stroke crushes a blister into the top left corner, and the crease lies across that corner.
-test "a crease stops at the woodwork" {
-  set_time_limit(120s)
+// The middle of each spot that's two steps off the paper, whether it's wood or plaster.
+fn just_off_the_paper(room: Room) -> List<Point> {
+  paper = hanging.hang(room, 0).sheet.paper
+  var points = List<Point>()
+  for spot in 2 * side..spot_count - 2 * side {
+    is_clear = not paper.covers(spot) and not steps.any(step => paper.covers(spot + step))
+    if is_clear and steps.any(step => paper.covers(spot + 2 * step)) {
+      points.push(center_of(spot))
+    }
+  }
+
+  points
+}
+
+fn reds_at(tab: BrowserTab, points: [Point]) -> List<Int> {
+  scale = pixels(tab, 1)
+  points.map(at => tab.color_at(wall(), at.x * scale, at.y * scale).r)
+}
+
+// A blister's shadow may fall past the paper, but a crease has a bright face too.
+test "forcing a blister against the woodwork or a switch marks nothing but the paper" {
+  set_time_limit(180s)
+  (room, from, to, moves) = each(
+    (Room.library, (38, 37), (4, 4), 6),
+    (Room.library, (92, 56), (30, 63), 5),
+    (Room.hallway, (61, 20), (-2, 38), 5),
+  )
+
   tab = open_game()
-  enter(tab, "Library")
+  enter(tab, room.title)
   pick(tab, "Scraper")
-  before = List.filled_by(20, x => brightness(tab, x, 4))
-  drag(tab, (38, 37), (4, 4), 6)
-  point(tab, 80, 80)
-  wait(300ms)
-  expect tab.texts(css("#paste small")) == ["1 crease"]
-  for x in 0..20 { expect brightness(tab, x, 4) <= before[x] + 5 }
+  points = just_off_the_paper(room)
+  before = reds_at(tab, points)
+  drag(tab, from, to, moves)
+  tab.hover(css("h1"))
+  wait(2.5s)
+  expect tab.is_visible(css("#paste .creased"))
+  for index, red in reds_at(tab, points) { expect red <= before[index] + 5 }
 }
