@@ -2,7 +2,7 @@
 import browser
 import random
 import ../rules/grid { Area, Point, side }
-import ../rules/paper { outline }
+import ../rules/paper { Layout, outline }
 import ../rules/rooms { Room, layout_of }
 import ./patterns { print_pattern }
 import ./pen { Pen, dot, fill, place, raise, shade, stroke }
@@ -20,6 +20,18 @@ pub fn decorate(pen: Pen, room: Room) {
   layout = layout_of(room)
   for area in layout.woodwork { draw_woodwork(pen, area) }
   for area in layout.cutouts { draw_switch(pen, area) }
+}
+
+// Draws only where there's paper, and not on the woodwork or the bare wall.
+pub fn on_the_paper(pen: Pen, layout: Layout, draw: fn()) {
+  pen.save()
+  pen.clip(Path2D(path_of(outline)))
+  for area in layout.woodwork + layout.cutouts {
+    pen.clip(Path2D("{path_of(outline)} {path_of(area)}"), :evenodd)
+  }
+
+  draw()
+  pen.restore()
 }
 
 fn path_of(area: Area) -> Text {

@@ -5,15 +5,20 @@ import random { Rng }
 import ../rules/blister { Blister }
 import ../rules/grid { Point, center_of }
 import ../rules/job { Crease, Job }
+import ../rules/paper { Layout }
 import ../rules/press { Press }
+import ./decor { on_the_paper }
 import ./pen { Pen, dot, fill, place, stroke }
 
 // A blister with less air than this is easy to lose in the pattern.
 const easily_missed = 70
 
-pub fn draw_marks(pen: Pen, job: Job) {
-  for index, crease in job.creases { draw_crease(pen, crease, index) }
-  for spot in job.sheet.paper.pinholes { draw_pinhole(pen, center_of(spot)) }
+pub fn draw_marks(pen: Pen, job: Job, layout: Layout) {
+  on_the_paper(pen, layout, () => {
+    for index, crease in job.creases { draw_crease(pen, crease, index) }
+    for spot in job.sheet.paper.pinholes { draw_pinhole(pen, center_of(spot)) }
+  })
+
   for blister in job.sheet.blisters {
     if blister.air < easily_missed { circle(pen, blister) }
   }

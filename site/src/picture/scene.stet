@@ -4,7 +4,8 @@ import ../rules/blister { Blister }
 import ../rules/grid { side }
 import ../rules/hand { Hand }
 import ../rules/job { Job }
-import ../rules/rooms { Room }
+import ../rules/paper { Layout }
+import ../rules/rooms { Room, layout_of }
 import ../rules/sheet { Event, Sheet }
 import ./decor { decorate }
 import ./lamp { Lighting }
@@ -20,6 +21,7 @@ const settling_frames = 30
 
 pub type Scene {
   pen: Pen,
+  layout: Layout,
   print: List<u8>,
   image: ImageData,
   relief: Relief,
@@ -39,6 +41,7 @@ pub fn Scene.new(pen: Pen, room: Room) -> Scene {
   image = pen.get_image_data(0, 0, pixels_across, pixels_across)
   Scene {
     pen,
+    layout: layout_of(room),
     print: pixels.with_grain(image.data.list()),
     image,
     relief: Relief(),
@@ -57,7 +60,7 @@ pub fn Scene.advance(edit self, seconds: F64, events: [Event]) {
 pub fn Scene.draw(edit self, job: Job, hand: Hand?) {
   @relight(job.sheet)
   @pen.put_image_data(@image, 0, 0)
-  draw_marks(@pen, job)
+  draw_marks(@pen, job, @layout)
   if hand?.press() is some(press) { draw_warning(@pen, press, job.danger_from(press)) }
   if hand is some(shown) { draw_hand(@pen, shown) }
   @sighs.draw(@pen)
