@@ -30,6 +30,15 @@ test "a smooth sheet is marked, remembered, and leads to the next room" {
   expect tab.texts(css(".rooms .stars"))[..2] == ["★★☆", "☆☆☆"]
 }
 
+// The stage cuts off whatever lies outside it.
+test "the whole verdict shows on a phone that's held sideways" {
+  set_time_limit(120s)
+  tab = open_game()
+  finish_with_two_pins(tab)
+  tab.resize(640, 360)
+  expect tab.bounding_box(css(".verdict h2")).y >= tab.bounding_box(css(".stage")).y
+}
+
 test "paste that sets over air earns nothing, and the room can be tried again" {
   set_time_limit(180s)
   tab = open_game()
