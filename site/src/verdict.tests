@@ -1,5 +1,5 @@
 import test_tabs { BrowserTab, css, open_blank_tab, wait }
-import ./helpers { drag, enter, open_game, pick, poke, wall }
+import ./helpers { drag, enter, open_game, pick, poke, wall, window_sizes }
 
 with test_tabs
 
@@ -31,12 +31,16 @@ test "a smooth sheet is marked, remembered, and leads to the next room" {
 }
 
 // The stage cuts off whatever lies outside it.
-test "the whole verdict shows on a phone that's held sideways" {
+test "the whole verdict shows, in a window of any size" {
   set_time_limit(120s)
   tab = open_game()
   finish_with_two_pins(tab)
-  tab.resize(640, 360)
-  expect tab.bounding_box(css(".verdict h2")).y >= tab.bounding_box(css(".stage")).y
+  for (width, height) in window_sizes() {
+    tab.resize(width, height)
+    (card, stage) = (tab.bounding_box(css(".verdict")), tab.bounding_box(css(".stage")))
+    expect card.y >= stage.y and card.y + card.height <= stage.y + stage.height + 0.5
+    expect card.x >= stage.x and card.x + card.width <= stage.x + stage.width + 0.5
+  }
 }
 
 test "paste that sets over air earns nothing, and the room can be tried again" {
