@@ -45,7 +45,6 @@ h1 {
 }
 
 .stage {
-  position: relative;
   align-self: start;
   overflow: hidden;
   border-radius: 6px;
@@ -199,7 +198,10 @@ h1 {
 
 /* A small wall would be hidden by the card, so on an upright phone the card goes below it. */
 @media (min-width: 38rem) {
-  .verdict { position: absolute; inset: auto 0 7%; width: min(25rem, 96%) }
+  /* The card shares the wall's cell, so the stage grows if the card is the taller. */
+  .stage { display: grid; grid-template-columns: minmax(0, 1fr) }
+  .stage > * { grid-area: 1 / 1 }
+  .stage > [role="status"] { place-self: end center; width: min(25rem, 96%); margin-bottom: 7% }
 }
 
 @keyframes arrive {
