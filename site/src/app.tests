@@ -25,6 +25,12 @@ test "the whole wall fits in the window, and is square" {
   }
 }
 
+test "the buttons can be read in a window that's both short and narrow" {
+  tab = open_game()
+  tab.resize(568, 320)
+  expect not tab.overflows_horizontally(css("button"))
+}
+
 test "a laptop's short window shows every control" {
   tab = open_game()
   tab.resize(1280, 640)
