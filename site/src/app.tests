@@ -1,5 +1,5 @@
 import test_tabs { css }
-import ./helpers { open_game, wall }
+import ./helpers { open_game, wall, window_sizes }
 
 with test_tabs
 
@@ -25,10 +25,15 @@ test "the whole wall fits in the window, and is square" {
   }
 }
 
-test "the buttons can be read in a window that's both short and narrow" {
+test "in a window of any size, nothing is cut off and the wall is big enough to play on" {
+  set_time_limit(120s)
   tab = open_game()
-  tab.resize(568, 320)
-  expect not tab.overflows_horizontally(css("button"))
+  for (width, height) in window_sizes() {
+    tab.resize(width, height)
+    expect not tab.overflows_horizontally(css("html, button"))
+    box = tab.bounding_box(wall())
+    expect box.width.is_near(box.height, 1.0) and 190.0 <= box.height <= F64(height)
+  }
 }
 
 test "a laptop's short window shows every control" {
