@@ -22,7 +22,7 @@ body {
 
 .game {
   display: grid;
-  grid-template-columns: minmax(0, min(42rem, 100svh - 12rem));
+  grid-template-columns: minmax(0, clamp(18.5rem, 100svh - 12rem, 42rem));
   gap: 0.8rem 3vw;
   place-content: start center;
   min-height: 100dvh;
@@ -52,8 +52,9 @@ h1 {
 
 #wall {
   display: block;
-  width: 100%;
+  width: min(100%, 100dvh - 1.5rem);
   height: auto;
+  margin-inline: auto;
   background: #b9a48f;
   outline-offset: -3px;
   cursor: none;
@@ -197,7 +198,7 @@ h1 {
 }
 
 /* A small wall would be hidden by the card, so on an upright phone the card goes below it. */
-@media (min-width: 38rem) {
+@media (min-width: 38rem), (orientation: landscape) {
   /* The card shares the wall's cell, so the stage grows if the card is the taller. */
   .stage { display: grid; grid-template-columns: minmax(0, 1fr) }
   .stage > * { grid-area: 1 / 1 }
