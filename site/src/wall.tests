@@ -28,6 +28,23 @@ test "a pointer that only hovers moves no air" {
   expect tab.name_of(wall()) == "Wallpaper with 3 blisters"
 }
 
+// A menu that opens in mid-stroke takes the button's release, and the page hears only this event.
+test "a stroke ends when the browser takes the pointer away" {
+  set_time_limit(120s)
+  (is_taken, blisters) = each((true, 3), (false, 2))
+  tab = open_game()
+  pick(tab, "Scraper")
+  point(tab, 54, 60)
+  tab.pointer_down()
+  if is_taken { tab.fire_event(wall(), "lostpointercapture") }
+  for x in 54..=96 by 2 {
+    point(tab, x, 60)
+    wait(100ms)
+  }
+
+  expect tab.name_of(wall()) == "Wallpaper with {blisters} blisters"
+}
+
 test "the last pin hands back the thumb" {
   tab = open_game()
   pick(tab, "Pin")
