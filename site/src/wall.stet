@@ -74,6 +74,7 @@ pub view Wall() {
     on.pointermove={move(event)}
     on.pointerup={release(event)}
     on.pointercancel={release(event)}
+    on.lostpointercapture={release(event)}
     on.pointerleave={if @holder is none { play.withdraw() }}
   ></canvas>
 }
