@@ -14,9 +14,15 @@ import ./toolbox { Toolbox }
 import ./verdict { Verdict }
 import ./wall { Wall }
 
-// The page can't get round the rules by making up a job, or record a score by a second route.
+// The page can't get round the rules by making up a job, or change the scores by a second route.
 claim never uses Job.new except [hanging.hang]
 claim never uses Scores.record except [play.finish]
+claim never uses Storage.set except [play.finish, sounds.toggle]
+
+// A score has the stars and the time that a job gave.
+claim before Scores.record(_, _, score) {
+  Job.stars returned score.stars and Job.seconds_taken returned score.seconds
+}
 
 fn hear_key(event: KeyEvent) {
   commands.hear(event)

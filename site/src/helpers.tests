@@ -49,7 +49,8 @@ pub fn enter(tab: BrowserTab, room: Str) {
   wait(300ms)
 }
 
-// From a small phone or a zoomed-in laptop to a desktop, with both sides of the styles' breakpoints.
+// From a small phone or a zoomed-in laptop to a desktop, with both sides of the styles'
+// breakpoints.
 pub fn window_sizes() -> List<(Int, Int)> {
   widths = [320, 390, 568, 607, 608, 640, 844, 1280]
   widths.flat_map(width => [256, 320, 360, 568, 720, 721, 1000].map(height => (width, height)))
