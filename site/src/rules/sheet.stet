@@ -96,12 +96,21 @@ pub fn Sheet.prick(edit self, spot: Spot) -> Bool {
   @paper.prick(spot)
 }
 
+spec fn is_leaking(blisters: [Blister], paper: Paper) -> Bool {
+  any blister in blisters {
+    any spot in blister.spots { is_way_out(paper, spot) }
+  }
+}
+
 // Moves the air on by one tick.
 pub fn Sheet.tick(edit self, press: Press?, edit events: List<Event>) {
   claim identical(@paper, old @paper) and @air_at_first == old @air_at_first
   claim air_in(@blisters) <= air_in(old @blisters)
   claim are_all_apart(@blisters) and are_all_whole(@blisters)
   claim if has_no_specks(old @blisters) { has_no_specks(@blisters) }
+
+  // A way out does let air out.
+  claim if is_leaking(@blisters, @paper) { air_in(@blisters) < air_in(old @blisters) }
 
   // However hard it's pressed, a sheet that has no way out loses nothing.
   claim if @paper.pinholes.is_empty() and not @paper.surfaces.has(:edge) {
@@ -194,10 +203,16 @@ fn Sheet.exhale(edit self, edit events: List<Event>) {
   claim @out_by_pinholes == old @out_by_pinholes
     or any hole in @paper.pinholes { is_lifted(hole, old @blisters) }
   claim vented_locally(old @blisters, @blisters, @paper)
+  claim if is_leaking(@blisters, @paper) { air_in(@blisters) < air_in(old @blisters) }
 
   for index in 0..@blisters.size {
     // Each blister stays where it is, and any air that it has lost went by an opening of its own.
     invariant every at, before in old @blisters { has_only_leaked(before, @blisters[at], @paper) }
+    invariant every at in 0..index {
+      if @blisters[at].air > 0 and any spot in @blisters[at].spots { is_way_out(@paper, spot) } {
+        air_in(@blisters) < air_in(old @blisters)
+      }
+    }
 
     @vent(index, edit events)
   }
