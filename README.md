@@ -18,6 +18,16 @@ On a keyboard, the arrows move, Space presses, 1, 2 and 3 pick a tool, and ? sho
 
 It's written in Stet, whose pages are experimental. It has only been tried in Chromium.
 
+## Open questions about the spec
+
+- **Should all forcing crease?** The spec says that forcing a blister leaves a crease. Here it takes
+  0.05 to 0.4 seconds of forcing, and makes none within seven spots of an earlier crease. The strain
+  belongs to the sheet, so for a moment it carries over from one blister to the next.
+- **Which pressure has to beat the paste?** Here it's the pressure as a tick begins. Each spot that's
+  peeled lowers it a little, and the stricter reading would compare it again for each one.
+- **Should the smallest pieces survive a split?** Here a piece of under nine spots, or with 16 units
+  or less, empties into the largest piece, even if that's on the other side of the tool.
+
 ## The rules that it keeps
 
 The wall is a grid of spots. A blister is a set of spots and a whole number of units of air, and its
@@ -38,7 +48,10 @@ that's added later, unless they name a tick or a pin.
 - **Peeling.** A spot is lifted only if it's paper, and lay beside a blister whose pressure, as the
   tick began, was greater than the paste there. There's never air under woodwork or on bare wall.
   Pressure grows with the square of the air to a spot, and paste to five times its wet strength.
-- **Edges.** Paper is an edge just where it has bare wall above, below or to one side.
+- **Edges.** Paper is an edge just where it has bare wall above, below or to one side. If a tick
+  leaves a blister on an edge or a pinhole, the sheet has lost air in that tick.
+- **No specks.** Every blister holds more than 16 units, so none is empty, and neither a leak nor a
+  split leaves a speck behind.
 - **Splitting and merging.** Each blister is in one piece, and no two overlap or touch on any side.
   The step that splits leaves a whole blister alone, and the step that merges joins one to others
   only if it touches one.
@@ -52,34 +65,40 @@ that's added later, unless they name a tick or a pin.
   no hole. A hole never closes, and a miss changes nothing.
 - **Stars.** A sheet earns none while air is left. A smooth one earns three, less one for any creases
   and one for any pinholes. Recording a score keeps the better of the old and the new, by stars and
-  then by time, and changes no other room's.
+  then by time, and changes no other room's. A score that's recorded has the stars and the time
+  that a job gave. Only `finish` and the sound switch can write to the browser's storage.
 
 **Where the proofs stop:**
 
-- They say where air may go, and not that it does go: a blister that never moved would keep them all.
+- They say where a blister may go, and not that it does go: one that never moved would keep them all.
 - For a whole tick, they don't follow air between blisters so near that no border fits between them,
   which is about three spots. There it's proved of each step alone: moving, splitting, merging and
   venting. The whole tick is tested against a plain model.
 - They take some geometry on trust, which is only tested: which spots a tool bears on, where a
   blister's middle is, which spot a point is in, and which spots a room's woodwork and cutouts cover.
-- The safe pressure, the spacing of creases and the length of a tick are constants that the claims
-  share with the code. Tests pin them.
+- The safe pressure, the spacing of creases, the size of a speck and the length of a tick are
+  constants that the claims share with the code. Tests pin them.
+- They don't stop the page from putting back an earlier copy of a job, or `finish` from doing more to
+  the saved scores than record one.
 - They don't show that a call returns, or that it never panics.
 
 **Checked at run time,** each time that a sheet is hung: that there's paste for every spot, and that
-a new job has no pinholes.
+a new job has no pinholes and no specks.
 
 **Only tested:**
 
 - That blisters do move: away from a press, toward weaker paste, and less readily as it dries. That
   a tool can pinch one in two or push two together, and that the pieces share the air by their size.
-- That a blister at an opening drains, and that the sighs add up to the air that's counted out.
+- That the smallest blister can be swept out from the strongest paste in any room.
+- That a blister at an opening drains to the end, and that the sighs add up to the air that's
+  counted out.
 - How soon forcing makes a crease, and which way the crease lies.
 - That a fresh sheet has all its air, and that each timed room, and one of the attic's sheets, can be
   finished with three stars. A scripted player does it.
-- The page: the pointer, touch and keys, letting go of them when the window loses focus, the clock's
-  pace at different frame rates, the gauges and the verdict, that scores are saved and each under
-  its own room, the fit on small screens, and the picture, by reading pixels back from the canvas.
+- The page: the pointer, touch and keys, letting go of them when the window loses focus or the
+  browser takes the pointer away, the clock's pace at different frame rates, the gauges and the
+  verdict, that scores are saved and each under its own room, and the fit in windows from 320 by 256.
+- The picture, by reading pixels back from the canvas, including that creases stay on the paper.
 
 **Neither:** the sounds. Their code runs in the tests, but nobody has listened to them.
 
