@@ -18,15 +18,31 @@ On a keyboard, the arrows move, Space presses, 1, 2 and 3 pick a tool, and ? sho
 
 It's written in Stet, whose pages are experimental. It has only been tried in Chromium.
 
-## Open questions about the spec
+## Rules that the spec doesn't give
 
-- **Should all forcing crease?** The spec says that forcing a blister leaves a crease. Here it takes
-  0.05 to 0.4 seconds of forcing, and makes none within seven spots of an earlier crease. The strain
-  belongs to the sheet, so for a moment it carries over from one blister to the next.
-- **Which pressure has to beat the paste?** Here it's the pressure as a tick begins. Each spot that's
-  peeled lowers it a little, and the stricter reading would compare it again for each one.
-- **Should the smallest pieces survive a split?** Here a piece of under nine spots, or with 16 units
-  or less, empties into the largest piece, even if that's on the other side of the tool.
+- **Forcing takes a moment to crease:** 0.05 to 0.4 seconds. It makes no crease within seven spots of
+  an earlier one. The strain belongs to the sheet, so for a moment it carries over from one blister
+  to the next.
+- **The pressure that has to beat the paste** is the pressure as a tick begins, though each spot
+  that's peeled lowers it a little.
+- **The smallest pieces don't survive a split.** A piece of under nine spots, or with 16 units or
+  less, empties into the largest piece, even if that's on the other side of the tool.
+
+## The old wing
+
+Five rooms follow the Attic: Porch, Pantry, Landing, Study and Gallery. Each is the same every time,
+and has hard paste and one to four dabs of a sponge. The first seven rooms have neither.
+
+- **Hard paste** holds 600 throughout, and the safe pressure is 520. No blister starts on it.
+- **A dab** is one press of the sponge, however it's held or dragged. It's made just when the job
+  isn't over, one is left, and the spot is paper. It starts the clock, and the last one hands back the
+  thumb when it's lifted. It changes no air, crease or pinhole, buys no time and costs no star.
+- **A soak** covers all paper within 12 spots of the dab. The paste there, hard or not, is as weak and
+  as easy to peel as fresh paste for ten seconds. Over the next five it firms: a fifth of the way
+  each second, toward what it would hold at that moment if it had never been dabbed. A later dab
+  starts afresh on the spots that it covers. Nothing else weakens paste.
+- **Soaked paper is tender** for those ten seconds, and not while it firms. A scraper that bears on a
+  blister with any part under it is forcing that blister, whatever its pressure. A thumb isn't.
 
 ## The rules that it keeps
 
