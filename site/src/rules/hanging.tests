@@ -116,3 +116,35 @@ test "the first room can be finished cleanly with only a thumb" {
   while not job.is_over() { chase_with_thumb(edit job, edit hand) }
   expect job.stars() == 3
 }
+
+// Drags the scraper along a line at `speed` spots a tick, without looking.
+fn scrape_blindly(edit job: Job, from: Point, to: Point, speed: F64) {
+  var hand = Hand { tool: :scraper, facing: to.minus(from).angle(), is_down: true }
+  var events = List<Event>()
+  for tick in 0..(from.distance_to(to) / speed).to_int_clamped() {
+    hand.position = from.plus(grid.heading(hand.facing).times(speed * F64(tick)))
+    job.tick(hand.press(), edit events)
+  }
+}
+
+// The air that's left, the sum of the spots that it's under, and the number of creases.
+fn after_three_strokes(room: Room) -> (Int, Int, Int) {
+  var job = hang(room, 1)
+  scrape_blindly(edit job, Point(10.0, 20.0), Point(95.0, 40.0), 0.3)
+  scrape_blindly(edit job, Point(40.0, 95.0), Point(55.0, 30.0), 1.4)
+  scrape_blindly(edit job, Point(90.0, 70.0), Point(30.0, 55.0), 0.6)
+  spots = job.sheet.blisters.sum(blister => blister.spots.keys().sum())
+  (job.sheet.trapped_air(), spots, job.creases.size)
+}
+
+// These figures were recorded before the old wing was added. Saved times can only be compared with
+// new ones for as long as they hold.
+test after_three_strokes {
+  :box_room => (1104, 1816425, 0)
+  :nursery  => (696, 1390433, 1)
+  :hallway  => (744, 1620925, 1)
+  :kitchen  => (1064, 1539350, 0)
+  :ballroom => (3264, 9727302, 0)
+  :library  => (480, 986323, 1)
+  :attic    => (2784, 6199830, 0)
+}
