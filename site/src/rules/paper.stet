@@ -9,13 +9,19 @@ pub const fully_dry = 1000
 // Dry paste holds this many times as hard as wet paste.
 const dry_strength = 5
 
+// What hard paste holds, from first to last. Only a blister that's being forced has more pressure.
+const hard_strength = 600
+
 pub type Dryness = Int where 0 <= it <= fully_dry
 
 // An edge is paper that ends at bare wall. Paper that meets wood is sealed.
 pub type Surface = paper | edge | bare | wood
 
-// The woodwork that seals the paper, and the holes that were cut in it to fit round things.
-pub data Layout { woodwork: List<Area> = [], cutouts: List<Area> = [] }
+// The woodwork that seals the paper, the holes that were cut in it to fit round things, and where
+// the paste has already gone hard.
+pub data Layout { woodwork: List<Area> = [], cutouts: List<Area> = [], hard_paste: List<Area> = [] }
+
+fn Layout.is_hard(self, spot: Spot) -> Bool { @hard_paste.any(area => area.has(spot)) }
 
 fn Layout.is_wood(self, spot: Spot) -> Bool { @woodwork.any(area => area.has(spot)) }
 
@@ -39,10 +45,13 @@ fn Layout.surface_at(self, spot: Spot) -> Surface {
 pub type Paper {
   pub readonly surfaces: List<Surface>,
   pub readonly wet_paste: List<u8>,
+  pub readonly is_hard: List<Bool>,
   pub readonly dryness: Dryness = 0,
   pub readonly pinholes: List<Spot> = [],
 }
-  claim @surfaces.size == spot_count and @wet_paste.size == spot_count
+  claim @surfaces.size == spot_count
+    and @wet_paste.size == spot_count
+    and @is_hard.size == spot_count
   claim every spot in 0..spot_count { is_marked_rightly(@surfaces, spot) }
   claim every hole in @pinholes { is_papered(@surfaces, hole) }
   // Only the dryness and the pinholes ever change, and neither goes back.
@@ -64,6 +73,7 @@ spec fn is_marked_rightly(surfaces: [Surface], spot: Spot) -> Bool {
 pub spec fn is_later_state(before: Paper, after: Paper) -> Bool {
   after.surfaces == before.surfaces
     and after.wet_paste == before.wet_paste
+    and after.is_hard == before.is_hard
     and after.dryness >= before.dryness
     and after.pinholes.size >= before.pinholes.size
     and after.pinholes[..before.pinholes.size] == before.pinholes
@@ -72,9 +82,17 @@ pub spec fn is_later_state(before: Paper, after: Paper) -> Bool {
 pub fn Paper.new(layout: Layout, take wet_paste: List<u8>) -> Paper {
   require wet_paste.size == spot_count
   claim every spot, surface in result.surfaces { agrees_with(layout, spot, surface) }
+  claim every spot, is_hard in result.is_hard {
+    is_hard == any area in layout.hard_paste { area.has(spot) }
+  }
+
   claim result.wet_paste == wet_paste and result.dryness == 0 and result.pinholes.is_empty()
 
-  Paper { surfaces: List.filled_by(spot_count, spot => layout.surface_at(spot)), wet_paste }
+  Paper {
+    surfaces: List.filled_by(spot_count, spot => layout.surface_at(spot)),
+    wet_paste,
+    is_hard: List.filled_by(spot_count, spot => layout.is_hard(spot)),
+  }
 }
 
 pub fn Paper.covers(self, spot: Spot) -> Bool {
@@ -95,12 +113,13 @@ pub fn Paper.is_opening(self, spot: Spot) -> Bool {
   @is_edge(spot) or @pinholes.has(spot)
 }
 
-// Paste strengthens steadily, from its wet strength to five times that.
+// Ordinary paste strengthens steadily, from its wet strength to five times that.
 pub spec fn strength_of(paper: Paper, spot: Spot) -> Int {
   opaque
 
   require 0 <= spot < spot_count
 
+  if paper.is_hard[spot] { return 600 }
   paper.wet_paste[spot] * (fully_dry + 4 * paper.dryness) / fully_dry
 }
 
@@ -109,6 +128,7 @@ pub fn Paper.paste_at(self, spot: Spot) -> Int {
   claim 0 <= spot < spot_count and result == strength_of(self, spot)
   claim result >= @wet_paste[spot]
 
+  if @is_hard[spot] { return hard_strength }
   wet = Int(@wet_paste[spot])
   wet + wet * (dry_strength - 1) * @dryness / fully_dry
 }
@@ -122,7 +142,7 @@ pub fn Paper.dry_to(edit self, dryness: Dryness) {
 
 pub proof fn drier_paste_is_never_weaker(wetter: Paper, drier: Paper, spot: Spot) {
   require wetter.wet_paste == drier.wet_paste and wetter.dryness <= drier.dryness
-  require 0 <= spot < wetter.wet_paste.size
+  require wetter.is_hard == drier.is_hard and 0 <= spot < wetter.wet_paste.size
   claim strength_of(wetter, spot) <= strength_of(drier, spot)
 }
 

@@ -1,4 +1,4 @@
-import ./helpers { evenly_pasted, spot }
+import ./helpers { banded, evenly_pasted, spot }
 
 test "a plain sheet has an edge one spot wide all the way round" {
   paper = evenly_pasted()
@@ -31,4 +31,11 @@ test "a pin makes one hole, and only in paper" {
   expect not paper.prick(spot(50, 50))
   expect not paper.prick(spot(1, 1))
   expect paper.pinholes == [spot(50, 50)] and paper.is_opening(spot(50, 50))
+}
+
+test "hard paste holds 600 throughout, while the paste beside it dries" {
+  var paper = evenly_pasted(layout: banded)
+  expect [59, 60, 69, 70].map(column => paper.paste_at(spot(column, 50))) == [40, 600, 600, 40]
+  paper.dry_to(fully_dry)
+  expect [59, 60, 69, 70].map(column => paper.paste_at(spot(column, 50))) == [200, 600, 600, 200]
 }
