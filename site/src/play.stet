@@ -1,9 +1,8 @@
 // The game in progress: the sheet that's on the wall, and the hand that's working on it.
 import storage
-import ./rules/grid { Point }
+import ./rules/grid { Point, ticks_a_second }
 import ./rules/hand { Hand, Tool }
 import ./rules/hanging
-import ./rules/job { ticks_a_second }
 import ./rules/rooms { Room }
 import ./rules/scores { Score, Scores }
 import ./rules/sheet { Event }

@@ -123,15 +123,18 @@ pub spec fn moved_fairly(before: Blister, after: Blister, paper: Paper) -> Bool 
 pub fn Blister.advance(edit self, paper: Paper, press: Press?) {
   claim moved_fairly(old self, self, paper) and @spots.size >= old @spots.size
 
-  drag = wet_drag + (dry_drag - wet_drag) * paper.dryness / fully_dry
   center = @center()
   holds = @peelable(paper)
     .map(spot => (paper.paste_at(spot) + @tension_at(spot, center) + weight_at(press, spot), spot))
     .sorted()
 
-  for peeled, (hold, spot) in holds {
-    if @pressure() <= hold + drag * peeled { return }
+  // A spot that holds doesn't end the search, since a soaked one after it has less drag.
+  var peeled = 0
+  for (hold, spot) in holds {
+    drag = wet_drag + (dry_drag - wet_drag) * paper.dryness_at(spot) / fully_dry
+    if @pressure() <= hold + drag * peeled { continue }
     @spots.add(spot)
+    peeled += 1
   }
 }
 

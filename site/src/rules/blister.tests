@@ -57,3 +57,14 @@ test "a squeeze that peels wet paste can't peel dry paste" {
   dry.advance(paper, none)
   expect wet.spots.size > squeezed.spots.size and dry == squeezed
 }
+
+test "soaked paste, hard or not, peels just as fresh paste does" {
+  var soaked = evenly_pasted(layout: each(Layout {}, helpers.banded))
+  soaked.dry_to(900)
+  expect soaked.dab(helpers.spot(60, 50))
+  squeezed = Blister { ..round_blister(Point(60.0, 50.0), 6.0, soaked), air: 400 }
+  var on_fresh = copy squeezed, on_soaked = copy squeezed
+  on_fresh.advance(evenly_pasted(), none)
+  on_soaked.advance(soaked, none)
+  expect on_soaked == on_fresh and on_soaked.spots.size > squeezed.spots.size + 20
+}

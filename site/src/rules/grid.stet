@@ -3,6 +3,9 @@
 pub const side = 100
 pub const spot_count = side * side
 
+// Time is measured in ticks.
+pub const ticks_a_second = 100
+
 // Spots are numbered a row at a time, from the top left.
 pub type Spot = Int
 

@@ -1,12 +1,10 @@
 // One go at smoothing a sheet: the drying paste, the pins, the creases and how it all turns out.
 import ./blister { Blister, has_no_specks, is_pressed_by, largest_speck, pressure_in }
-import ./grid { Point, spot_at }
+import ./grid { Point, spot_at, ticks_a_second }
 import ./paper { fully_dry, is_papered }
 import ./press { Press }
 import ./regroup { are_all_apart, are_all_whole }
 import ./sheet { Event, Sheet, is_fair_step }
-
-pub const ticks_a_second = 100
 
 // A blister that's pressed above this pressure is being forced, and strains the paper.
 const safe_pressure = 520

@@ -1,5 +1,5 @@
 // The paper and its paste: everything about a sheet apart from the air beneath it.
-import ./grid { Area, Spot, side, spot_count, steps }
+import ./grid { Area, Spot, side, spot_count, steps, ticks_a_second }
 
 // The margin round the sheet keeps every neighbor of a papered spot on the grid.
 pub const outline = Area { left: 5, top: 5, right: 95, bottom: 95 }
@@ -12,7 +12,32 @@ const dry_strength = 5
 // What hard paste holds, from first to last. Only a blister that's being forced has more pressure.
 const hard_strength = 600
 
+// A dab soaks the paper this many spots round it. That stays soaked for a time, and then firms.
+pub const soak_radius = 12
+const soaked_ticks = 10 * ticks_a_second
+pub const fully_firm = 5 * ticks_a_second
+
 pub type Dryness = Int where 0 <= it <= fully_dry
+
+// For how many ticks soaked paste has been firming. Paste that was never dabbed is fully firm.
+pub type Firmness = Int where 0 <= it <= fully_firm
+
+// Where the sponge was pressed, and when.
+pub data Dab { spot: Spot, tick: Int }
+
+pub spec fn is_under_dab(pressed: Spot, spot: Spot) -> Bool {
+  opaque
+
+  (across, down) = (spot % side - pressed % side, spot / side - pressed / side)
+  across * across + down * down <= 12 * 12
+}
+
+fn Dab.covers(self, spot: Spot) -> Bool {
+  claim result == is_under_dab(@spot, spot)
+
+  (across, down) = (spot % side - @spot % side, spot / side - @spot / side)
+  across * across + down * down <= soak_radius * soak_radius
+}
 
 // An edge is paper that ends at bare wall. Paper that meets wood is sealed.
 pub type Surface = paper | edge | bare | wood
@@ -48,13 +73,16 @@ pub type Paper {
   pub readonly is_hard: List<Bool>,
   pub readonly dryness: Dryness = 0,
   pub readonly pinholes: List<Spot> = [],
+  pub readonly ticks: Int = 0,
+  pub readonly dabs: List<Dab> = [],
 }
   claim @surfaces.size == spot_count
     and @wet_paste.size == spot_count
     and @is_hard.size == spot_count
   claim every spot in 0..spot_count { is_marked_rightly(@surfaces, spot) }
   claim every hole in @pinholes { is_papered(@surfaces, hole) }
-  // Only the dryness and the pinholes ever change, and neither goes back.
+  claim @ticks >= 0 and every dab in @dabs { 0 <= dab.tick <= @ticks }
+  // Only the time, the dryness, the pinholes and the dabs ever change, and none goes back.
   claim every method { is_later_state(old self, self) }
 
 pub spec fn is_papered(surfaces: [Surface], spot: Spot) -> Bool {
@@ -77,6 +105,9 @@ pub spec fn is_later_state(before: Paper, after: Paper) -> Bool {
     and after.dryness >= before.dryness
     and after.pinholes.size >= before.pinholes.size
     and after.pinholes[..before.pinholes.size] == before.pinholes
+    and after.ticks >= before.ticks
+    and after.dabs.size >= before.dabs.size
+    and after.dabs[..before.dabs.size] == before.dabs
 }
 
 pub fn Paper.new(layout: Layout, take wet_paste: List<u8>) -> Paper {
@@ -87,6 +118,7 @@ pub fn Paper.new(layout: Layout, take wet_paste: List<u8>) -> Paper {
   }
 
   claim result.wet_paste == wet_paste and result.dryness == 0 and result.pinholes.is_empty()
+  claim result.ticks == 0 and result.dabs.is_empty()
 
   Paper {
     surfaces: List.filled_by(spot_count, spot => layout.surface_at(spot)),
@@ -113,14 +145,40 @@ pub fn Paper.is_opening(self, spot: Spot) -> Bool {
   @is_edge(spot) or @pinholes.has(spot)
 }
 
-// Ordinary paste strengthens steadily, from its wet strength to five times that.
+// Left alone, ordinary paste strengthens steadily, from its wet strength to five times that.
+pub spec fn undabbed_strength_of(paper: Paper, spot: Spot) -> Int {
+  require 0 <= spot < spot_count
+
+  if paper.is_hard[spot] { return 600 }
+  paper.wet_paste[spot] * (fully_dry + 4 * paper.dryness) / fully_dry
+}
+
+pub spec fn ticks_since_dab(paper: Paper, spot: Spot) -> Int? {
+  paper.ticks - (try paper.dabs.last_where(dab => is_under_dab(dab.spot, spot))).tick
+}
+
+pub spec fn is_soaked(paper: Paper, spot: Spot) -> Bool {
+  ticks_since_dab(paper, spot) is some(ticks) and ticks <= 1000
+}
+
+// Paste has its wet strength for ten seconds after its last dab, and firms over the next five.
 pub spec fn strength_of(paper: Paper, spot: Spot) -> Int {
   opaque
 
   require 0 <= spot < spot_count
 
-  if paper.is_hard[spot] { return 600 }
-  paper.wet_paste[spot] * (fully_dry + 4 * paper.dryness) / fully_dry
+  (wet, undabbed) = (Int(paper.wet_paste[spot]), undabbed_strength_of(paper, spot))
+  ticks = ticks_since_dab(paper, spot) else return undabbed
+  if ticks <= 1000 { return wet }
+  if ticks >= 1500 { return undabbed }
+  wet + (undabbed - wet) * (ticks - 1000) / 500
+}
+
+pub fn Paper.firmness_at(self, spot: Spot) -> Firmness {
+  claim (result == 0) == is_soaked(self, spot)
+
+  dab = @dabs.last_where(dab => dab.covers(spot)) else return fully_firm
+  (@ticks - dab.tick - soaked_ticks).clamp(0, fully_firm)
 }
 
 // How much pressure the paste at a spot can stand just now.
@@ -128,22 +186,52 @@ pub fn Paper.paste_at(self, spot: Spot) -> Int {
   claim 0 <= spot < spot_count and result == strength_of(self, spot)
   claim result >= @wet_paste[spot]
 
-  if @is_hard[spot] { return hard_strength }
   wet = Int(@wet_paste[spot])
-  wet + wet * (dry_strength - 1) * @dryness / fully_dry
+  gain = if @is_hard[spot] {
+    hard_strength - wet
+  } else {
+    wet * (dry_strength - 1) * @dryness / fully_dry
+  }
+
+  wet + gain * @firmness_at(spot) / fully_firm
 }
 
-// Paste never gets wetter, so a lower figure is ignored.
+// Soaked paste is as wet as fresh paste, however dry the rest is.
+pub fn Paper.dryness_at(self, spot: Spot) -> Int { @dryness * @firmness_at(spot) / fully_firm }
+
+// The sheet as a whole never gets wetter, so a lower figure is ignored.
 pub fn Paper.dry_to(edit self, dryness: Dryness) {
-  claim @dryness == max(old @dryness, dryness) and @pinholes == old @pinholes
+  claim identical(self, Paper { ..old self, dryness: max(old @dryness, dryness) })
 
   @dryness = max(@dryness, dryness)
 }
 
+// Soaks firm by this clock. It never goes back, so a lower figure is ignored.
+pub fn Paper.age_to(edit self, ticks: Int) {
+  claim identical(self, Paper { ..old self, ticks: max(old @ticks, ticks) })
+
+  @ticks = max(@ticks, ticks)
+}
+
 pub proof fn drier_paste_is_never_weaker(wetter: Paper, drier: Paper, spot: Spot) {
-  require wetter.wet_paste == drier.wet_paste and wetter.dryness <= drier.dryness
-  require wetter.is_hard == drier.is_hard and 0 <= spot < wetter.wet_paste.size
+  require is_later_state(wetter, drier) and wetter.dabs == drier.dabs
+  require 0 <= spot < wetter.wet_paste.size
   claim strength_of(wetter, spot) <= strength_of(drier, spot)
+}
+
+// Returns false if there's no paper at the spot.
+pub fn Paper.dab(edit self, spot: Spot) -> Bool {
+  claim result == is_papered(@surfaces, spot)
+  claim identical(self, Paper { ..old self, dabs: @dabs })
+  claim if result {
+    @dabs == old @dabs + [Dab { spot, tick: @ticks }]
+  } else {
+    identical(self, old self)
+  }
+
+  if not @covers(spot) { return false }
+  @dabs.push(Dab { spot, tick: @ticks })
+  true
 }
 
 // Returns false if there's no paper at the spot, or it has a hole already.
