@@ -1,7 +1,7 @@
-// One go at smoothing a sheet: the drying paste, the pins, the creases and how it all turns out.
+// One go at smoothing a sheet: the drying paste, the pins and dabs, the creases and the outcome.
 import ./blister { Blister, has_no_specks, is_pressed_by, largest_speck, pressure_in }
 import ./grid { Point, spot_at, ticks_a_second }
-import ./paper { fully_dry, is_papered }
+import ./paper { Dab, Paper, fully_dry, is_papered }
 import ./press { Press }
 import ./regroup { are_all_apart, are_all_whole }
 import ./sheet { Event, Sheet, is_fair_step }
@@ -26,9 +26,12 @@ pub type Job {
   pub readonly creases: List<Crease> = [],
   pub readonly strain: Int = 0,
   pub readonly pins: Size,
+  pub readonly dabs: Size,
   drying_seconds: Int?,
 }
-  claim @sheet.paper.pinholes.size <= @pins
+  claim @sheet.paper.pinholes.size <= @pins and @sheet.paper.dabs.size <= @dabs
+  // Soaks firm by the job's clock.
+  claim @sheet.paper.ticks == @ticks
   claim if @stage == :smooth { @sheet.blisters.is_empty() }
   claim if @stage == :set {
     @sheet.paper.dryness == fully_dry and not @sheet.blisters.is_empty()
@@ -46,7 +49,7 @@ pub type Job {
   // These are all that the page can call, so the rules of the air hold for the whole game.
   claim every pub method { is_fair_step(old @sheet, @sheet) }
   claim every pub method {
-    @pins == old @pins and @drying_seconds == old @drying_seconds
+    @pins == old @pins and @dabs == old @dabs and @drying_seconds == old @drying_seconds
   }
   claim every pub method {
     if old @is_over() { identical(self, old self) }
@@ -57,6 +60,7 @@ pub type Job {
       and @strain == old @strain
       and @ticks == old @ticks
   }
+  claim every pub method except [dab] { @sheet.paper.dabs == old @sheet.paper.dabs }
   claim 0 <= @strain < breaking_strain
 
 spec fn is_on_schedule(dryness: Int, ticks: Int, seconds: Int) -> Bool {
@@ -67,15 +71,15 @@ spec fn is_on_schedule(dryness: Int, ticks: Int, seconds: Int) -> Bool {
 }
 
 // Without `drying_seconds`, the paste stays wet.
-pub fn Job.new(take sheet: Sheet, pins: Size, drying_seconds: Int?) -> Job {
+pub fn Job.new(take sheet: Sheet, pins: Size, drying_seconds: Int?, dabs: Size = 0) -> Job {
   require sheet.paper.pinholes.is_empty()
   require sheet.blisters.all(blister => blister.air > largest_speck)
   proved require are_all_apart(sheet.blisters) and are_all_whole(sheet.blisters)
-  proved require sheet.paper.dryness == 0
+  proved require sheet.paper.dryness == 0 and sheet.paper.ticks == 0 and sheet.paper.dabs.is_empty()
   proved require if drying_seconds is some(seconds) { seconds > 0 }
-  claim identical(result, Job { sheet, pins, drying_seconds })
+  claim identical(result, Job { sheet, pins, dabs, drying_seconds })
 
-  Job { sheet, pins, drying_seconds }
+  Job { sheet, pins, dabs, drying_seconds }
 }
 
 pub fn Job.is_over(self) -> Bool {
@@ -85,6 +89,12 @@ pub fn Job.is_over(self) -> Bool {
 }
 
 pub fn Job.pins_left(self) -> Int { @pins - @sheet.paper.pinholes.size }
+
+pub fn Job.dabs_left(self) -> Int {
+  claim result >= 0 and @sheet.paper.dabs.size + result == @dabs
+
+  @dabs - @sheet.paper.dabs.size
+}
 
 pub fn Job.seconds_taken(self) -> Int { @ticks / ticks_a_second }
 
@@ -126,6 +136,26 @@ pub fn Job.prick(edit self, at: Point) -> Bool {
   }
 
   if @is_over() or @pins_left() == 0 or not @sheet.prick(spot_at(at)) { return false }
+  @stage = :working
+  true
+}
+
+// Returns false if no dab was made, and then none is used up.
+pub fn Job.dab(edit self, at: Point) -> Bool {
+  spec made = old @sheet.paper.dabs
+  claim result
+    == (not old @is_over() and made.size < @dabs and is_papered(@sheet.paper.surfaces, spot_at(at)))
+  claim if result {
+    @sheet.paper.dabs == made + [Dab { spot: spot_at(at), tick: @ticks }] and @stage == :working
+  } else {
+    identical(self, old self)
+  }
+
+  // It makes no hole, and buys no time.
+  claim @sheet.paper.pinholes == old @sheet.paper.pinholes
+  claim @sheet.paper.dryness == old @sheet.paper.dryness
+
+  if @is_over() or @dabs_left() == 0 or not @sheet.dab(spot_at(at)) { return false }
   @stage = :working
   true
 }
@@ -192,6 +222,7 @@ pub fn Job.tick(edit self, press: Press?, edit events: List<Event>) {
   if @stage != :working { return }
 
   @ticks += 1
+  @sheet.age_to(@ticks)
   if @drying_seconds is some(seconds) {
     @sheet.dry_to(fully_dry * @ticks / (seconds * ticks_a_second))
   }

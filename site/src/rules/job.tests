@@ -1,6 +1,6 @@
 import ./blister { round_blister }
 import ./hand { Hand }
-import ./helpers { evenly_pasted, strip }
+import ./helpers { banded, evenly_pasted, spot, strip }
 
 const middle = Point { x: 50.0, y: 50.0 }
 
@@ -138,4 +138,41 @@ test "paper has some give within seven spots of a crease, and none further off" 
   }
 
   expect job.creases.size == creases
+}
+
+const mid_band = Point { x: 65.0, y: 50.0 }
+
+// The blister has 312 units of air.
+fn walled_in_job() -> Job {
+  paper = evenly_pasted(layout: banded)
+  Job(Sheet(paper, [round_blister(Point(42.0, 50.0), 7.0, paper)]), 0, 60, dabs: 2)
+}
+
+test "dabs run out, a miss off the paper is free, and a dab starts the clock" {
+  var job = walled_in_job()
+  expect not job.dab(Point(3.0, 50.0)) and not job.dab(Point(97.0, 50.0))
+  expect job.dabs_left() == 2 and job.stage == :waiting
+  expect job.dab(mid_band) and job.dabs_left() == 1 and job.stage == :working
+  expect job.dab(mid_band) and not job.dab(middle) and job.dabs_left() == 0
+}
+
+test "a soak firms by the job's clock" {
+  var job = walled_in_job()
+  touch_a_corner(edit job)
+  idle(edit job, 3)
+  expect job.dab(mid_band)
+  for (seconds, paste) in [(0, 40), (10, 40), (1, 152), (4, 600)] {
+    idle(edit job, seconds)
+    expect job.sheet.paper.paste_at(spot(65, 50)) == paste
+  }
+}
+
+test "a late dab buys no time, and the sponge does nothing once the paste has set" {
+  var job = walled_in_job()
+  touch_a_corner(edit job)
+  idle(edit job, 55)
+  expect job.dab(middle)
+  idle(edit job, 6)
+  expect job.stage == :set and job.ticks == 6000 and job.stars() == 0
+  expect not job.dab(middle) and job.dabs_left() == 1
 }

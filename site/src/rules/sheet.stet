@@ -33,7 +33,7 @@ pub type Sheet {
   claim every pub method { is_fair_step(old self, self) }
 
 // The rules for all that can happen to a sheet in one call. The paste is judged as the call leaves
-// it, which is when it's strongest.
+// it. That's when it's strongest, unless the call was a dab, and a dab moves no air.
 pub spec fn is_fair_step(before: Sheet, after: Sheet) -> Bool {
   after.air_at_first == before.air_at_first
     and is_later_state(before.paper, after.paper)
@@ -88,6 +88,18 @@ pub fn Sheet.dry_to(edit self, dryness: Dryness) {
   claim @paper.dryness == max(old @paper.dryness, dryness)
 
   @paper.dry_to(dryness)
+}
+
+pub fn Sheet.age_to(edit self, ticks: Int) {
+  claim identical(@blisters, old @blisters)
+
+  @paper.age_to(ticks)
+}
+
+pub fn Sheet.dab(edit self, spot: Spot) -> Bool {
+  claim identical(@blisters, old @blisters)
+
+  @paper.dab(spot)
 }
 
 pub fn Sheet.prick(edit self, spot: Spot) -> Bool {

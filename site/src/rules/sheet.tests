@@ -62,12 +62,19 @@ test "one blister that's pushed into another joins it" {
 }
 
 type Place = Int where 0 <= it < 100
-type Step = press(x: Place, y: Place, is_wide: Bool) | prick(x: Place, y: Place) | dry(Dryness)
+
+type Step =
+  | press(x: Place, y: Place, is_wide: Bool)
+  | prick(x: Place, y: Place)
+  | dry(Dryness)
+  | dab(x: Place, y: Place)
+  | wait(tenths: Place)
 
 test "whatever is done, blisters stay on the paper, in one piece and apart" (steps: List<Step>) {
   switch = Area { left: 60, top: 30, right: 70, bottom: 40 }
   circles = [(14.0, 14.0, 6.0), (30.0, 16.0, 4.0), (50.0, 50.0, 8.0), (20.0, 32.0, 5.0)]
-  var sheet = sheet_with(circles, Layout { cutouts: [switch] })
+  var sheet =
+    sheet_with(circles, Layout { cutouts: [switch], hard_paste: helpers.banded.hard_paste })
   for step in steps {
     match step {
       :press(x, y, is_wide) => {
@@ -76,6 +83,8 @@ test "whatever is done, blisters stay on the paper, in one piece and apart" (ste
       }
       :prick(x, y) => _ = sheet.prick(spot(x, y))
       :dry(dryness) => sheet.dry_to(dryness)
+      :dab(x, y) => _ = sheet.dab(spot(x, y))
+      :wait(tenths) => sheet.age_to(sheet.paper.ticks + 10 * tenths)
     }
 
     var lifted = Set<Spot>()
