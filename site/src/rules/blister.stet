@@ -1,7 +1,7 @@
 // One pocket of air. It travels by peeling the paper on one side, and losing it on the other.
 import math { pi }
 import ./grid { Point, Spot, center_of, side, steps }
-import ./paper { Paper, fully_dry, is_papered, is_way_out, strength_of }
+import ./paper { Paper, fully_dry, is_papered, is_soaked, is_way_out, strength_of }
 import ./press { Press }
 
 // A blister with this many units of air under each spot has the resting pressure.
@@ -72,6 +72,18 @@ pub fn Blister.is_under(self, press: Press) -> Bool {
   claim result == is_pressed_by(press, self)
 
   @spots.any(spot => press.weight_at(spot) > 0)
+}
+
+pub spec fn is_under_soak(paper: Paper, blister: Blister) -> Bool {
+  opaque
+
+  any spot in blister.spots { is_soaked(paper, spot) }
+}
+
+pub fn Blister.is_tender(self, paper: Paper) -> Bool {
+  claim result == is_under_soak(paper, self)
+
+  @spots.any(spot => paper.firmness_at(spot) == 0)
 }
 
 fn Blister.surrounds(self, spot: Spot) -> Bool { steps.all(step => @spots.has(spot + step)) }

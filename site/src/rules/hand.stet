@@ -45,7 +45,13 @@ pub fn Hand.press(self) -> Press? {
   across = heading(@facing + pi / 2.0)
   match @tool {
     :thumb => Press { center: @position, reach: 9.0, across, half_width: 2.0 }
-    :scraper => Press { center: @position, reach: 7.0, across, half_width: blade_half_width }
+    :scraper => Press {
+      center: @position,
+      reach: 7.0,
+      across,
+      half_width: blade_half_width,
+      is_scraper: true,
+    }
     :pin => none
   }
 }

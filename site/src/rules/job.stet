@@ -1,5 +1,7 @@
 // One go at smoothing a sheet: the drying paste, the pins and dabs, the creases and the outcome.
-import ./blister { Blister, has_no_specks, is_pressed_by, largest_speck, pressure_in }
+import ./blister {
+  Blister, has_no_specks, is_pressed_by, is_under_soak, largest_speck, pressure_in,
+}
 import ./grid { Point, spot_at, ticks_a_second }
 import ./paper { Dab, Paper, fully_dry, is_papered }
 import ./press { Press }
@@ -160,33 +162,40 @@ pub fn Job.dab(edit self, at: Point) -> Bool {
   true
 }
 
-spec fn is_forced(blister: Blister, press: Press?) -> Bool {
-  press is some(tool) and is_pressed_by(tool, blister) and pressure_in(blister) > safe_pressure
+// Soaked paper is too tender for a scraper at any pressure.
+spec fn is_forced(blister: Blister, press: Press?, paper: Paper) -> Bool {
+  press is some(tool)
+    and is_pressed_by(tool, blister)
+    and (pressure_in(blister) > safe_pressure
+      or (tool.is_scraper and is_under_soak(paper, blister)))
 }
 
-spec fn is_forcing(press: Press?, blisters: [Blister]) -> Bool {
-  any blister in blisters { is_forced(blister, press) }
+fn forces(press: Press, blister: Blister, paper: Paper) -> Bool {
+  claim result == is_forced(blister, press, paper)
+
+  blister.is_under(press)
+    and (blister.pressure() > safe_pressure or (press.is_scraper and blister.is_tender(paper)))
+}
+
+spec fn is_forcing(press: Press?, sheet: Sheet) -> Bool {
+  any blister in sheet.blisters { is_forced(blister, press, sheet.paper) }
 }
 
 // A crease is permanent. There's at most one more, at the middle of a blister that's being forced.
-spec fn creased_fairly(
-  before: [Crease],
-  after: [Crease],
-  press: Press?,
-  blisters: [Blister],
-) -> Bool {
+spec fn creased_fairly(before: [Crease], after: [Crease], press: Press?, sheet: Sheet) -> Bool {
   identical(after, before)
     or (after.size == before.size + 1
       and identical(after[..before.size], before)
-      and any blister in blisters {
-        is_forced(blister, press) and identical(after[before.size].center, blister.center())
+      and any blister in sheet.blisters {
+        is_forced(blister, press, sheet.paper)
+          and identical(after[before.size].center, blister.center())
       })
 }
 
 // A blister that's being forced has a crease at its middle, or near enough to have some give.
-spec fn has_given_way(creases: [Crease], press: Press?, blisters: [Blister]) -> Bool {
-  any blister in blisters {
-    is_forced(blister, press) and any crease in creases {
+spec fn has_given_way(creases: [Crease], press: Press?, sheet: Sheet) -> Bool {
+  any blister in sheet.blisters {
+    is_forced(blister, press, sheet.paper) and any crease in creases {
       identical(crease.center, blister.center())
         or crease.center.distance_to(blister.center()) < crease_spacing
     }
@@ -194,7 +203,7 @@ spec fn has_given_way(creases: [Crease], press: Press?, blisters: [Blister]) -> 
 }
 
 pub fn Job.tick(edit self, press: Press?, edit events: List<Event>) {
-  claim creased_fairly(old @creases, @creases, press, @sheet.blisters)
+  claim creased_fairly(old @creases, @creases, press, @sheet)
   claim @sheet.paper.pinholes == old @sheet.paper.pinholes
 
   // From the first touch to the end, each call moves the clock and the air on once.
@@ -212,11 +221,11 @@ pub fn Job.tick(edit self, press: Press?, edit events: List<Event>) {
   claim before Sheet.tick(_, passed, _) { identical(passed, press) }
 
   // Forcing adds to the strain until the paper gives, and anything less lets it ease.
-  claim if runs and is_forcing(press, @sheet.blisters) {
-    @strain > old @strain or has_given_way(@creases, press, @sheet.blisters)
+  claim if runs and is_forcing(press, @sheet) {
+    @strain > old @strain or has_given_way(@creases, press, @sheet)
   }
 
-  claim if runs and not is_forcing(press, @sheet.blisters) { @strain == max(0, old @strain - 1) }
+  claim if runs and not is_forcing(press, @sheet) { @strain == max(0, old @strain - 1) }
 
   if @stage == :waiting and press is not none { @stage = :working }
   if @stage != :working { return }
@@ -254,27 +263,42 @@ pub fn Job.tightest_under(self, press: Press) -> read Blister? {
   if tightest.is_under(press) { tightest } else { none }
 }
 
+// Of the blisters that the tool is forcing, the one with the highest pressure.
+fn Job.tightest_forced_by(self, press: Press) -> read Blister? {
+  claim (result is not none) == is_forcing(press, @sheet)
+  claim if result is some(found) {
+    is_forced(found, press, @sheet.paper)
+      and any blister in @sheet.blisters { identical(blister, found) }
+  }
+
+  tightest = try @sheet.blisters.max_by(
+    blister => (forces(press, blister, @sheet.paper), blister.pressure())
+  )
+  if forces(press, tightest, @sheet.paper) { tightest } else { none }
+}
+
 // How near the tool is to forcing a blister, from 0 to 1.
 pub fn Job.danger_from(self, press: Press) -> F64 {
+  claim if not @is_over() and is_forcing(press, @sheet) { result == 1.0 }
+
   if @is_over() { return 0.0 }
+  if @tightest_forced_by(press) is not none { return 1.0 }
   pressure = @tightest_under(press)?.pressure() else 0
   (F64(pressure - worrying_pressure) / F64(safe_pressure - worrying_pressure)).clamp(0.0, 1.0)
 }
 
 // The harder a blister is forced, the sooner the paper gives.
 fn Job.force(edit self, press: Press, edit events: List<Event>) {
-  claim creased_fairly(old @creases, @creases, press, @sheet.blisters)
+  claim creased_fairly(old @creases, @creases, press, @sheet)
   claim identical(self, Job { ..old self, creases: @creases, strain: @strain })
-  claim if is_forcing(press, @sheet.blisters) {
-    @strain >= old @strain + 2 or has_given_way(@creases, press, @sheet.blisters)
+  claim if is_forcing(press, @sheet) {
+    @strain >= old @strain + 2 or has_given_way(@creases, press, @sheet)
   } else {
     @strain == old @strain
   }
 
-  forced = @tightest_under(press) else return
-  excess = forced.pressure() - safe_pressure
-  if excess <= 0 { return }
-
+  forced = @tightest_forced_by(press) else return
+  excess = max(0, forced.pressure() - safe_pressure)
   (center, length) = (forced.center(), 6.0 + 0.7 * F64(forced.air).sqrt())
   @strain += min(2 + excess / 60, 10)
   if @strain < breaking_strain { return }

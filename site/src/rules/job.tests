@@ -1,5 +1,5 @@
 import ./blister { round_blister }
-import ./hand { Hand }
+import ./hand { Hand, Tool }
 import ./helpers { banded, evenly_pasted, spot, strip }
 
 const middle = Point { x: 50.0, y: 50.0 }
@@ -175,4 +175,60 @@ test "a late dab buys no time, and the sponge does nothing once the paste has se
   idle(edit job, 6)
   expect job.stage == :set and job.ticks == 6000 and job.stars() == 0
   expect not job.dab(middle) and job.dabs_left() == 1
+}
+
+// Keeps a tool just behind the blister, and draws back if it tightens. Returns the brightest glow.
+fn nudge_right(edit job: Job, tool: Tool, speed: F64, ticks: Int) -> F64 {
+  var hand = Hand { tool, facing: 0.0, is_down: true }, events = List<Event>(), glow = 0.0
+  hand.position = job.sheet.blisters[0].center().minus(Point(11.0, 0.0))
+  for _ in 0..ticks {
+    blister = job.sheet.blisters.first() else break
+    step = if blister.pressure() > 450 { -speed } else { speed }
+    hand.position = Point(min(hand.position.x + step, blister.center().x - 2.0), blister.center().y)
+    press = hand.press() else panic("the hand is down")
+    job.tick(press, edit events)
+    glow = max(glow, job.danger_from(press))
+  }
+
+  glow
+}
+
+test "gentle work with the thumb never gets a blister onto hard paste" {
+  var job = walled_in_job()
+  for _ in 0..12 { _ = nudge_right(edit job, :thumb, 0.1, 500) }
+  columns = job.sheet.blisters.flat_map(blister => blister.spots.keys().map(at => at % 100))
+  expect columns.max() == 59 and job.stage == :set and job.sheet.trapped_air() == 312
+}
+
+test "after one dab, the thumb chases a blister through hard paste for three stars" {
+  var job = walled_in_job()
+  expect job.dab(mid_band)
+  expect nudge_right(edit job, :thumb, 0.15, 800) < 1.0
+  expect job.stars() == 3
+}
+
+test "on a blister under soaked paper, the gentlest scraper glows and creases, and a thumb doesn't" {
+  (tool, glow, creases) = each((Tool.scraper, 1.0, 1), (Tool.thumb, 0.0, 0))
+  var job = walled_in_job()
+  expect job.dab(mid_band)
+  _ = nudge_right(edit job, :thumb, 0.15, 150)
+  expect nudge_right(edit job, tool, each(0.0, 0.01), 100) == glow and job.creases.size == creases
+}
+
+test "one soaked spot makes a blister tender, until it starts to firm" {
+  (column, ticks, is_tender) = each((60, 1000, true), (61, 1000, false), (60, 1001, false))
+  var paper = evenly_pasted()
+  expect paper.dab(spot(column, 51))
+  paper.age_to(ticks)
+  expect Blister { spots: strip(39, 49), air: 60 }.is_tender(paper) == is_tender
+}
+
+test "a scraper forces a tender blister, though a tighter one is under it too" {
+  slack = Blister { spots: strip(20, 30), air: 50 }
+  tight = Blister { spots: strip(40, 50), air: 80 }
+  var job = Job(Sheet(evenly_pasted(), [slack, tight]), 0, none, dabs: 1), events = List<Event>()
+  expect job.dab(Point(15.0, 51.0))
+  blade = Press { center: Point(35.0, 51.0), reach: 7.0, half_width: 12.0, is_scraper: true }
+  for _ in 0..20 { job.force(blade, edit events) }
+  expect job.creases.map(crease => crease.center) == [slack.center()]
 }

@@ -10,6 +10,7 @@ pub data Press {
   reach: F64,
   across: Point = Point { x: 1.0, y: 0.0 },
   half_width: F64 = 0.0,
+  is_scraper: Bool = false,
 }
 
 pub fn Press.nearest_to(self, point: Point) -> Point {
