@@ -147,6 +147,7 @@ h1 {
 .swatch-ballroom { background: radial-gradient(circle at bottom, #529b95 8px, #d2b06a 10px, #3f8886 11px) center / 20px 11px }
 .swatch-library { background: repeating-conic-gradient(from 45deg, #688a60 0 25%, #82a074 0 50%) center / 16px 16px }
 .swatch-attic { background: radial-gradient(#dca63e 1px, #f6ecdf 2px 4px, #d9aaa6 5px) center / 17px 15px }
+.swatch-porch { background: repeating-linear-gradient(90deg, #aab56e 0 11px, #6f8a4c 0 13px) }
 
 /* Gauges */
 

@@ -16,6 +16,7 @@ table repeat_of(room: Room) -> Repeat {
   :ballroom => Repeat { ground: "#3f8886", width: 14, height: 7 }
   :library  => Repeat { ground: "#688a60", width: 16, height: 10 }
   :attic    => Repeat { ground: "#d9aaa6", width: 18, height: 9 }
+  :porch => Repeat { ground: "#aab56e", width: 24, height: 8 }
 }
 
 pub fn print_pattern(pen: Pen, room: Room) {
@@ -38,6 +39,7 @@ fn draw_motif(pen: Pen, room: Room) {
     :ballroom => fan(pen)
     :library => fern(pen)
     :attic => daisy(pen)
+    :porch => ivy(pen)
   }
 }
 
@@ -129,4 +131,12 @@ fn daisy(pen: Pen) {
 
   dot(pen, "#dca63e", 0.0, 0.0, 0.9)
   for angle in [-0.6, 0.6] { leaf(pen, "#86966f", Point(9.0, 1.0), angle, 2.2) }
+}
+
+fn ivy(pen: Pen) {
+  stroke(pen, "#6f8a4c", 0.3, "M0-8 q2.4 4 0 8 t0 8")
+  for lobe in [-0.9, 0.0, 0.9] {
+    leaf(pen, "#7f9b55", Point(1.2, -4.0), 1.2 + lobe, 3.2)
+    leaf(pen, "#c9d194", Point(-1.2, 4.0), lobe - 1.2, 3.2)
+  }
 }

@@ -23,6 +23,7 @@ const settling_ticks = 60
 pub fn hang(room: Room, seed: Int) -> Job {
   claim result.stage == :waiting and result.ticks == 0 and result.creases.is_empty()
   claim result.pins_left() == room.pins and result.seconds_left() == room.drying_seconds
+  claim result.dabs == room.dabs and result.sheet.paper.dabs.is_empty()
 
   var rng = random.new(if room == :attic { seed } else { Int(room) })
   paper = Paper(rooms.layout_of(room), brush_paste(rooms.warm_patches_in(room), edit rng))
@@ -32,7 +33,7 @@ pub fn hang(room: Room, seed: Int) -> Job {
 
   var sheet = Sheet(paper, blisters), unseen = List<Event>()
   for _ in 0..settling_ticks { sheet.tick(none, edit unseen) }
-  Job(sheet, room.pins, room.drying_seconds)
+  Job(sheet, room.pins, room.drying_seconds, dabs: room.dabs)
 }
 
 // One blister goes somewhere in each ninth of the sheet, so that they start apart.

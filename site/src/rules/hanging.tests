@@ -1,3 +1,4 @@
+import math
 import ./blister { Blister, largest_speck }
 import ./hand { Hand }
 import ./helpers { evenly_pasted, spot }
@@ -53,9 +54,9 @@ fn scrape_with_care(edit job: Job) {
   for _ in 0..100 { job.tick(none, edit events) }
 }
 
-test "a careful player can earn three stars in every room" {
+test "a careful player can earn three stars with only a scraper in each room up to the attic" {
   set_time_limit(120s)
-  var job = hang(Room.all[each(0..Room.all.size)], 1)
+  var job = hang(Room.all[each(0..=Int(Room.attic))], 1)
   for _ in 0..40 {
     if not job.is_over() { scrape_with_care(edit job) }
   }
@@ -147,4 +148,52 @@ test after_three_strokes {
   :ballroom => (3264, 9727302, 0)
   :library  => (480, 986323, 1)
   :attic    => (2784, 6199830, 0)
+}
+
+const old_wing: List<Room> = [:porch]
+
+test "a room in the old wing is always the same, and no blister starts on its hard paste" {
+  room = old_wing[each(0..old_wing.size)]
+  sheet = hang(room, 1).sheet
+  expect sheet == hang(room, 2).sheet and sheet.blisters.size == rooms.blisters_in(room)?.size
+  expect sheet.blisters.all(blister => not blister.spots.any(at => sheet.paper.is_hard[at]))
+}
+
+test "the old wing has hard paste and one to four dabs, and no other room has either" {
+  room = Room.all[each(0..Room.all.size)]
+  job = hang(room, 1)
+  expect job.sheet.paper.is_hard.has(true) == old_wing.has(room)
+  expect if old_wing.has(room) { 1 <= job.dabs_left() <= 4 } else { job.dabs_left() == 0 }
+}
+
+// Scrapes the whole wall in evenly spaced rows, over and over until the job ends.
+fn stars_for_blind_rows(room: Room, quarter_turns: Int, rows: Int, speed: F64) -> Int {
+  forward = grid.heading(F64(quarter_turns) * math.pi / 2.0)
+  var job = hang(room, 1), row = 0
+  while not job.is_over() {
+    offset = 90.0 * (F64(row % rows) + 0.5) / F64(rows) - 45.0
+    middle = Point(50.0 - forward.y * offset, 50.0 + forward.x * offset)
+    scrape_blindly(
+      edit job,
+      middle.minus(forward.times(50.0)),
+      middle.plus(forward.times(50.0)),
+      speed,
+    )
+    row += 1
+  }
+
+  job.stars()
+}
+
+test "blind rows earn three stars in the box room, and never in the old wing" {
+  set_time_limit(120s)
+  room = ([Room.box_room] + old_wing)[each(0..=old_wing.size)]
+  var best = 0
+  for quarter_turns in 0..4 {
+    for (rows, speed) in [(5, 0.3), (7, 0.9)] {
+      best = max(best, stars_for_blind_rows(room, quarter_turns, rows, speed))
+    }
+  }
+
+  expect (best == 3) == (room == :box_room)
 }

@@ -2,14 +2,15 @@
 import ./grid { Area, side }
 import ./paper { Layout }
 
-pub table Room | title: Str | drying_seconds: Int? | pins: Size {
-  box_room     | "Box room" | 60                   | 2
-  nursery      | "Nursery"  | 60                   | 2
-  hallway      | "Hallway"  | 45                   | 2
-  kitchen      | "Kitchen"  | 55                   | 2
-  ballroom     | "Ballroom" | 35                   | 1
-  library      | "Library"  | 45                   | 1
-  attic        | "Attic"    | none                 | 5
+pub table Room | title: Str | drying_seconds: Int? | pins: Size | dabs: Size {
+  box_room     | "Box room" | 60                   | 2 | 0
+  nursery      | "Nursery"  | 60                   | 2 | 0
+  hallway      | "Hallway"  | 45                   | 2 | 0
+  kitchen      | "Kitchen"  | 55                   | 2 | 0
+  ballroom     | "Ballroom" | 35                   | 1 | 0
+  library      | "Library"  | 45                   | 1 | 0
+  attic        | "Attic"    | none                 | 5 | 0
+  porch | "Porch" | 60 | 2 | 2
 }
 
 pub fn Room.next(self) -> Room? { Room.all.get(Int(self) + 1) }
@@ -22,6 +23,7 @@ pub table advice_for(room: Room) -> Str {
   :ballroom => "A monster, and paste that dries fast. The bigger the blister, the slower you must go."
   :library  => "Paneled on every side. The only way out is round the light switch."
   :attic    => "It's so damp up here that the paste never dries, and no two sheets are alike."
+  :porch => "The white band is hard paste. Dab it with the sponge, and thumb the blister through."
 }
 
 const picture_rail = Area { left: 0, top: 0, right: side, bottom: 6 }
@@ -38,9 +40,17 @@ pub table layout_of(room: Room) -> Layout {
   :kitchen            => Layout { woodwork: [left_frame, picture_rail, skirting] }
   :ballroom           => Layout { woodwork: [picture_rail, skirting] }
   :library            => Layout { woodwork: paneling, cutouts: [switch_at(44, 42)] }
+  :porch => porch
 }
 
 const paneling: List<Area> = [left_frame, right_frame, picture_rail, skirting]
+
+fn band(left: Int, top: Int, right: Int, bottom: Int) -> Area { Area { left, top, right, bottom } }
+
+const porch = Layout {
+  woodwork: [left_frame, picture_rail, skirting],
+  hard_paste: [band(60, 0, 70, side), band(0, 72, 24, side)],
+}
 
 // Where the wall is warm, and the paste has a head start.
 pub fn warm_patches_in(room: Room) -> List<Area> {
@@ -64,5 +74,6 @@ pub fn blisters_in(room: Room) -> List<(Int, Int, Int)>? {
     :ballroom => [(50, 48, 21), (34, 15, 4), (68, 16, 4), (32, 80, 4), (70, 80, 5)]
     :library => [(26, 25, 7), (72, 24, 5), (76, 58, 6), (50, 75, 5), (24, 62, 6)]
     :attic => none
+    :porch => [(40, 46, 7), (82, 26, 4)]
   }
 }
