@@ -122,7 +122,7 @@ h1 {
 }
 
 .toolbox {
-  grid-template-columns: repeat(3, 1fr);
+  grid-template-columns: 1fr 1.45fr 1fr 1fr;
 
   button { padding: 0.55rem 0 0.4rem }
   button[aria-pressed="true"] { color: var(--night); border-color: var(--brass); background: var(--brass) }

@@ -11,6 +11,7 @@ pub const all: List<Command<Action>> = [
   Command { id: Action.pick_up(:thumb), label: "Thumb", keys: "1" },
   Command { id: Action.pick_up(:scraper), label: "Scraper", keys: "2" },
   Command { id: Action.pick_up(:pin), label: "Pin", keys: "3" },
+  Command { id: Action.pick_up(:sponge), label: "Sponge", keys: "4" },
   Command { id: Action.rehang, label: "Rehang", keys: "r" },
   Command { id: Action.toggle_sound, label: "Sound", keys: "m" },
   Command { id: Action.help, label: "How to play", keys: "?" },

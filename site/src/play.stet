@@ -23,16 +23,24 @@ pub fn hang(next_room: Room) {
   @room = next_room
   @job = hanging.hang(next_room, Random.below(1_000_000))
   @sheets_hung += 1
-  pick_up(if @hand.tool == :pin { :thumb } else { @hand.tool })
+  pick_up(if @hand.tool is :pin | :sponge { :thumb } else { @hand.tool })
 
   // On a phone, the button that was pressed may be a long way below the wall.
   Window.focus("wall")
   Window.scroll_into_view("wall")
 }
 
+pub fn has_run_out(tool: Tool) -> Bool {
+  match tool {
+    :thumb | :scraper => false
+    :pin => @job.pins_left() == 0
+    :sponge => @job.dabs_left() == 0
+  }
+}
+
 // Changing tools ends the stroke.
 pub fn pick_up(tool: Tool) {
-  if tool == :pin and @job.pins_left() == 0 { return }
+  if has_run_out(tool) { return }
   @hand.tool = tool
   lift()
 }
@@ -47,11 +55,12 @@ pub fn push() {
   @hand.is_down = true
   @is_hand_shown = true
   if @hand.tool == :pin { _ = @job.prick(@hand.position) }
+  if @hand.tool == :sponge { _ = @job.dab(@hand.position) }
 }
 
 pub fn lift() {
   @hand.is_down = false
-  if @hand.tool == :pin and @job.pins_left() == 0 { @hand.tool = :thumb }
+  if has_run_out(@hand.tool) { @hand.tool = :thumb }
 }
 
 pub fn withdraw() {

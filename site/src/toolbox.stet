@@ -14,6 +14,9 @@ pub view Toolbox() {
     <ToolButton tool={:pin} label="Pin" note="{play.job.pins_left()} left">
       <Icon name={icons.pin}/>
     </ToolButton>
+    <ToolButton tool={:sponge} label="Sponge" note="{play.job.dabs_left()} left">
+      <Icon name={icons.droplets}/>
+    </ToolButton>
   </div>
 }
 
@@ -21,7 +24,7 @@ view ToolButton(tool: Tool, label: Str, note: Str, children: view()) {
   <button
     class="plain"
     aria-pressed={play.hand.tool == tool}
-    disabled={tool == :pin and play.job.pins_left() == 0}
+    disabled={play.has_run_out(tool)}
     on.click={play.pick_up(tool)}
   >
     children()

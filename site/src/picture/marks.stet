@@ -1,14 +1,13 @@
 // What's left on the paper, and the signs that point things out on it.
 import browser
-import math { pi, tau }
+import math { pi }
 import random { Rng }
-import ../rules/blister { Blister }
 import ../rules/grid { Point, center_of }
 import ../rules/job { Crease, Job }
 import ../rules/paper { Layout }
 import ../rules/press { Press }
 import ./decor { on_the_paper }
-import ./pen { Pen, dot, fill, place, stroke }
+import ./pen { Pen, dot, dotted_ring, fill, place, stroke }
 
 // A blister with less air than this is easy to lose in the pattern.
 const easily_missed = 70
@@ -20,7 +19,7 @@ pub fn draw_marks(pen: Pen, job: Job, layout: Layout) {
   })
 
   for blister in job.sheet.blisters {
-    if blister.air < easily_missed { circle(pen, blister) }
+    if blister.air < easily_missed { place(pen, blister.center(), 0.0, () => dotted_ring(pen, 5.0, 24)) }
   }
 }
 
@@ -60,15 +59,6 @@ fn draw_pinhole(pen: Pen, at: Point) {
   dot(pen, "#3a261a22", at.x, at.y, 1.1)
   dot(pen, "#fff6dcaa", at.x + 0.18, at.y + 0.08, 0.52)
   dot(pen, "#21140e", at.x, at.y, 0.45)
-}
-
-fn circle(pen: Pen, blister: Blister) {
-  place(pen, blister.center(), 0.0, () => {
-    pen.set_line_dash([0.0, 5.0 * tau / 24.0])
-    ring = "M-5 0 a5 5 0 0 0 10 0 a5 5 0 0 0-10 0"
-    stroke(pen, "#2a1c24aa", 0.62, ring)
-    stroke(pen, "#fff6dc", 0.38, ring)
-  })
 }
 
 // A glow round the tool, which goes from amber to red as `danger` goes from 0 to 1.

@@ -1,7 +1,7 @@
 // Short ways to draw shapes. A path is written as it is in SVG.
 import browser
 import math { tau }
-import ../rules/grid { Point }
+import ../rules/grid { Point, heading }
 
 pub type Pen = CanvasRenderingContext2D
 
@@ -53,4 +53,13 @@ pub fn raise(pen: Pen, height: F64, draw: fn()) {
   pen.shadow_blur = 0.8 * height
   draw()
   pen.restore()
+}
+
+// A ring of dots round the origin, which shows on light paper and on dark.
+pub fn dotted_ring(pen: Pen, radius: F64, dots: Int) {
+  for step in 0..dots {
+    at = heading(tau * F64(step) / F64(dots)).times(radius)
+    dot(pen, "#2a1c24aa", at.x, at.y, 0.31)
+    dot(pen, "#fff6dc", at.x, at.y, 0.19)
+  }
 }

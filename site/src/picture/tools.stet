@@ -1,9 +1,10 @@
-// The thumb, the scraper and the pin.
+// The thumb, the scraper, the pin and the sponge.
 import browser
 import math { pi }
 import ../rules/grid { Point }
 import ../rules/hand { Hand, blade_half_width }
-import ./pen { Pen, dot, fill, place, raise, shade, stroke }
+import ../rules/paper { soak_radius }
+import ./pen { Pen, dot, dotted_ring, fill, place, raise, shade, stroke }
 
 pub fn draw_hand(pen: Pen, hand: Hand) {
   // A tool's shadow closes up on it as it meets the paper.
@@ -12,6 +13,7 @@ pub fn draw_hand(pen: Pen, hand: Hand) {
     :thumb => place(pen, hand.position, -0.4, () => draw_thumb(pen, height, hand.is_down))
     :scraper => place(pen, hand.position, hand.facing + pi / 2.0, () => draw_scraper(pen, height))
     :pin => place(pen, hand.position, -0.6, () => draw_pin(pen, height))
+    :sponge => place(pen, hand.position, -0.25, () => draw_sponge(pen, height))
   }
 }
 
@@ -60,3 +62,17 @@ fn draw_pin(pen: Pen, height: F64) {
   stroke(pen, "#4c555c", 0.14, "M0 0 L0.3 2.5 V10.3")
   dot(pen, "#ffd9d0cc", -0.4, 11.3, 0.5)
 }
+
+// The ring shows what a dab would soak.
+fn draw_sponge(pen: Pen, height: F64) {
+  dotted_ring(pen, F64(soak_radius), 48)
+  block = "M-4-3.8 Q0-4.4 4-3.8 q1.6 0.2 1.6 1.8 v4 q0 1.6-1.6 1.8 Q0 4.4-4 3.8 q-1.6-0.2-1.6-1.8 v-4 q0-1.6 1.6-1.8Z"
+  yellow = ["#fbe58a", "#efc649", "#c9962b"]
+  raise(pen, height, () => shade(pen, yellow, Point(-5.0, -4.0), Point(5.0, 4.0), block))
+  for (x, y, radius) in pores { dot(pen, "#94661c99", x, y, radius) }
+}
+
+const pores = [
+  (-3.6, -2.0, 0.6), (-0.8, -2.5, 0.35), (2.2, -1.9, 0.7), (4.2, -0.2, 0.35), (-1.6, 0.0, 0.5),
+  (1.0, 0.7, 0.4), (-3.9, 1.6, 0.4), (-0.9, 2.4, 0.65), (3.1, 2.2, 0.55),
+]

@@ -11,7 +11,7 @@ const swing = 0.45
 
 pub const blade_half_width = 12.0
 
-pub type Tool = thumb | scraper | pin
+pub type Tool = thumb | scraper | pin | sponge
 
 // `facing` is the angle in which the hand pushes, and `aim` is where it's trying to be.
 pub data Hand {
@@ -52,6 +52,6 @@ pub fn Hand.press(self) -> Press? {
       half_width: blade_half_width,
       is_scraper: true,
     }
-    :pin => none
+    :pin | :sponge => none
   }
 }

@@ -23,3 +23,4 @@ test "the blade swings across the stroke, and doesn't spin when the stroke turns
 }
 
 expect Hand { tool: :pin, is_down: true }.press() is none
+expect Hand { tool: :sponge, is_down: true }.press() is none
