@@ -3,14 +3,14 @@ import ./grid { Area, side }
 import ./paper { Layout }
 
 pub table Room | title: Str | drying_seconds: Int? | pins: Size | dabs: Size {
-  box_room     | "Box room" | 60                   | 2 | 0
-  nursery      | "Nursery"  | 60                   | 2 | 0
-  hallway      | "Hallway"  | 45                   | 2 | 0
-  kitchen      | "Kitchen"  | 55                   | 2 | 0
-  ballroom     | "Ballroom" | 35                   | 1 | 0
-  library      | "Library"  | 45                   | 1 | 0
-  attic        | "Attic"    | none                 | 5 | 0
-  porch | "Porch" | 60 | 2 | 2
+  box_room     | "Box room" | 60                   | 2          | 0
+  nursery      | "Nursery"  | 60                   | 2          | 0
+  hallway      | "Hallway"  | 45                   | 2          | 0
+  kitchen      | "Kitchen"  | 55                   | 2          | 0
+  ballroom     | "Ballroom" | 35                   | 1          | 0
+  library      | "Library"  | 45                   | 1          | 0
+  attic        | "Attic"    | none                 | 5          | 0
+  porch        | "Porch"    | 60                   | 2          | 2
 }
 
 pub fn Room.next(self) -> Room? { Room.all.get(Int(self) + 1) }
@@ -23,7 +23,7 @@ pub table advice_for(room: Room) -> Str {
   :ballroom => "A monster, and paste that dries fast. The bigger the blister, the slower you must go."
   :library  => "Paneled on every side. The only way out is round the light switch."
   :attic    => "It's so damp up here that the paste never dries, and no two sheets are alike."
-  :porch => "The white band is hard paste. Dab it with the sponge, and thumb the blister through."
+  :porch    => "The white band is hard paste. Dab it with the sponge, and thumb the blister through."
 }
 
 const picture_rail = Area { left: 0, top: 0, right: side, bottom: 6 }
@@ -40,7 +40,7 @@ pub table layout_of(room: Room) -> Layout {
   :kitchen            => Layout { woodwork: [left_frame, picture_rail, skirting] }
   :ballroom           => Layout { woodwork: [picture_rail, skirting] }
   :library            => Layout { woodwork: paneling, cutouts: [switch_at(44, 42)] }
-  :porch => porch
+  :porch              => porch
 }
 
 const paneling: List<Area> = [left_frame, right_frame, picture_rail, skirting]
