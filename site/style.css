@@ -148,6 +148,10 @@ h1 {
 .swatch-library { background: repeating-conic-gradient(from 45deg, #688a60 0 25%, #82a074 0 50%) center / 16px 16px }
 .swatch-attic { background: radial-gradient(#dca63e 1px, #f6ecdf 2px 4px, #d9aaa6 5px) center / 17px 15px }
 .swatch-porch { background: repeating-linear-gradient(90deg, #aab56e 0 11px, #6f8a4c 0 13px) }
+.swatch-pantry { background: radial-gradient(#bd4a3e 2px, #dbb765 3px) center / 15px 15px }
+.swatch-landing { background: radial-gradient(2px 4px, #e3bcc6 90%, #b08aa6) center / 13px 17px }
+.swatch-study { background: repeating-conic-gradient(from 45deg, #b0605e 0 25%, #c98470 0 50%) center / 12px 18px }
+.swatch-gallery { background: radial-gradient(#8c9484 3px, #c6b984 4px 5px, #8c9484 6px) center / 19px 19px }
 
 /* Gauges */
 

@@ -56,7 +56,7 @@ test "paste that sets over air earns nothing, and the room can be tried again" {
   expect tab.texts(css("#paste p")) == ["Set hard"]
   expect tab.texts(css(".verdict"))
     == ["The paste has set You'll be living with 5 blisters. Hang it again"]
-  expect tab.count(css(".rooms .stars", text: "☆☆☆")) == 8
+  expect tab.count(css(".rooms .stars", text: "☆☆☆")) == 12
 
   tab.click("Hang it again")
   expect tab.texts(css("#paste p")) == ["Wet paste, 35 s left"]
@@ -87,5 +87,6 @@ test "a score goes to the room that earned it, and leaves the others alone" {
 
   wait(9s)
   expect tab.texts(css(".verdict h2")) == ["Nobody will notice"]
-  expect tab.texts(css(".rooms .stars")) == ["★☆☆", "☆☆☆", "☆☆☆", "☆☆☆", "★★☆", "☆☆☆", "☆☆☆", "☆☆☆"]
+  stars = tab.texts(css(".rooms .stars"))
+  expect (stars[0], stars[4]) == ("★☆☆", "★★☆") and stars.count(shown => shown == "☆☆☆") == 10
 }

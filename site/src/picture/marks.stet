@@ -19,7 +19,9 @@ pub fn draw_marks(pen: Pen, job: Job, layout: Layout) {
   })
 
   for blister in job.sheet.blisters {
-    if blister.air < easily_missed { place(pen, blister.center(), 0.0, () => dotted_ring(pen, 5.0, 24)) }
+    if blister.air < easily_missed {
+      place(pen, blister.center(), 0.0, () => dotted_ring(pen, 5.0, 24))
+    }
   }
 }
 

@@ -16,7 +16,11 @@ table repeat_of(room: Room) -> Repeat {
   :ballroom => Repeat { ground: "#3f8886", width: 14, height: 7 }
   :library  => Repeat { ground: "#688a60", width: 16, height: 10 }
   :attic    => Repeat { ground: "#d9aaa6", width: 18, height: 9 }
-  :porch => Repeat { ground: "#aab56e", width: 24, height: 8 }
+  :porch    => Repeat { ground: "#aab56e", width: 24, height: 8 }
+  :pantry   => Repeat { ground: "#dbb765", width: 20, height: 10 }
+  :landing  => Repeat { ground: "#b08aa6", width: 16, height: 11 }
+  :study    => Repeat { ground: "#b0605e", width: 14, height: 10 }
+  :gallery  => Repeat { ground: "#8c9484", width: 26, height: 13 }
 }
 
 pub fn print_pattern(pen: Pen, room: Room) {
@@ -40,6 +44,10 @@ fn draw_motif(pen: Pen, room: Room) {
     :library => fern(pen)
     :attic => daisy(pen)
     :porch => ivy(pen)
+    :pantry => cherries(pen)
+    :landing => tulip(pen)
+    :study => diamond(pen)
+    :gallery => wreath(pen)
   }
 }
 
@@ -139,4 +147,40 @@ fn ivy(pen: Pen) {
     leaf(pen, "#7f9b55", Point(1.2, -4.0), 1.2 + lobe, 3.2)
     leaf(pen, "#c9d194", Point(-1.2, 4.0), lobe - 1.2, 3.2)
   }
+}
+
+fn cherries(pen: Pen) {
+  stroke(pen, "#e9cf8e", 1.2, "M-10 5 h20 M5-5 v10 M-5-5 v10")
+  stroke(pen, "#77823f", 0.2, "M-1.2 1 Q-1-1.4 0.5-2.6 Q0.6-0.6 1.2 1.4")
+  leaf(pen, "#8a974a", Point(0.5, -2.6), 1.7, 2.6)
+  dot(pen, "#bd4a3e", -1.2, 1.3, 1.0)
+  dot(pen, "#bd4a3e", 1.2, 1.8, 1.0)
+}
+
+fn tulip(pen: Pen) {
+  stroke(pen, "#8b6b88", 0.25, "M0 0 V5.5")
+  for angle in [-0.55, 0.55] { leaf(pen, "#96759a", Point(0.0, 5.5), angle, 5.0) }
+  for angle in [-0.4, 0.4, 0.0] { leaf(pen, "#e3bcc6", Point(0.0, 0.4), angle, 3.8) }
+  dot(pen, "#dcc08a", 8.0, 0.0, 0.45)
+}
+
+fn diamond(pen: Pen) {
+  stroke(pen, "#d3a071", 0.18, "M-7 0 L0-10 L7 0")
+  fill(pen, "#c2776c", "M0-5 L3.5 0 L0 5 L-3.5 0Z")
+  fill(pen, "#dfb57c", "M0-1.5 L1 0 L0 1.5 L-1 0Z")
+}
+
+fn wreath(pen: Pen) {
+  for way in [-1.0, 1.0] {
+    for pair in 0..6 {
+      turn = way * (0.15 + 0.45 * F64(pair))
+      stalk = Point(turn.sin(), turn.cos()).times(4.2)
+      for splay in [-0.6, 0.35] {
+        leaf(pen, "#c6b984", stalk, way * (pi / 2.0 + splay) - turn, 2.1)
+      }
+    }
+  }
+
+  dot(pen, "#a86e62", 0.0, 0.0, 0.9)
+  dot(pen, "#c6b984", 13.0, 0.0, 0.6)
 }

@@ -1,7 +1,7 @@
 import math
 import ./blister { Blister, largest_speck }
 import ./hand { Hand }
-import ./helpers { evenly_pasted, spot }
+import ./helpers { evenly_pasted, old_wing, spot }
 
 test "a fresh sheet keeps all its air until someone chases it" {
   var sheet = copy hang(Room.all[each(0..Room.all.size)], 1).sheet, events = List<Event>()
@@ -149,8 +149,6 @@ test after_three_strokes {
   :library  => (480, 986323, 1)
   :attic    => (2784, 6199830, 0)
 }
-
-const old_wing: List<Room> = [:porch]
 
 test "a room in the old wing is always the same, and no blister starts on its hard paste" {
   room = old_wing[each(0..old_wing.size)]

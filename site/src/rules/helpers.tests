@@ -1,5 +1,8 @@
 import ./grid { Area, Spot, side, spot_count }
 import ./paper { Layout, Paper }
+import ./rooms { Room }
+
+pub const old_wing: List<Room> = [:porch, :pantry, :landing, :study, :gallery]
 
 pub fn spot(column: Int, row: Int) -> Spot { row * side + column }
 

@@ -11,6 +11,10 @@ pub table Room | title: Str | drying_seconds: Int? | pins: Size | dabs: Size {
   library      | "Library"  | 45                   | 1          | 0
   attic        | "Attic"    | none                 | 5          | 0
   porch        | "Porch"    | 60                   | 2          | 2
+  pantry       | "Pantry"   | 65                   | 2          | 1
+  landing      | "Landing"  | 45                   | 1          | 2
+  study        | "Study"    | 40                   | 1          | 3
+  gallery      | "Gallery"  | 45                   | 1          | 3
 }
 
 pub fn Room.next(self) -> Room? { Room.all.get(Int(self) + 1) }
@@ -24,6 +28,10 @@ pub table advice_for(room: Room) -> Str {
   :library  => "Paneled on every side. The only way out is round the light switch."
   :attic    => "It's so damp up here that the paste never dries, and no two sheets are alike."
   :porch    => "The white band is hard paste. Dab it with the sponge, and thumb the blister through."
+  :pantry   => "Four blisters and one dab. Gather them all by the band before you soak it."
+  :landing  => "One dab for the stairs, and one for the rail above. Leave nothing behind."
+  :study    => "The only way out is round the switch. A dab on the cross opens several panels."
+  :gallery  => "Two frames and a hard edge, with a dab for each. There's no time to spare."
 }
 
 const picture_rail = Area { left: 0, top: 0, right: side, bottom: 6 }
@@ -41,6 +49,10 @@ pub table layout_of(room: Room) -> Layout {
   :ballroom           => Layout { woodwork: [picture_rail, skirting] }
   :library            => Layout { woodwork: paneling, cutouts: [switch_at(44, 42)] }
   :porch              => porch
+  :pantry             => pantry
+  :landing            => landing
+  :study              => study
+  :gallery            => gallery
 }
 
 const paneling: List<Area> = [left_frame, right_frame, picture_rail, skirting]
@@ -50,6 +62,44 @@ fn band(left: Int, top: Int, right: Int, bottom: Int) -> Area { Area { left, top
 const porch = Layout {
   woodwork: [left_frame, picture_rail, skirting],
   hard_paste: [band(60, 0, 70, side), band(0, 72, 24, side)],
+}
+
+// Two shelves, and a band that cuts off the floor.
+const pantry = Layout {
+  woodwork: [left_frame, right_frame, picture_rail],
+  hard_paste: [band(0, 32, 34, 40), band(66, 32, side, 40), band(0, 77, side, 87)],
+}
+
+// A rail across the top, and a flight of stairs below it.
+const landing = Layout {
+  woodwork: [left_frame, right_frame, skirting],
+  hard_paste: [
+    band(0, 12, side, 21), band(0, 72, 32, 81), band(23, 56, 32, 81), band(23, 56, 68, 65),
+    band(59, 42, 68, 65), band(59, 42, side, 51),
+  ],
+}
+
+// A cross that makes four panels, and a collar round the switch.
+const study = Layout {
+  woodwork: paneling,
+  cutouts: [switch_at(78, 75)],
+  hard_paste: [band(41, 0, 47, side), band(0, 37, side, 43), band(69, 66, side, side)],
+}
+
+// Two picture frames, and a band along the only edge.
+const gallery = Layout {
+  woodwork: [right_frame, picture_rail, skirting],
+  hard_paste: frame(52, 6, 93, 46) + frame(34, 56, 80, 90) + [band(0, 0, 14, side)],
+}
+
+fn frame(left: Int, top: Int, right: Int, bottom: Int) -> List<Area> {
+  width = 8
+  [
+    band(left, top, right, top + width),
+    band(left, bottom - width, right, bottom),
+    band(left, top, left + width, bottom),
+    band(right - width, top, right, bottom),
+  ]
 }
 
 // Where the wall is warm, and the paste has a head start.
@@ -74,6 +124,12 @@ pub fn blisters_in(room: Room) -> List<(Int, Int, Int)>? {
     :ballroom => [(50, 48, 21), (34, 15, 4), (68, 16, 4), (32, 80, 4), (70, 80, 5)]
     :library => [(26, 25, 7), (72, 24, 5), (76, 58, 6), (50, 75, 5), (24, 62, 6)]
     :attic => none
-    :porch => [(40, 46, 7), (82, 26, 4)]
+    :porch => [(36, 24, 7), (82, 74, 4)]
+    :pantry => [(22, 19, 5), (78, 19, 4), (20, 55, 4), (80, 56, 5)]
+    :landing => [(46, 78, 5), (80, 70, 5), (18, 44, 5), (78, 31, 4)]
+    :study => [(16, 14, 4), (84, 26, 4), (62, 14, 3), (14, 80, 4), (14, 52, 3), (80, 55, 4)]
+    :gallery => [
+      (68, 22, 4), (78, 31, 3), (50, 73, 4), (64, 73, 4), (30, 17, 5), (24, 76, 4), (87, 80, 3),
+    ]
   }
 }
