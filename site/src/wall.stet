@@ -21,7 +21,7 @@ fn animate(canvas: HTMLCanvasElement) {
 // Returns when another sheet has been hung.
 fn animate_sheet(pen: CanvasRenderingContext2D) {
   sheet_number = play.sheets_hung
-  var scene = Scene(pen, play.room)
+  var scene = Scene(pen, play.room, play.job.sheet.paper)
   var last_frame = await Window.next_frame(), seconds = 0.0
   while play.sheets_hung == sheet_number {
     steering.steer(seconds)

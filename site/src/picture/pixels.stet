@@ -4,7 +4,7 @@ import ./lamp { Glow, Lighting }
 import ./relief { samples_across }
 
 pub const pixels_across = 1000
-const pixels_a_sample = pixels_across / samples_across
+pub const pixels_a_sample = pixels_across / samples_across
 const row_bytes = pixels_across * 4
 
 // Over a bump, the pattern shifts up and to the left by this many pixels for each spot of height.
@@ -42,7 +42,7 @@ pub fn repaint(edit pixels: [u8], print: [u8], lighting: Lighting) {
 }
 
 // The samples at a square's top left, top right, bottom left and bottom right.
-fn corners_of(column: Int, row: Int) -> [Int; 4] {
+pub fn corners_of(column: Int, row: Int) -> [Int; 4] {
   right = min(column + 1, samples_across - 1)
   top = row * samples_across
   bottom = min(row + 1, samples_across - 1) * samples_across
@@ -87,6 +87,6 @@ fn between(a: Glow, b: Glow, share: F64) -> Glow {
   }
 }
 
-fn mix(from: F64, to: F64, share: F64) -> F64 { from + (to - from) * share }
+pub fn mix(from: F64, to: F64, share: F64) -> F64 { from + (to - from) * share }
 
-fn to_byte(level: F64) -> u8 { u8(level.to_int_clamped(0, 255)) }
+pub fn to_byte(level: F64) -> u8 { u8(level.to_int_clamped(0, 255)) }

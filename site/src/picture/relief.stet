@@ -30,7 +30,7 @@ pub fn Relief.follow(edit self, blisters: [Blister]) {
   }
 
   @domes = domes
-  @resample()
+  @heights = resampled(@domes)
 }
 
 // A membrane under pressure stands a little above the average of its neighbors.
@@ -46,15 +46,18 @@ fn inflate(edit domes: [F64], blister: Blister) {
   }
 }
 
-fn Relief.resample(edit self) {
+// Turns a figure for each spot into a smooth one for each sample.
+pub fn resampled(by_spot: [F64]) -> List<F64> {
+  var samples = List.filled(sample_count, 0.0)
   for row in 0..samples_across {
     first_spot = row / samples_a_spot * side
     for column in 0..samples_across {
-      @heights[row * samples_across + column] = @domes[first_spot + column / samples_a_spot]
+      samples[row * samples_across + column] = by_spot[first_spot + column / samples_a_spot]
     }
   }
 
-  for stride in [1, samples_across, 1, samples_across] { @heights = blurred(@heights, stride) }
+  for stride in [1, samples_across, 1, samples_across] { samples = blurred(samples, stride) }
+  samples
 }
 
 fn blurred(heights: [F64], stride: Int) -> List<F64> {

@@ -4,7 +4,7 @@ import ../rules/blister { Blister }
 import ../rules/grid { side }
 import ../rules/hand { Hand }
 import ../rules/job { Job }
-import ../rules/paper { Layout }
+import ../rules/paper { Layout, Paper }
 import ../rules/rooms { Room, layout_of }
 import ../rules/sheet { Event, Sheet }
 import ./decor { decorate }
@@ -14,6 +14,7 @@ import ./pen { Pen }
 import ./pixels { pixels_across }
 import ./relief { Relief }
 import ./sighs { Sighs }
+import ./stains { with_stains }
 import ./tools { draw_hand }
 
 // The relief takes this many frames to come to rest after the air has.
@@ -32,7 +33,7 @@ pub type Scene {
   still_frames: Int = 0,
 }
 
-pub fn Scene.new(pen: Pen, room: Room) -> Scene {
+pub fn Scene.new(pen: Pen, room: Room, paper: Paper) -> Scene {
   // Everything is drawn in spots, as the rules measure it.
   scale = pixels_across / side
   pen.set_transform(scale, 0, 0, scale, 0, 0)
@@ -42,7 +43,7 @@ pub fn Scene.new(pen: Pen, room: Room) -> Scene {
   Scene {
     pen,
     layout: layout_of(room),
-    print: pixels.with_grain(image.data.list()),
+    print: pixels.with_grain(with_stains(image.data.list(), paper)),
     image,
     relief: Relief(),
     lighting: Lighting(),
