@@ -151,7 +151,7 @@ h1 {
 .swatch-pantry { background: radial-gradient(#bd4a3e 2px, #dbb765 3px) center / 15px 15px }
 .swatch-landing { background: radial-gradient(2px 4px, #e3bcc6 90%, #b08aa6) center / 13px 17px }
 .swatch-study { background: repeating-conic-gradient(from 45deg, #b0605e 0 25%, #c98470 0 50%) center / 12px 18px }
-.swatch-gallery { background: radial-gradient(#8c9484 3px, #c6b984 4px 5px, #8c9484 6px) center / 19px 19px }
+.swatch-gallery { background: radial-gradient(#9da796 3px, #d6ca96 4px 5px, #9da796 6px) center / 19px 19px }
 
 /* Gauges */
 

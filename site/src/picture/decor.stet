@@ -34,7 +34,7 @@ pub fn on_the_paper(pen: Pen, layout: Layout, draw: fn()) {
   pen.restore()
 }
 
-fn path_of(area: Area) -> Text {
+pub fn path_of(area: Area) -> Text {
   "M{area.left} {area.top} H{area.right} V{area.bottom} H{area.left}Z"
 }
 

@@ -1,7 +1,7 @@
 // A lamp stands close to the wall on the left, so that even a low bump casts a shadow.
-import ../rules/grid { side }
-import ../rules/paper { Paper, fully_dry }
-import ./relief { sample_count, samples_a_spot, samples_across }
+import ../rules/grid { side, spot_count }
+import ../rules/paper { Paper, fully_dry, fully_firm }
+import ./relief { resampled, sample_count, samples_a_spot, samples_across }
 
 // How the light's direction is shared between the left and above.
 const from_left = 0.78
@@ -11,8 +11,8 @@ const from_above = 0.22
 const ray_fall = 0.1
 
 // How the lamp lights one sample. `light` is about 1 on flat paper, `gloss` is added to each color,
-// and `lift` is the paper's height.
-pub data Glow { light: F64 = 0.0, gloss: F64 = 0.0, lift: F64 = 0.0 }
+// and `lift` is the paper's height. `soak` is 1 on soaked paper, and fades to 0 as it firms.
+pub data Glow { light: F64 = 0.0, gloss: F64 = 0.0, lift: F64 = 0.0, soak: F64 = 0.0 }
 
 // `is_changed` marks the samples that the last `shine` altered enough to see.
 pub type Lighting { pub readonly glows: List<Glow>, pub readonly is_changed: List<Bool> }
@@ -26,23 +26,37 @@ pub fn Lighting.new() -> Lighting {
 
 pub fn Lighting.shine(edit self, heights: [F64], paper: Paper) {
   shadows = shadow_depths(heights)
+  soaks = soaks_in(paper)
   wetness = 1.0 - F64(paper.dryness) / F64(fully_dry)
   for row in 0..samples_across {
     for column in 0..samples_across {
       at = row * samples_across + column
       spot = row / samples_a_spot * side + column / samples_a_spot
       lift = if paper.covers(spot) { heights[at] } else { 0.0 }
-      damp = if paper.covers(spot) { wetness * dampness(paper.wet_paste[spot]) } else { 0.0 }
+      damp = if paper.covers(spot) and not paper.is_hard[spot] {
+        wetness * dampness(paper.wet_paste[spot])
+      } else {
+        0.0
+      }
+
       slope = slope_toward_lamp(heights, at)
       light = reach(column, row) * brightness(slope, shadows[at]) * (1.0 - damp)
 
       was = @glows[at]
-      @is_changed[at] = (light - was.light).abs() > 0.004 or (lift - was.lift).abs() > 0.02
+      @is_changed[at] =
+        (light - was.light).abs() > 0.004 or (lift - was.lift).abs() > 0.02 or soaks[at] != was.soak
       if @is_changed[at] {
-        @glows[at] = Glow { light, gloss: gloss(slope, wetness), lift }
+        @glows[at] = Glow { light, gloss: gloss(slope, wetness), lift, soak: soaks[at] }
       }
     }
   }
+}
+
+fn soaks_in(paper: Paper) -> List<F64> {
+  if paper.dabs.is_empty() { return List.filled(sample_count, 0.0) }
+  resampled(
+    List.filled_by(spot_count, spot => 1.0 - F64(paper.firmness_at(spot)) / F64(fully_firm))
+  )
 }
 
 // How far each sample lies below the lowest ray that gets past the bumps on the lamp's side.

@@ -20,7 +20,7 @@ table repeat_of(room: Room) -> Repeat {
   :pantry   => Repeat { ground: "#dbb765", width: 20, height: 10 }
   :landing  => Repeat { ground: "#b08aa6", width: 16, height: 11 }
   :study    => Repeat { ground: "#b0605e", width: 14, height: 10 }
-  :gallery  => Repeat { ground: "#8c9484", width: 26, height: 13 }
+  :gallery  => Repeat { ground: "#9da796", width: 26, height: 13 }
 }
 
 pub fn print_pattern(pen: Pen, room: Room) {
@@ -176,11 +176,11 @@ fn wreath(pen: Pen) {
       turn = way * (0.15 + 0.45 * F64(pair))
       stalk = Point(turn.sin(), turn.cos()).times(4.2)
       for splay in [-0.6, 0.35] {
-        leaf(pen, "#c6b984", stalk, way * (pi / 2.0 + splay) - turn, 2.1)
+        leaf(pen, "#d6ca96", stalk, way * (pi / 2.0 + splay) - turn, 2.1)
       }
     }
   }
 
   dot(pen, "#a86e62", 0.0, 0.0, 0.9)
-  dot(pen, "#c6b984", 13.0, 0.0, 0.6)
+  dot(pen, "#d6ca96", 13.0, 0.0, 0.6)
 }

@@ -16,6 +16,9 @@ const longest_shift = 48
 // The grain repeats after this many pixels, which is prime so that it makes no visible pattern.
 const grain_period = 7919
 
+// The flat wall as it was hung, and as it would be if all its paper were soaked.
+pub data Prints { dry: List<u8>, soaked: List<u8> }
+
 // Speckles a print a little, so that it looks like paper.
 pub fn with_grain(take print: List<u8>) -> List<u8> {
   var rng = random.new(1)
@@ -29,13 +32,13 @@ pub fn with_grain(take print: List<u8>) -> List<u8> {
 }
 
 // Repaints only the squares whose lighting has changed, which is a small part of most frames.
-pub fn repaint(edit pixels: [u8], print: [u8], lighting: Lighting) {
+pub fn repaint(edit pixels: [u8], prints: Prints, lighting: Lighting) {
   for row in 0..samples_across {
     for column in 0..samples_across {
       corners = corners_of(column, row)
       if corners.any(corner => lighting.is_changed[corner]) {
         first_byte = pixels_a_sample * (row * row_bytes + column * 4)
-        paint_square(edit pixels, print, first_byte, corners.map(corner => lighting.glows[corner]))
+        paint_square(edit pixels, prints, first_byte, corners.map(corner => lighting.glows[corner]))
       }
     }
   }
@@ -49,17 +52,17 @@ pub fn corners_of(column: Int, row: Int) -> [Int; 4] {
   [top + column, top + right, bottom + column, bottom + right]
 }
 
-fn paint_square(edit pixels: [u8], print: [u8], first_byte: Int, corners: [Glow]) {
+fn paint_square(edit pixels: [u8], prints: Prints, first_byte: Int, corners: [Glow]) {
   for down in 0..pixels_a_sample {
     share = F64(down) / F64(pixels_a_sample)
     from = between(corners[0], corners[2], share)
     to = between(corners[1], corners[3], share)
-    paint_run(edit pixels, print, first_byte + down * row_bytes, from, to)
+    paint_run(edit pixels, prints, first_byte + down * row_bytes, from, to)
   }
 }
 
 // Paints one row of a square. Lamplight is warm, and the shadows are a little blue.
-fn paint_run(edit pixels: [u8], print: [u8], first_byte: Int, from: Glow, to: Glow) {
+fn paint_run(edit pixels: [u8], prints: Prints, first_byte: Int, from: Glow, to: Glow) {
   for across in 0..pixels_a_sample {
     glow = between(from, to, F64(across) / F64(pixels_a_sample))
     at = first_byte + across * 4
@@ -70,13 +73,19 @@ fn paint_run(edit pixels: [u8], print: [u8], first_byte: Int, from: Glow, to: Gl
     far = if shift > 0.0 { near + row_bytes + 4 } else { near }
     part = shift - shift.floor()
 
-    red = mix(F64(print[near]), F64(print[far]), part)
-    green = mix(F64(print[near + 1]), F64(print[far + 1]), part)
-    blue = mix(F64(print[near + 2]), F64(print[far + 2]), part)
+    red = prints.level(near, far, part, glow.soak)
+    green = prints.level(near + 1, far + 1, part, glow.soak)
+    blue = prints.level(near + 2, far + 2, part, glow.soak)
     pixels[at] = to_byte(red * (0.33 + 0.69 * glow.light) + glow.gloss)
     pixels[at + 1] = to_byte(green * (0.34 + 0.65 * glow.light) + glow.gloss)
     pixels[at + 2] = to_byte(blue * (0.42 + 0.52 * glow.light) + 0.85 * glow.gloss)
   }
+}
+
+fn Prints.level(self, near: Int, far: Int, part: F64, soak: F64) -> F64 {
+  dry = mix(F64(@dry[near]), F64(@dry[far]), part)
+  if soak == 0.0 { return dry }
+  mix(dry, mix(F64(@soaked[near]), F64(@soaked[far]), part), soak)
 }
 
 fn between(a: Glow, b: Glow, share: F64) -> Glow {
@@ -84,6 +93,7 @@ fn between(a: Glow, b: Glow, share: F64) -> Glow {
     light: mix(a.light, b.light, share),
     gloss: mix(a.gloss, b.gloss, share),
     lift: mix(a.lift, b.lift, share),
+    soak: mix(a.soak, b.soak, share),
   }
 }
 

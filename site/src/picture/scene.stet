@@ -10,8 +10,9 @@ import ../rules/sheet { Event, Sheet }
 import ./decor { decorate }
 import ./lamp { Lighting }
 import ./marks { draw_marks, draw_warning }
+import ./paste { draw_hard_paste, draw_soaked }
 import ./pen { Pen }
-import ./pixels { pixels_across }
+import ./pixels { Prints, pixels_across }
 import ./relief { Relief }
 import ./sighs { Sighs }
 import ./stains { with_stains }
@@ -23,13 +24,14 @@ const settling_frames = 30
 pub type Scene {
   pen: Pen,
   layout: Layout,
-  print: List<u8>,
+  prints: Prints,
   image: ImageData,
   relief: Relief,
   lighting: Lighting,
   sighs: Sighs,
   last_blisters: List<Blister> = [],
   last_dryness: Int = 0,
+  last_dab_count: Int = 0,
   still_frames: Int = 0,
 }
 
@@ -39,17 +41,29 @@ pub fn Scene.new(pen: Pen, room: Room, paper: Paper) -> Scene {
   pen.set_transform(scale, 0, 0, scale, 0, 0)
   decorate(pen, room)
 
-  image = pen.get_image_data(0, 0, pixels_across, pixels_across)
+  layout = layout_of(room)
+  image = snapshot(pen)
+  var soaked = List<u8>()
+  if room.dabs > 0 {
+    draw_soaked(pen, layout)
+    soaked = pixels.with_grain(snapshot(pen).data.list())
+    pen.put_image_data(image, 0, 0)
+  }
+
+  if not layout.hard_paste.is_empty() { draw_hard_paste(pen, layout) }
+  dry = pixels.with_grain(with_stains(snapshot(pen).data.list(), paper))
   Scene {
     pen,
-    layout: layout_of(room),
-    print: pixels.with_grain(with_stains(image.data.list(), paper)),
+    layout,
+    prints: Prints { dry, soaked },
     image,
     relief: Relief(),
     lighting: Lighting(),
     sighs: Sighs(),
   }
 }
+
+fn snapshot(pen: Pen) -> ImageData { pen.get_image_data(0, 0, pixels_across, pixels_across) }
 
 pub fn Scene.advance(edit self, seconds: F64, events: [Event]) {
   @sighs.drift(seconds)
@@ -67,11 +81,13 @@ pub fn Scene.draw(edit self, job: Job, hand: Hand?) {
   @sighs.draw(@pen)
 }
 
-// This is most of a frame's work, so it's skipped while the sheet is still.
+// This is most of a frame's work, so it's skipped while the sheet is still. A soak keeps fading
+// because every room with dabs has a clock, and so its dryness keeps changing.
 fn Scene.relight(edit self, sheet: Sheet) {
-  if sheet.blisters != @last_blisters or sheet.paper.dryness != @last_dryness {
+  if sheet.blisters != @last_blisters or sheet.paper.dryness != @last_dryness or sheet.paper.dabs.size != @last_dab_count {
     @last_blisters = sheet.blisters
     @last_dryness = sheet.paper.dryness
+    @last_dab_count = sheet.paper.dabs.size
     @still_frames = 0
   }
 
@@ -79,5 +95,5 @@ fn Scene.relight(edit self, sheet: Sheet) {
   @still_frames += 1
   @relief.follow(sheet.blisters)
   @lighting.shine(@relief.heights, sheet.paper)
-  @image.data.update((edit bytes) => pixels.repaint(edit bytes, @print, @lighting))
+  @image.data.update((edit bytes) => pixels.repaint(edit bytes, @prints, @lighting))
 }

@@ -45,8 +45,8 @@ fn stain_square(edit print: [u8], first_pixel: Int, damps: [F64]) {
       at = 4 * (first_pixel + down * pixels_across + across)
       if inside > 0.0 {
         is_streak = (at / 4 % pixels_across + at / 4 / pixels_across) % streak_spacing < 4
-        tint(edit print, at, tea, 0.22 * min(inside, 1.0))
-        tint(edit print, at, dregs, max(0.5 * line, if is_streak { 0.2 } else { 0.0 }))
+        tint(edit print, at, tea, 0.2 * min(inside, 1.0))
+        tint(edit print, at, dregs, max(0.5 * line, if is_streak { 0.13 } else { 0.0 }))
       } else {
         tint(edit print, at, salt, 0.45 * line)
       }
