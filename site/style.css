@@ -94,7 +94,7 @@ h1 {
     .game { row-gap: 0.5rem }
     .advice { min-height: 2lh }
     h1 { font-size: 2rem }
-    .rooms .swatch { height: 1.1rem }
+    .rooms .swatch { height: 0.4rem }
   }
 }
 
@@ -132,14 +132,17 @@ h1 {
 
 .rooms {
   grid-template-columns: repeat(4, 1fr);
+  gap: 0.25rem;
   font-size: 0.78rem;
 
-  button { padding: 0 0 0.25rem }
+  button { align-content: start; padding: 0 0 0.1rem; line-height: 1.1 }
   button[aria-pressed="true"] { border-color: var(--brass); box-shadow: 0 0 0 1px var(--brass) }
 }
 
-.stars { color: var(--brass); line-height: 1.1; letter-spacing: 0.1em }
-.swatch { width: 100%; height: 1.9rem; margin-bottom: 0.25rem }
+.best { font-size: 0.72rem; text-align: center; white-space: normal }
+.stars { color: var(--brass) }
+.time { color: var(--faded); white-space: nowrap }
+.swatch { width: 100%; height: 0.9rem; margin-bottom: 0.15rem }
 .swatch-box_room { background: repeating-linear-gradient(90deg, #e9dfc4 0 10px, #8fb09a 0 16px) }
 .swatch-nursery { background: radial-gradient(#f4d880 2px, #8fb7cf 3px) center / 14px 14px }
 .swatch-hallway { background: radial-gradient(#c4745a 7px, #edd3b0 8px, #c4745a 9px) center / 16px 22px }

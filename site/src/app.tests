@@ -1,5 +1,6 @@
 import test_tabs { css }
-import ./helpers { open_game, wall, window_sizes }
+import ./helpers { enter, open_game, wall, window_sizes }
+import ./rules/rooms { Room }
 
 with test_tabs
 
@@ -41,6 +42,19 @@ test "a laptop's short window shows every control" {
   tab.resize(1280, 640)
   footer = tab.bounding_box(css("footer"))
   expect footer.y + footer.height <= 640.0
+}
+
+// These are the shortest windows that needed no scrolling when there were seven rooms.
+test "the whole page fits without scrolling, in every room" {
+  set_time_limit(180s)
+  tab = open_game()
+  for room in Room.all {
+    enter(tab, room.title)
+    for (width, height) in [(1280, 598), (1280, 721), (390, 972), (640, 1222)] {
+      tab.resize(width, height)
+      expect tab.bounding_box(css("main")).height <= F64(height) + 0.5
+    }
+  }
 }
 
 test "the page survives being used at random" {

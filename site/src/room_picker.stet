@@ -5,12 +5,16 @@ import ./rules/rooms { Room }
 pub view RoomPicker() {
   <nav class="rooms" aria-label="Rooms">
     for room in Room.all {
-      stars = play.scores.value.best_in(room)?.stars else 0
+      best = play.scores.value.best_in(room)
+      stars = best?.stars else 0
       <button class="plain" aria-pressed={room == play.room} on.click={play.hang(room)}>
         <span class="swatch swatch-{room.name}"></span>
         <b>{room.title}</b>
-        <span class="stars" role="img" aria-label="{stars} of 3 stars">
-          {"★".repeat(stars) + "☆".repeat(3 - stars)}
+        <span class="best">
+          <span class="stars" role="img" aria-label="{stars} of 3 stars">
+            {"★".repeat(stars) + "☆".repeat(3 - stars)}
+          </span>
+          if best is some(score) { " " <span class="time">"{score.seconds} s"</span> }
         </span>
       </button>
     }

@@ -1,4 +1,4 @@
-import test_tabs { css }
+import test_tabs { css, open_blank_tab }
 import ./helpers { enter, open_game, pixels, wall }
 
 with test_tabs
@@ -18,4 +18,16 @@ test "on a small phone, picking a room brings the wall back into view" {
   tab.resize(320, 568)
   enter(tab, "Attic")
   expect tab.bounding_box(wall()).y >= 0.0 and tab.is_focused(wall())
+}
+
+test "a room's button shows the stars and the time of a score that was saved before the old wing" {
+  tab = open_blank_tab()
+  saved = `{"by_room":{"box_room":{"seconds":8,"stars":3},"attic":{"seconds":12345,"stars":1}}}`
+  tab.store(:local, "scores", saved)
+  tab.visit("/")
+  buttons = tab.texts(css(".rooms button"))
+  expect (buttons[0], buttons[6], buttons[7])
+    == ("Box room ★★★ 8 s", "Attic ★☆☆ 12345 s", "Porch ☆☆☆")
+  tab.resize(320, 568)
+  expect not tab.overflows_horizontally(css("html, button"))
 }

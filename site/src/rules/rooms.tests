@@ -202,3 +202,8 @@ test walled_in_and_dabs {
   :study   => (6, 3)
   :gallery => (7, 3)
 }
+
+test "the old wing follows the attic, and nothing follows the gallery" {
+  expect ([Room.attic] + old_wing).filter_map(room => room.next()) == old_wing
+  expect Room.gallery.next() is none
+}
