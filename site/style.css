@@ -220,9 +220,11 @@ h1 {
 /* Help */
 
 .help {
+  width: 46rem;
+  max-width: calc(100% - 2rem);
   background: var(--shelf);
 
   h2 { outline: none }
   li + li { margin-top: 0.35rem }
-  dl { display: grid; grid-template-columns: 1fr 1fr; gap: 0 2rem }
+  dl { display: grid; grid-template-columns: repeat(auto-fit, minmax(min(7.5rem, 40%), 1fr)); gap: 0 2rem }
 }

@@ -9,7 +9,7 @@ pub view Help(on.close) {
     <ul>
       <li>
         <b>"Press behind a blister and drag. "</b>
-        "It slips toward the dark, damp patches, where the paste is weakest."
+        "It slips toward the brown, streaked patches of damp, where the paste is weakest."
       </li>
       <li><b>"Chase it to a bare edge. "</b> "Air can't get out past woodwork."</li>
       <li>
@@ -18,6 +18,18 @@ pub view Help(on.close) {
       </li>
       <li>
         <b>"A pin is the last resort. "</b> "Its hole stays open, so you can chase more air to it."
+      </li>
+      <li>
+        <b>"White, cracked paste has gone hard. "</b> "Air can't cross it without being forced."
+      </li>
+      <li>
+        <b>"A dab of the sponge makes any paste fresh. "</b>
+        "It stays soaked and blue for ten seconds, and fades as it firms over the next five. "
+        "Dabs cost no star, but there are few, so gather the air first."
+      </li>
+      <li>
+        <b>"Soaked paper is tender. "</b>
+        "The gentlest scraper forces a blister that's even partly under it, so use your thumb."
       </li>
     </ul>
     <p>"A smooth sheet earns a star, another for no creases, and a third for no pinholes."</p>

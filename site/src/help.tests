@@ -10,3 +10,18 @@ test "the paste waits while the help is open" with test_tabs {
   wait(1s)
   expect tab.texts(css("#paste p")) == ["Wet paste, 59 s left"]
 }
+
+test "the help explains the old wing, and fits a laptop and a phone" with test_tabs {
+  tab = open_game()
+  tab.resize(1280, 620)
+  tab.click("How to play")
+  for words in ["gone hard", "ten seconds", "tender", "Sponge"] {
+    expect tab.has_text(css(".help"), words)
+  }
+
+  (dialog, button) = (tab.bounding_box(css(".help")), tab.bounding_box("Back to the wall"))
+  expect button.y + button.height <= dialog.y + dialog.height <= 620.0
+  tab.resize(320, 568)
+  narrow = tab.bounding_box(css(".help"))
+  expect narrow.x >= 0.0 and narrow.width <= 320.0 and not tab.overflows_horizontally(css(".help"))
+}
