@@ -220,7 +220,7 @@ h1 {
 /* Help */
 
 .help {
-  width: 46rem;
+  width: 52rem;
   max-width: calc(100% - 2rem);
   background: var(--shelf);
 
