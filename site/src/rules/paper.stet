@@ -161,21 +161,27 @@ pub spec fn is_soaked(paper: Paper, spot: Spot) -> Bool {
   ticks_since_dab(paper, spot) is some(ticks) and ticks <= 1000
 }
 
-// Paste has its wet strength for ten seconds after its last dab, and firms over the next five.
+// Paste stays soaked for ten seconds after its last dab, and firms over the next five.
+spec fn firmness_of(paper: Paper, spot: Spot) -> Int {
+  opaque
+  claim 0 <= result <= 500
+
+  ticks = ticks_since_dab(paper, spot) else return 500
+  if ticks <= 1000 { 0 } else { min(ticks - 1000, 500) }
+}
+
+// As paste firms, it goes steadily from its wet strength to what it would have been.
 pub spec fn strength_of(paper: Paper, spot: Spot) -> Int {
   opaque
 
   require 0 <= spot < spot_count
 
   (wet, undabbed) = (Int(paper.wet_paste[spot]), undabbed_strength_of(paper, spot))
-  ticks = ticks_since_dab(paper, spot) else return undabbed
-  if ticks <= 1000 { return wet }
-  if ticks >= 1500 { return undabbed }
-  wet + (undabbed - wet) * (ticks - 1000) / 500
+  wet + (undabbed - wet) * firmness_of(paper, spot) / 500
 }
 
 pub fn Paper.firmness_at(self, spot: Spot) -> Firmness {
-  claim (result == 0) == is_soaked(self, spot)
+  claim result == firmness_of(self, spot) and (result == 0) == is_soaked(self, spot)
 
   dab = @dabs.last_where(dab => dab.covers(spot)) else return fully_firm
   (@ticks - dab.tick - soaked_ticks).clamp(0, fully_firm)
@@ -193,6 +199,7 @@ pub fn Paper.paste_at(self, spot: Spot) -> Int {
     wet * (dry_strength - 1) * @dryness / fully_dry
   }
 
+  prove gain == undabbed_strength_of(self, spot) - wet
   wet + gain * @firmness_at(spot) / fully_firm
 }
 
@@ -217,6 +224,9 @@ pub proof fn drier_paste_is_never_weaker(wetter: Paper, drier: Paper, spot: Spot
   require is_later_state(wetter, drier) and wetter.dabs == drier.dabs
   require 0 <= spot < wetter.wet_paste.size
   claim strength_of(wetter, spot) <= strength_of(drier, spot)
+
+  prove firmness_of(wetter, spot) <= firmness_of(drier, spot)
+  prove wetter.wet_paste[spot] <= undabbed_strength_of(wetter, spot) <= undabbed_strength_of(drier, spot)
 }
 
 // Returns false if there's no paper at the spot.
