@@ -47,3 +47,25 @@ test "the sponge can't be carried into a room that has no dabs, or picked up the
   tab.press("4")
   expect tab.is_disabled("Sponge 0 left") and tool_in_hand(tab) == "Thumb"
 }
+
+test "in the porch, the thumb takes a blister through a soak cleanly, and the scraper creases it" {
+  set_time_limit(180s)
+  (tool, praise) = each(("Thumb", "Flat as a millpond"), ("Scraper", "Nobody will notice"))
+  tab = open_game()
+  enter(tab, "Porch")
+  pick(tab, "Scraper")
+  drag(tab, (70, 74), (98, 74), 10)
+  drag(tab, (22, 24), (44, 24), 8)
+  pick(tab, "Sponge")
+  poke(tab, 65, 24)
+  pick(tab, tool)
+  drag(tab, (42, 24), (78, 24), 18)
+  pick(tab, "Scraper")
+  for y in [12, 34] {
+    helpers.point(tab, 60, y)
+    drag(tab, (64, y), (98, y), 11)
+  }
+
+  wait(500ms)
+  expect tab.texts(css(".verdict h2")) == [praise] and tab.is_visible("Next: Pantry")
+}
