@@ -36,12 +36,16 @@ fn cracks() -> Text {
   path
 }
 
-// Bright blue and rippled. This soaks the whole sheet, and each frame takes the parts that it needs.
+// Bright blue and rippled. This soaks the whole sheet, and each frame takes the parts that it
+// needs.
 pub fn draw_soaked(pen: Pen, layout: Layout) {
   on_the_paper(pen, layout, () => {
     pen.fill_style = "#1596f055"
     pen.fill_rect(0, 0, side, side)
-    for y in 0..side by 3 { stroke(pen, "#ffffff55", 0.2, "M0 {y} q1-0.8 2 0" + " t2 0".repeat(side / 2)) }
+    for y in 0..side by 3 {
+      stroke(pen, "#ffffff55", 0.2, "M0 {y} q1-0.8 2 0" + " t2 0".repeat(side / 2))
+    }
+
     // This keeps the pattern's light and shade, and replaces its hues.
     pen.global_composite_operation = :color
     pen.fill_style = "#1596f0"

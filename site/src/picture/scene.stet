@@ -84,7 +84,9 @@ pub fn Scene.draw(edit self, job: Job, hand: Hand?) {
 // This is most of a frame's work, so it's skipped while the sheet is still. A soak keeps fading
 // because every room with dabs has a clock, and so its dryness keeps changing.
 fn Scene.relight(edit self, sheet: Sheet) {
-  if sheet.blisters != @last_blisters or sheet.paper.dryness != @last_dryness or sheet.paper.dabs.size != @last_dab_count {
+  if sheet.blisters != @last_blisters
+      or sheet.paper.dryness != @last_dryness
+      or sheet.paper.dabs.size != @last_dab_count {
     @last_blisters = sheet.blisters
     @last_dryness = sheet.paper.dryness
     @last_dab_count = sheet.paper.dabs.size

@@ -40,6 +40,9 @@ fn Hand.move_by(edit self, step: Point) {
 }
 
 pub fn Hand.press(self) -> Press? {
+  claim (result is not none) == (@is_down and @tool is :thumb | :scraper)
+  claim if result is some(press) { press.is_scraper == (@tool == :scraper) }
+
   if not @is_down { return none }
 
   across = heading(@facing + pi / 2.0)

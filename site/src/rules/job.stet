@@ -3,7 +3,7 @@ import ./blister {
   Blister, has_no_specks, is_pressed_by, is_under_soak, largest_speck, pressure_in,
 }
 import ./grid { Point, spot_at, ticks_a_second }
-import ./paper { Dab, Paper, fully_dry, is_papered }
+import ./paper { Dab, Paper, fully_dry, is_nowhere_weaker, is_papered, is_soaked_round }
 import ./press { Press }
 import ./regroup { are_all_apart, are_all_whole }
 import ./sheet { Event, Sheet, is_fair_step }
@@ -62,7 +62,10 @@ pub type Job {
       and @strain == old @strain
       and @ticks == old @ticks
   }
-  claim every pub method except [dab] { @sheet.paper.dabs == old @sheet.paper.dabs }
+  // Only a dab weakens paste.
+  claim every pub method except [dab] {
+    @sheet.paper.dabs == old @sheet.paper.dabs and is_nowhere_weaker(old @sheet.paper, @sheet.paper)
+  }
   claim 0 <= @strain < breaking_strain
 
 spec fn is_on_schedule(dryness: Int, ticks: Int, seconds: Int) -> Bool {
@@ -152,6 +155,8 @@ pub fn Job.dab(edit self, at: Point) -> Bool {
   } else {
     identical(self, old self)
   }
+
+  claim if result { is_soaked_round(spot_at(at), old @sheet.paper, @sheet.paper) }
 
   // It makes no hole, and buys no time.
   claim @sheet.paper.pinholes == old @sheet.paper.pinholes

@@ -164,6 +164,7 @@ pub spec fn is_soaked(paper: Paper, spot: Spot) -> Bool {
 // Paste stays soaked for ten seconds after its last dab, and firms over the next five.
 spec fn firmness_of(paper: Paper, spot: Spot) -> Int {
   opaque
+
   claim 0 <= result <= 500
 
   ticks = ticks_since_dab(paper, spot) else return 500
@@ -226,13 +227,57 @@ pub proof fn drier_paste_is_never_weaker(wetter: Paper, drier: Paper, spot: Spot
   claim strength_of(wetter, spot) <= strength_of(drier, spot)
 
   prove firmness_of(wetter, spot) <= firmness_of(drier, spot)
-  prove wetter.wet_paste[spot] <= undabbed_strength_of(wetter, spot) <= undabbed_strength_of(drier, spot)
+  prove wetter.wet_paste[spot]
+    <= undabbed_strength_of(wetter, spot)
+    <= undabbed_strength_of(drier, spot)
+}
+
+pub spec fn is_nowhere_weaker(before: Paper, after: Paper) -> Bool {
+  opaque
+
+  every spot in 0..spot_count { strength_of(before, spot) <= strength_of(after, spot) }
+}
+
+pub proof fn only_a_dab_weakens_paste(before: Paper, after: Paper) {
+  about is_nowhere_weaker
+
+  require is_later_state(before, after) and before.dabs == after.dabs
+
+  claim is_nowhere_weaker(before, after)
+
+  prove every spot in 0..spot_count { strength_of(before, spot) <= strength_of(after, spot) } by {
+    drier_paste_is_never_weaker(before, after, spot)
+  }
+}
+
+pub proof fn a_dab_is_forgotten_in_fifteen_seconds(paper: Paper, spot: Spot) {
+  require 0 <= spot < spot_count
+  require every dab in paper.dabs {
+    if is_under_dab(dab.spot, spot) { paper.ticks - dab.tick >= 15 * ticks_a_second }
+  }
+
+  claim strength_of(paper, spot) == undabbed_strength_of(paper, spot)
+  claim paper.dryness_at(spot) == paper.dryness and not is_soaked(paper, spot)
+}
+
+// The paste under the dab is soaked and has its wet strength, and the rest is as strong as it was.
+pub spec fn is_soaked_round(pressed: Spot, before: Paper, after: Paper) -> Bool {
+  opaque
+
+  every spot in 0..spot_count {
+    if is_under_dab(pressed, spot) {
+      is_soaked(after, spot) and strength_of(after, spot) == after.wet_paste[spot]
+    } else {
+      strength_of(after, spot) == strength_of(before, spot)
+    }
+  }
 }
 
 // Returns false if there's no paper at the spot.
 pub fn Paper.dab(edit self, spot: Spot) -> Bool {
   claim result == is_papered(@surfaces, spot)
   claim identical(self, Paper { ..old self, dabs: @dabs })
+  claim if result { is_soaked_round(spot, old self, self) }
   claim if result {
     @dabs == old @dabs + [Dab { spot, tick: @ticks }]
   } else {
