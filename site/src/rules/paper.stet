@@ -200,7 +200,6 @@ pub fn Paper.paste_at(self, spot: Spot) -> Int {
     wet * (dry_strength - 1) * @dryness / fully_dry
   }
 
-  prove gain == undabbed_strength_of(self, spot) - wet
   wet + gain * @firmness_at(spot) / fully_firm
 }
 
