@@ -11,6 +11,7 @@ const crack_spacing = 3
 
 // A chalky crust, with a dark rim.
 pub fn draw_hard_paste(pen: Pen, layout: Layout) {
+  if layout.hard_paste.is_empty() { return }
   crust = layout.hard_paste.map(path_of).join(" ")
   on_the_paper(pen, layout, () => {
     stroke(pen, "#4a3c30", 0.6, crust)

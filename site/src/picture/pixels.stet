@@ -16,7 +16,8 @@ const longest_shift = 48
 // The grain repeats after this many pixels, which is prime so that it makes no visible pattern.
 const grain_period = 7919
 
-// The flat wall as it was hung, and as it would be if all its paper were soaked.
+// The flat wall as it was hung, and as it would be if all its paper were soaked. A room that has
+// no dabs leaves the second empty.
 pub data Prints { dry: List<u8>, soaked: List<u8> }
 
 // Speckles a print a little, so that it looks like paper.

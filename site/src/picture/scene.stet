@@ -42,16 +42,10 @@ pub fn Scene.new(pen: Pen, room: Room, paper: Paper) -> Scene {
   decorate(pen, room)
 
   layout = layout_of(room)
+  soaked = if room.dabs > 0 { soaked_print(pen, layout) } else { List<u8>() }
+  draw_hard_paste(pen, layout)
   image = snapshot(pen)
-  var soaked = List<u8>()
-  if room.dabs > 0 {
-    draw_soaked(pen, layout)
-    soaked = pixels.with_grain(snapshot(pen).data.list())
-    pen.put_image_data(image, 0, 0)
-  }
-
-  if not layout.hard_paste.is_empty() { draw_hard_paste(pen, layout) }
-  dry = pixels.with_grain(with_stains(snapshot(pen).data.list(), paper))
+  dry = pixels.with_grain(with_stains(image.data.list(), paper))
   Scene {
     pen,
     layout,
@@ -64,6 +58,15 @@ pub fn Scene.new(pen: Pen, room: Room, paper: Paper) -> Scene {
 }
 
 fn snapshot(pen: Pen) -> ImageData { pen.get_image_data(0, 0, pixels_across, pixels_across) }
+
+// Leaves the canvas as it was.
+fn soaked_print(pen: Pen, layout: Layout) -> List<u8> {
+  before = snapshot(pen)
+  draw_soaked(pen, layout)
+  soaked = pixels.with_grain(snapshot(pen).data.list())
+  pen.put_image_data(before, 0, 0)
+  soaked
+}
 
 pub fn Scene.advance(edit self, seconds: F64, events: [Event]) {
   @sighs.drift(seconds)
