@@ -4,12 +4,13 @@ A game in a web page, drawn on a 2D canvas. There's air trapped under fresh wall
 until the paste sets to chase it out. Blisters dodge, split, merge and sigh out at the edges.
 
 Press just behind a blister and drag, with the **thumb** or the wide **scraper**. Air heads for the
-dark, damp patches, where the paste is weakest, and can't get past woodwork. Ease off when the tool
+brown, damp patches, where the paste is weakest, and can't get past woodwork. Ease off when the tool
 glows, or the paper will crease. The **pin** is the last resort. A smooth sheet earns a star, another
-for no creases and a third for no pinholes. There are six timed rooms, and an attic where the paste
-never dries. Your best scores are kept in the browser.
+for no creases and a third for no pinholes. There are six timed rooms, an attic where the paste
+never dries, and an old wing where the air is walled in until you use the **sponge**. Your best scores
+are kept in the browser, and each room's button shows its stars and time.
 
-On a keyboard, the arrows move, Space presses, 1, 2 and 3 pick a tool, and ? shows the rest.
+On a keyboard, the arrows move, Space presses, 1 to 4 pick a tool, and ? shows the rest.
 
     stet run --watch                  # serves the page, and prints its address
     stet prove --thorough             # proves the claims
@@ -44,6 +45,18 @@ and has hard paste and one to four dabs of a sponge. The first seven rooms have 
 - **Soaked paper is tender** for those ten seconds, and not while it firms. A scraper that bears on a
   blister with any part under it is forcing that blister, whatever its pressure. A thumb isn't.
 
+| Room | Clock | Pins | Dabs | Walled-in blisters | A scripted player takes about |
+|-|-|-|-|-|-|
+| Porch | 60 s | 2 | 2 | 1 | 7 s |
+| Pantry | 65 s | 2 | 1 | 4 | 21 s |
+| Landing | 45 s | 1 | 2 | 4 | 18 s |
+| Study | 40 s | 1 | 3 | 6 | 26 s |
+| Gallery | 45 s | 1 | 3 | 7 | 35 s |
+
+On the wall, hard paste is a white, cracked crust. A soak is blue and rippled, and fades as it firms.
+In every room, a damp patch is a streaked brown stain with a tide line, where the paste was brushed
+on at 42 or less. The stain stays as the sheet dries, since that's still the weakest paste.
+
 ## The rules that it keeps
 
 The wall is a grid of spots. A blister is a set of spots and a whole number of units of air, and its
@@ -51,7 +64,7 @@ pressure comes from how tightly those are packed. The air moves in ticks, a hund
 
 One go at a sheet is a `Job`. The page can change one only by its public methods, and the compiler
 checks that only `hang` calls `Job.new`. The rules below bind each of those methods, including any
-that's added later, unless they name a tick or a pin.
+that's added later, unless they name a tick, a pin or a dab.
 
 **Proved,** for every call that returns:
 
@@ -62,8 +75,9 @@ that's added later, unless they name a tick or a pin.
   pinhole inside that border, or can peel its way onto one. So a leak in one place lets out nothing
   elsewhere, and no air passes between blisters that are too far apart to meet.
 - **Peeling.** A spot is lifted only if it's paper, and lay beside a blister whose pressure, as the
-  tick began, was greater than the paste there. There's never air under woodwork or on bare wall.
-  Pressure grows with the square of the air to a spot, and paste to five times its wet strength.
+  tick began, was greater than the paste there, whether ordinary, hard, soaked or firming. There's
+  never air under woodwork or on bare wall. Pressure grows with the square of the air to a spot. Left
+  alone, ordinary paste grows to five times its wet strength, and hard paste holds 600.
 - **Edges.** Paper is an edge just where it has bare wall above, below or to one side. If a tick
   leaves a blister on an edge or a pinhole, the sheet has lost air in that tick.
 - **No specks.** Every blister holds more than 16 units, so none is empty, and neither a leak nor a
@@ -72,13 +86,20 @@ that's added later, unless they name a tick or a pin.
   The step that splits leaves a whole blister alone, and the step that merges joins one to others
   only if it touches one.
 - **Creases.** Nothing removes or changes a crease. A tick adds at most one, at the middle of a
-  blister that's under the tool and above the safe pressure. Forcing adds to the strain on every
-  tick until the paper gives, and anything less lets it ease.
+  blister that's being forced: it's under the tool, and either it's above the safe pressure, or the
+  tool is the scraper and part of the blister is under soaked paper. Forcing adds to the strain on
+  every tick until the paper gives, and anything less lets it ease.
 - **The clock.** It waits for the first touch, and then each tick moves it on by one. The paste dries
-  steadily, never weakens, and is dry just as the time runs out. A job ends just when its air is gone
+  steadily, and is dry just as the time runs out. A job ends just when its air is gone
   or its paste is dry, and nothing changes after that.
 - **Pins.** A pin makes a hole just when the job isn't over, one is left, and the spot is paper with
   no hole. A hole never closes, and a miss changes nothing.
+- **Dabs.** A dab is made just when the job isn't over, one is left, and the spot is paper. Those made
+  and those left add up to the room's allowance. A dab starts the clock, and changes no air, crease or
+  pinhole, nor the time or the dryness. A miss changes nothing.
+- **Soaks.** A dab puts the paste within 12 spots at its wet strength, and leaves the rest. Nothing
+  else weakens paste, and it's never below its wet strength. It stays so for ten seconds, and firms
+  over five. Fifteen seconds after a spot's last dab, it's as if it had never been dabbed.
 - **Stars.** A sheet earns none while air is left. A smooth one earns three, less one for any creases
   and one for any pinholes. Recording a score keeps the better of the old and the new, by stars and
   then by time, and changes no other room's. A score that's recorded has the stars and the time
@@ -91,7 +112,8 @@ that's added later, unless they name a tick or a pin.
   which is about three spots. There it's proved of each step alone: moving, splitting, merging and
   venting. The whole tick is tested against a plain model.
 - They take some geometry on trust, which is only tested: which spots a tool bears on, where a
-  blister's middle is, which spot a point is in, and which spots a room's woodwork and cutouts cover.
+  blister's middle is, which spot a point is in, and which spots a room's woodwork, cutouts and hard
+  paste cover.
 - The safe pressure, the spacing of creases, the size of a speck and the length of a tick are
   constants that the claims share with the code. Tests pin them.
 - They don't stop the page from putting back an earlier copy of a job, or `finish` from doing more to
@@ -105,25 +127,35 @@ a new job has no pinholes and no specks.
 
 - That blisters do move: away from a press, toward weaker paste, and less readily as it dries. That
   a tool can pinch one in two or push two together, and that the pieces share the air by their size.
-- That the smallest blister can be swept out from the strongest paste in any room.
+- That the smallest blister can be swept out from the strongest ordinary paste in any room.
+- That soaked paste peels as easily as fresh paste, and that gentle work doesn't cross hard paste.
 - That a blister at an opening drains to the end, and that the sighs add up to the air that's
   counted out.
 - How soon forcing makes a crease, and which way the crease lies.
 - That a fresh sheet has all its air, and that each timed room, and one of the attic's sheets, can be
-  finished with three stars. A scripted player does it.
+  finished with three stars. A scripted player does it. In the old wing it follows a plan with the
+  thumb and the sponge, and takes a second between strokes and another to change tools. It needs a
+  larger share of each room's clock than the last, and over half in the Study and the Gallery. That's
+  one plan for each room at three speeds, and a better plan may be quicker.
+- That no blister starts on hard paste, and that blind scraper rows don't earn three stars in the
+  old wing.
+- That the first seven rooms play as they did before it was added, by three recorded strokes in each.
+- That one press of the sponge is one dab, and that the last hands back the thumb.
 - The page: the pointer, touch and keys, letting go of them when the window loses focus or the
   browser takes the pointer away, the clock's pace at different frame rates, the gauges and the
   verdict, that scores are saved and each under its own room, and the fit in windows from 320 by 256.
-- The picture, by reading pixels back from the canvas, including that creases stay on the paper.
+- The picture, by reading pixels back from the canvas, including that creases stay on the paper, the
+  colors of hard paste, soaks and damp patches, and that a soak fades.
 
-**Neither:** the sounds. Their code runs in the tests, but nobody has listened to them.
+**Neither:** the sounds. Their code runs in the tests, but nobody has listened to them. Nor has a
+person played the old wing, so its clocks are set from the scripted player's times.
 
 ## The code
 
 - site/src/rules has the rules, with no vars or views. Start with sheet.stet, and then blister.stet.
   regions.stet never runs: it says what it means for air to stay in its own part of the wall.
 - site/src/picture draws. relief.stet domes the blisters, lamp.stet lights them from the side, and
-  pixels.stet bends the pattern over them.
+  pixels.stet bends the pattern over them. paste.stet and stains.stet show the state of the paste.
 - site/src/play.stet has the state, and the files beside it have the views, the input and the sound.
 
 The page uses Stet's look, icons, dialog and shortcuts. The verdict isn't a dialog or a toast, since a
