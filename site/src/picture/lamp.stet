@@ -39,21 +39,22 @@ pub fn Lighting.shine(edit self, heights: [F64], paper: Paper) {
         0.0
       }
 
+      soak = if soaks is some(levels) { levels[at] } else { 0.0 }
       slope = slope_toward_lamp(heights, at)
       light = reach(column, row) * brightness(slope, shadows[at]) * (1.0 - damp)
 
       was = @glows[at]
       @is_changed[at] =
-        (light - was.light).abs() > 0.004 or (lift - was.lift).abs() > 0.02 or soaks[at] != was.soak
+        (light - was.light).abs() > 0.004 or (lift - was.lift).abs() > 0.02 or soak != was.soak
       if @is_changed[at] {
-        @glows[at] = Glow { light, gloss: gloss(slope, wetness), lift, soak: soaks[at] }
+        @glows[at] = Glow { light, gloss: gloss(slope, wetness), lift, soak }
       }
     }
   }
 }
 
-fn soaks_in(paper: Paper) -> List<F64> {
-  if paper.dabs.is_empty() { return List.filled(sample_count, 0.0) }
+fn soaks_in(paper: Paper) -> List<F64>? {
+  if paper.dabs.is_empty() { return none }
   resampled(
     List.filled_by(spot_count, spot => 1.0 - F64(paper.firmness_at(spot)) / F64(fully_firm))
   )

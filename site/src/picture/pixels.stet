@@ -64,6 +64,8 @@ fn paint_square(edit pixels: [u8], prints: Prints, first_byte: Int, corners: [Gl
 
 // Paints one row of a square. Lamplight is warm, and the shadows are a little blue.
 fn paint_run(edit pixels: [u8], prints: Prints, first_byte: Int, from: Glow, to: Glow) {
+  dry = prints.dry
+  soaked = prints.soaked
   for across in 0..pixels_a_sample {
     glow = between(from, to, F64(across) / F64(pixels_a_sample))
     at = first_byte + across * 4
@@ -74,19 +76,19 @@ fn paint_run(edit pixels: [u8], prints: Prints, first_byte: Int, from: Glow, to:
     far = if shift > 0.0 { near + row_bytes + 4 } else { near }
     part = shift - shift.floor()
 
-    red = prints.level(near, far, part, glow.soak)
-    green = prints.level(near + 1, far + 1, part, glow.soak)
-    blue = prints.level(near + 2, far + 2, part, glow.soak)
+    var red = mix(F64(dry[near]), F64(dry[far]), part)
+    var green = mix(F64(dry[near + 1]), F64(dry[far + 1]), part)
+    var blue = mix(F64(dry[near + 2]), F64(dry[far + 2]), part)
+    if glow.soak > 0.0 {
+      red = mix(red, mix(F64(soaked[near]), F64(soaked[far]), part), glow.soak)
+      green = mix(green, mix(F64(soaked[near + 1]), F64(soaked[far + 1]), part), glow.soak)
+      blue = mix(blue, mix(F64(soaked[near + 2]), F64(soaked[far + 2]), part), glow.soak)
+    }
+
     pixels[at] = to_byte(red * (0.33 + 0.69 * glow.light) + glow.gloss)
     pixels[at + 1] = to_byte(green * (0.34 + 0.65 * glow.light) + glow.gloss)
     pixels[at + 2] = to_byte(blue * (0.42 + 0.52 * glow.light) + 0.85 * glow.gloss)
   }
-}
-
-fn Prints.level(self, near: Int, far: Int, part: F64, soak: F64) -> F64 {
-  dry = mix(F64(@dry[near]), F64(@dry[far]), part)
-  if soak == 0.0 { return dry }
-  mix(dry, mix(F64(@soaked[near]), F64(@soaked[far]), part), soak)
 }
 
 fn between(a: Glow, b: Glow, share: F64) -> Glow {
