@@ -19,6 +19,13 @@ On a keyboard, the arrows move, Space presses, 1 to 4 pick a tool, and ? shows t
 
 It's written in Stet, whose pages are experimental. It has only been tried in Chromium.
 
+## A question for the owner
+
+**Should turning Slow paste on in mid-sheet make the paste wetter again?** By the ticket's words it
+would, but the rule that only a dab weakens paste must always hold, and the ticket doesn't lift it.
+So the rule stands. Turned on 30 seconds into the Box room, the switch gives 90 s left at once, but a
+spot that holds 120 stays at 120 until 60 seconds. By the ticket it would drop to 80.
+
 ## Rules that the spec doesn't give
 
 - **Forcing takes a moment to crease:** 0.05 to 0.4 seconds. It makes no crease within seven spots of
@@ -54,8 +61,26 @@ and has hard paste and one to four dabs of a sponge. The first seven rooms have 
 | Gallery | 45 s | 1 | 3 | 7 | 35 s |
 
 On the wall, hard paste is a white, cracked crust. A soak is blue and rippled, and fades as it firms.
-In every room, a damp patch is a streaked brown stain with a tide line, where the paste was brushed
-on at 42 or less. The stain stays as the sheet dries, since that's still the weakest paste.
+In every room, a damp patch is a faint, streaked brown stain with no outline, where the paste was
+brushed on at 42 or less. The stain stays as the sheet dries, since that's still the weakest paste,
+and on a sheet that sets over air. On a smooth sheet the stains fade away within two seconds.
+
+## Slow paste
+
+The switch is beside the sound's, and on key S. It's off for a new player, and the browser remembers
+it. Every open tab follows it.
+
+- **While it's on, a timed room has twice its usual clock.** The paste is as dry as the share of the
+  clock that has gone, at either setting, except that it never gets wetter.
+- **Turned on in mid-sheet,** it adds the time at once. The paste stays as dry as it is until the
+  longer clock catches up with it.
+- **Turned off in mid-sheet,** it dries the paste at once to the usual clock's share. If the usual
+  clock has already run out, the paste sets there and then.
+- **A sheet that's smooth or set stays as it is.** The switch then applies to the next one.
+- **A flip isn't a touch.** It doesn't start the clock, changes no air, crease or pinhole, and uses no
+  pin or dab.
+- **Seconds are still real seconds,** for the hand, for soaks and for scores. Stars and best scores
+  are earned alike at either setting, and the Attic never dries.
 
 ## The rules that it keeps
 
