@@ -20,9 +20,14 @@ const knots_across = side / knot_spacing + 2
 const settling_ticks = 60
 
 // Only the attic uses `seed`. Other rooms are always the same, so that times there can be compared.
-pub fn hang(room: Room, seed: Int) -> Job {
+pub fn hang(room: Room, seed: Int, is_slow: Bool = false) -> Job {
   claim result.stage == :waiting and result.ticks == 0 and result.creases.is_empty()
-  claim result.pins_left() == room.pins and result.seconds_left() == room.drying_seconds
+  claim result.pins_left() == room.pins and result.is_slow == is_slow
+  claim match room.drying_seconds {
+    some(seconds) => result.seconds_left() == (if is_slow { 2 * seconds } else { seconds })
+    none => result.seconds_left() is none
+  }
+
   claim result.dabs == room.dabs and result.sheet.paper.dabs.is_empty()
 
   var rng = random.new(if room == :attic { seed } else { Int(room) })
@@ -33,7 +38,9 @@ pub fn hang(room: Room, seed: Int) -> Job {
 
   var sheet = Sheet(paper, blisters), unseen = List<Event>()
   for _ in 0..settling_ticks { sheet.tick(none, edit unseen) }
-  Job(sheet, room.pins, room.drying_seconds, dabs: room.dabs)
+  var job = Job(sheet, room.pins, room.drying_seconds, dabs: room.dabs)
+  job.set_slow(is_slow)
+  job
 }
 
 // One blister goes somewhere in each ninth of the sheet, so that they start apart.

@@ -19,6 +19,17 @@ test "only the attic differs from one sheet to the next" {
   expect hang(:attic, 1).sheet.blisters != hang(:attic, 2).sheet.blisters
 }
 
+fn usual_and_slow_clocks(room: Room) -> (Int?, Int?) {
+  (hang(room, 1).seconds_left(), hang(room, 1, is_slow: true).seconds_left())
+}
+
+test usual_and_slow_clocks {
+  :box_room => (60, 120)
+  :attic    => (none, none)
+  :study    => (40, 80)
+  :gallery  => (45, 90)
+}
+
 test "the kitchen's pipe strengthens the paste, apart from a gap" {
   paper = hang(:kitchen, 0).sheet.paper
   expect paper.paste_at(2065) >= 100 and paper.paste_at(4865) <= 66

@@ -3,7 +3,7 @@ import ./blister {
   Blister, has_no_specks, is_pressed_by, is_under_soak, largest_speck, pressure_in,
 }
 import ./grid { Point, spot_at, ticks_a_second }
-import ./paper { Dab, Paper, fully_dry, is_nowhere_weaker, is_papered, is_soaked_round }
+import ./paper { Dab, Dryness, Paper, fully_dry, is_nowhere_weaker, is_papered, is_soaked_round }
 import ./press { Press }
 import ./regroup { are_all_apart, are_all_whole }
 import ./sheet { Event, Sheet, is_fair_step }
@@ -29,7 +29,9 @@ pub type Job {
   pub readonly strain: Int = 0,
   pub readonly pins: Size,
   pub readonly dabs: Size,
+  // The room's usual clock, which slow paste doubles.
   drying_seconds: Int?,
+  pub readonly is_slow: Bool = false,
 }
   claim @sheet.paper.pinholes.size <= @pins and @sheet.paper.dabs.size <= @dabs
   // Soaks firm by the job's clock.
@@ -39,11 +41,22 @@ pub type Job {
     @sheet.paper.dryness == fully_dry and not @sheet.blisters.is_empty()
   }
   claim if @sheet.paper.dryness == fully_dry { @stage is :smooth | :set }
-  // The paste dries steadily, and is dry just as its time runs out.
+  claim if @stage is :waiting | :working and @ticks > 0 {
+    @stage == :working and not @sheet.blisters.is_empty()
+  }
+  // The paste keeps up with its clock, and is dry just as its time runs out.
   claim @ticks >= 0 and match @drying_seconds {
-    some(seconds) => is_on_schedule(@sheet.paper.dryness, @ticks, seconds)
+    some(seconds) => is_on_schedule(@sheet.paper.dryness, @ticks, seconds, @is_slow)
     none => @sheet.paper.dryness == 0
   }
+  // It's as dry as the share of the clock that has gone, unless it was drier already.
+  claim every pub method {
+    if @drying_seconds is some(seconds) {
+      @sheet.paper.dryness
+        == max(old @sheet.paper.dryness, share_gone(@ticks, clock_of(seconds, @is_slow)))
+    }
+  }
+  claim every pub method except [set_slow] { @is_slow == old @is_slow }
   // Blisters that meet become one at once, and one that's pinched in two becomes two.
   claim are_all_apart(@sheet.blisters) and are_all_whole(@sheet.blisters)
   // Whatever air is left can still be chased, and no empty blister keeps a job from ending.
@@ -68,11 +81,30 @@ pub type Job {
   }
   claim 0 <= @strain < breaking_strain
 
-spec fn is_on_schedule(dryness: Int, ticks: Int, seconds: Int) -> Bool {
-  seconds > 0
-    and 0 <= ticks <= seconds * ticks_a_second
-    and dryness == fully_dry * ticks / (seconds * ticks_a_second)
-    and (dryness == fully_dry) == (ticks == seconds * ticks_a_second)
+spec fn clock_of(usual_seconds: Int, is_slow: Bool) -> Int {
+  if is_slow { 2 * usual_seconds } else { usual_seconds }
+}
+
+spec fn share_gone(ticks: Int, seconds: Int) -> Int {
+  if ticks >= seconds * ticks_a_second { return fully_dry }
+  fully_dry * ticks / (seconds * ticks_a_second)
+}
+
+// With slow paste off the two bounds are the same, and with it on the paste is never the drier.
+spec fn is_on_schedule(dryness: Int, ticks: Int, usual_seconds: Int, is_slow: Bool) -> Bool {
+  seconds = clock_of(usual_seconds, is_slow)
+  usual_seconds > 0
+    and share_gone(ticks, seconds) <= dryness <= share_gone(ticks, usual_seconds)
+    and (dryness == fully_dry) == (ticks >= seconds * ticks_a_second)
+}
+
+fn clock_seconds(usual_seconds: Int?, is_slow: Bool) -> Int? {
+  usual_seconds.map(seconds => if is_slow { 2 * seconds } else { seconds })
+}
+
+// The time can be more than up, if slow paste was turned off late.
+fn dryness_after(ticks: Int, seconds: Int) -> Dryness {
+  min(fully_dry * ticks / (seconds * ticks_a_second), fully_dry)
 }
 
 // Without `drying_seconds`, the paste stays wet.
@@ -103,7 +135,41 @@ pub fn Job.dabs_left(self) -> Int {
 
 pub fn Job.seconds_taken(self) -> Int { @ticks / ticks_a_second }
 
-pub fn Job.seconds_left(self) -> Int? { (try @drying_seconds) - @seconds_taken() }
+pub fn Job.seconds_left(self) -> Int? {
+  claim (result is none) == (@drying_seconds is none)
+  claim if @drying_seconds is some(seconds) {
+    result == max(0, clock_of(seconds, @is_slow) - @ticks / ticks_a_second)
+  }
+
+  // The gauge never runs out on someone who can still play, or offers time once the paste has set.
+  claim if not @is_over() { result != 0 }
+  claim if @stage == :set { result == 0 }
+
+  max(0, (try clock_seconds(@drying_seconds, @is_slow)) - @seconds_taken())
+}
+
+// Only a dab weakens paste, so paste that's ahead of the longer clock waits for it to catch up.
+pub fn Job.set_slow(edit self, is_slow: Bool) {
+  claim if not old @is_over() { @is_slow == is_slow }
+  claim @sheet.paper.pinholes == old @sheet.paper.pinholes
+  claim @sheet.out_by_edges == old @sheet.out_by_edges
+  claim @sheet.out_by_pinholes == old @sheet.out_by_pinholes
+
+  // It isn't a touch, and ends a job only if the usual clock has run out.
+  claim @stage == old @stage
+    or (@stage == :set and @drying_seconds is some(seconds) and @ticks >= seconds * ticks_a_second)
+
+  // Asking for more time does no harm.
+  claim if is_slow {
+    @stage == old @stage and @sheet.paper.dryness == old @sheet.paper.dryness
+  }
+
+  if @is_over() { return }
+  @is_slow = is_slow
+  seconds = clock_seconds(@drying_seconds, is_slow) else return
+  @sheet.dry_to(dryness_after(@ticks, seconds))
+  if @sheet.paper.dryness == fully_dry { @stage = :set }
+}
 
 // Getting all the air out earns a star, and opens the way to one for no creases and one for no
 // pins.
@@ -237,8 +303,8 @@ pub fn Job.tick(edit self, press: Press?, edit events: List<Event>) {
 
   @ticks += 1
   @sheet.age_to(@ticks)
-  if @drying_seconds is some(seconds) {
-    @sheet.dry_to(fully_dry * @ticks / (seconds * ticks_a_second))
+  if clock_seconds(@drying_seconds, @is_slow) is some(seconds) {
+    @sheet.dry_to(dryness_after(@ticks, seconds))
   }
 
   @sheet.tick(press, edit events)

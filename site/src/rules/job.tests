@@ -232,3 +232,94 @@ test "a scraper forces a tender blister, though a tighter one is under it too" {
   for _ in 0..20 { job.force(blade, edit events) }
   expect job.creases.map(crease => crease.center) == [slack.center()]
 }
+
+// It has been going for this many seconds, on a usual clock of 60.
+fn job_after(seconds: Int, is_slow: Bool) -> Job {
+  var job = walled_in_job()
+  job.set_slow(is_slow)
+  expect job.dab(Point(80.0, 20.0))
+  idle(edit job, seconds)
+  job
+}
+
+fn left_and_paste(job: Job) -> (Int?, Int) {
+  (job.seconds_left(), job.sheet.paper.paste_at(spot(20, 20)))
+}
+
+test "slow paste dries over twice the time, and then sets with no stars" {
+  var job = job_after(0, true)
+  for (seconds, left, paste) in [(0, 120, 40), (30, 90, 80), (30, 60, 120), (59, 1, 198)] {
+    idle(edit job, seconds)
+    expect left_and_paste(job) == (some(left), paste) and job.stage == :working
+  }
+
+  idle(edit job, 2)
+  expect job.stage == :set and job.ticks == 12_000 and job.stars() == 0
+}
+
+test "a soak in slow paste still lasts ten seconds, and firms over five" {
+  var job = job_after(5, true), events = List<Event>()
+  expect job.dab(mid_band)
+  for (ticks, paste) in [(500, 40), (1500, 40), (1501, 41), (1750, 320), (2000, 600)] {
+    while job.ticks < ticks { job.tick(none, edit events) }
+    expect job.sheet.paper.paste_at(spot(65, 50)) == paste
+  }
+}
+
+test "turning slow paste on adds the time at once, and the paste waits for the longer clock" {
+  var job = job_after(30, false)
+  job.set_slow(true)
+  for (seconds, left, paste) in [(0, 90, 120), (30, 60, 120), (30, 30, 160)] {
+    idle(edit job, seconds)
+    expect left_and_paste(job) == (some(left), paste)
+  }
+}
+
+test "turning slow paste off dries it at once, and sets it if the usual clock has run out" {
+  (seconds, left, paste) = each((30, 30, 120), (59, 1, 197), (60, 0, 200), (90, 0, 200))
+  var job = job_after(seconds, true)
+  job.set_slow(false)
+  expect left_and_paste(job) == (some(left), paste) and (job.stage == :set) == (left == 0)
+  expect job.seconds_taken() == seconds and job.sheet.trapped_air() == 312
+}
+
+test "slow paste doesn't bring back a sheet that has set" {
+  var job = job_after(60, false)
+  job.set_slow(true)
+  expect job == job_after(60, false) and job.stage == :set
+}
+
+test "turning slow paste off doesn't spoil a sheet that was smoothed after the usual clock" {
+  var job = new_job()
+  job.set_slow(true)
+  touch_a_corner(edit job)
+  idle(edit job, 25)
+  expect job.prick(middle)
+  idle(edit job, 3)
+  job.set_slow(false)
+  expect job.stars() == 2 and job.seconds_taken() == 26
+}
+
+type Pause = Int where 0 <= it <= 150
+type Pauses = List<Pause> where it.size <= 8
+
+// The usual clock is two seconds. The model keeps the greatest share of a clock that it has seen.
+test "the clock agrees with a plain model, whenever slow paste is flipped" (pauses: Pauses) {
+  var job = new_job(drying_seconds: 2), events = List<Event>()
+  var ticks = 0, limit = 200, dryness = 0
+  expect job.prick(Point(10.0, 10.0))
+  for index, pause in pauses {
+    is_slow = index % 2 == 0
+    job.set_slow(is_slow)
+    if ticks < limit {
+      limit = if is_slow { 400 } else { 200 }
+    }
+
+    for step in 0..=pause {
+      if step > 0 { job.tick(none, edit events) }
+      if step > 0 and ticks < limit { ticks += 1 }
+      dryness = if ticks >= limit { 1000 } else { max(dryness, 1000 * ticks / limit) }
+      expect (job.ticks, job.sheet.paper.dryness, job.is_over()) == (ticks, dryness, ticks >= limit)
+    }
+  }
+}

@@ -6,6 +6,8 @@ import ./hanging { hang }
 import ./helpers { old_wing, spot }
 import ./job { Job }
 import ./paper { Paper, fully_dry }
+import ./press { Press }
+import ./scores { Score, Scores }
 import ./sheet { Event }
 
 // A herd takes each blister in an area to one spot with the thumb, in a stroke of its own.
@@ -179,6 +181,38 @@ test "a player who plans earns three stars in the old wing, and needs more of th
     expect (share > 0.5) == (room is :study | :gallery)
     last_share = share
   }
+}
+
+fn ticks_and_dryness_at_the_end(room: Room) -> (Int, Int) {
+  job = play(room, plan_for(room), 0.17)
+  (job.ticks, job.sheet.paper.dryness)
+}
+
+// These figures were recorded before slow paste was added.
+test ticks_and_dryness_at_the_end {
+  :porch   => (697, 116)
+  :pantry  => (2116, 325)
+  :landing => (1882, 418)
+  :study   => (2393, 598)
+  :gallery => (3380, 751)
+}
+
+// The player starts the clock with a touch in a corner, and dawdles before following the plan.
+fn score_in_the_gallery(is_slow: Bool, dawdling_ticks: Int, speed: F64) -> Score {
+  var player = Player { job: hang(:gallery, 0, is_slow: is_slow), speed }, events = List<Event>()
+  player.job.tick(Press { center: Point(6.0, 7.0), reach: 1.0 }, edit events)
+  for _ in 0..dawdling_ticks { player.job.tick(none, edit events) }
+  for move in plan_for(:gallery) { player.make(move) }
+  Score { stars: player.job.stars(), seconds: player.job.seconds_taken() }
+}
+
+test "slow paste allows three stars in 70 s in the gallery, and 40 s without it replaces them" {
+  set_time_limit(120s)
+  var scores = Scores {}
+  scores.record(:gallery, score_in_the_gallery(true, 3400, 0.15))
+  expect scores.best_in(:gallery) == Score { stars: 3, seconds: 70 }
+  scores.record(:gallery, score_in_the_gallery(false, 250, 0.17))
+  expect scores.best_in(:gallery) == Score { stars: 3, seconds: 40 }
 }
 
 // The blisters that have no way to an edge without crossing hard paste, and the room's dabs.
