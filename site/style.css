@@ -67,8 +67,15 @@ h1 {
   flex-wrap: wrap;
   align-items: end;
   justify-content: space-between;
+  container-type: inline-size;
 
-  button { color: var(--faded) }
+  /* All four buttons share one row, so that the page is no taller for them. */
+  button { gap: 0.2rem; padding-inline: 0.15rem; color: var(--faded); font-size: 0.78rem }
+  button[aria-checked="true"] { color: var(--brass) }
+
+  @container (width < 20.5rem) {
+    button:not([role="switch"]) svg { display: none }
+  }
 }
 
 @media (orientation: landscape) and (min-width: 38rem) {
@@ -225,6 +232,7 @@ h1 {
   background: var(--shelf);
 
   h2 { outline: none }
-  li + li { margin-top: 0.35rem }
+  h3 { margin-top: 0.4rem }
+  li + li { margin-top: 0.2rem }
   dl { display: grid; grid-template-columns: repeat(auto-fit, minmax(min(7.5rem, 40%), 1fr)); gap: 0 2rem }
 }

@@ -17,7 +17,7 @@ import ./wall { Wall }
 // The page can't get round the rules by making up a job, or change the scores by a second route.
 claim never uses Job.new except [hanging.hang]
 claim never uses Scores.record except [play.finish]
-claim never uses Storage.set except [play.finish, sounds.toggle]
+claim never uses Storage.set except [play.finish, play.toggle_slow_paste, sounds.toggle]
 
 // A score has the stars and the time that a job gave.
 claim before Scores.record(_, _, score) {
@@ -50,6 +50,15 @@ view Page() {
       <button class="ghost small" on.click={commands.run(:toggle_sound)}>
         <Icon name={if sounds.is_on.value { icons.volume_2 } else { icons.volume_x }}/>
         if sounds.is_on.value { "Sound on" } else { "Sound off" }
+      </button>
+      <button
+        class="ghost small"
+        role="switch"
+        aria-checked={play.is_slow.value}
+        on.click={commands.run(:toggle_slow_paste)}
+      >
+        <Icon name={if play.is_slow.value { icons.toggle_right } else { icons.toggle_left }}/>
+        "Slow paste"
       </button>
       <button class="ghost small" on.click={commands.run(:help)}>
         <Icon name={icons.book_open}/>

@@ -57,6 +57,19 @@ test "the whole page fits without scrolling, in every room" {
   }
 }
 
+test "the footer's buttons share one row, and a slow time makes the rooms no taller" {
+  set_time_limit(120s)
+  tab = open_game()
+  tab.resize(320, 568)
+  rooms_height = tab.bounding_box(css(".rooms")).height
+  tab.store(:local, "scores", `{"by_room":{"pantry":{"seconds":129,"stars":3}}}`)
+  expect tab.is_visible("129 s") and tab.bounding_box(css(".rooms")).height == rooms_height
+  for (width, height) in [(320, 568), (351, 800), (352, 800), (390, 800), (1280, 598)] {
+    tab.resize(width, height)
+    expect tab.bounding_box("Rehang").y == tab.bounding_box("How to play").y
+  }
+}
+
 test "the page survives being used at random" {
   set_time_limit(180s)
   open_game().run_random_steps(25)

@@ -5,7 +5,7 @@ import ./rules/hand { Tool }
 import ./sounds
 import ./steering
 
-pub type Action = pick_up(Tool) | rehang | toggle_sound | help
+pub type Action = pick_up(Tool) | rehang | toggle_sound | toggle_slow_paste | help
 
 pub const all: List<Command<Action>> = [
   Command { id: Action.pick_up(:thumb), label: "Thumb", keys: "1" },
@@ -14,6 +14,7 @@ pub const all: List<Command<Action>> = [
   Command { id: Action.pick_up(:sponge), label: "Sponge", keys: "4" },
   Command { id: Action.rehang, label: "Rehang", keys: "r" },
   Command { id: Action.toggle_sound, label: "Sound", keys: "m" },
+  Command { id: Action.toggle_slow_paste, label: "Slow paste", keys: "s" },
   Command { id: Action.help, label: "How to play", keys: "?" },
 ]
 
@@ -28,6 +29,7 @@ pub fn run(chosen: Action) {
     :pick_up(tool) => play.pick_up(tool)
     :rehang => play.hang(play.room)
     :toggle_sound => sounds.toggle()
+    :toggle_slow_paste => play.toggle_slow_paste()
     :help => {
       steering.release_all()
       play.set_paused(true)

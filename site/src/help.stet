@@ -5,7 +5,11 @@ import ./commands
 pub view Help(on.close) {
   <Dialog class="help" aria-label="How to play" on.close={on.close()}>
     <h2 tabindex="-1" autofocus>"How to play"</h2>
-    <p>"Get all the air out before the paste sets. It starts to dry at your first touch."</p>
+    <p>
+      "Get all the air out before the paste sets. It starts to dry at your first touch. "
+      <b>"Slow paste"</b>
+      " doubles the clock."
+    </p>
     <ul>
       <li>
         <b>"Press behind a blister and drag. "</b>

@@ -11,11 +11,11 @@ test "the paste waits while the help is open" with test_tabs {
   expect tab.texts(css("#paste p")) == ["Wet paste, 59 s left"]
 }
 
-test "the help explains the old wing, and fits a laptop and a phone" with test_tabs {
+test "the help explains the old wing and slow paste, and fits a laptop and a phone" with test_tabs {
   tab = open_game()
   tab.resize(1280, 620)
   tab.click("How to play")
-  for words in ["gone hard", "ten seconds", "tender", "Sponge"] {
+  for words in ["gone hard", "ten seconds", "tender", "Sponge", "Slow paste doubles the clock"] {
     expect tab.has_text(css(".help"), words)
   }
 

@@ -39,6 +39,17 @@ pub fn drag(tab: BrowserTab, from: (Int, Int), to: (Int, Int), moves: Int) {
   tab.pointer_up()
 }
 
+// Smooths the box room's sheet.
+pub fn finish_with_two_pins(tab: BrowserTab) {
+  pick(tab, "Pin")
+  poke(tab, 36, 38)
+  poke(tab, 38, 73)
+  pick(tab, "Scraper")
+  point(tab, 48, 60)
+  drag(tab, (54, 60), (96, 60), 14)
+  wait(2.5s)
+}
+
 pub fn brightness(tab: BrowserTab, x: Int, y: Int) -> Int {
   color = tab.color_at(wall(), pixels(tab, x), pixels(tab, y))
   (color.r + color.g + color.b) / 3

@@ -8,8 +8,9 @@ import ./rules/scores { Score, Scores }
 import ./rules/sheet { Event }
 import ./sounds
 
+pub live is_slow = storage.slot("slow_paste", false, on.outside_change: follow_slow_paste())
 pub var room = Room.box_room
-pub var job = hanging.hang(:box_room, 0)
+pub var job = hanging.hang(:box_room, 0, is_slow: @is_slow.value)
 pub var sheets_hung = 1
 pub var hand = Hand {}
 pub var is_hand_shown = false
@@ -21,7 +22,7 @@ var ticks_owed = 0.0
 
 pub fn hang(next_room: Room) {
   @room = next_room
-  @job = hanging.hang(next_room, Random.below(1_000_000))
+  @job = hanging.hang(next_room, Random.below(1_000_000), is_slow: @is_slow.value)
   @sheets_hung += 1
   pick_up(if @hand.tool is :pin | :sponge { :thumb } else { @hand.tool })
 
@@ -29,6 +30,13 @@ pub fn hang(next_room: Room) {
   Window.focus("wall")
   Window.scroll_into_view("wall")
 }
+
+pub fn toggle_slow_paste() {
+  @is_slow.set(not @is_slow.value)
+  follow_slow_paste()
+}
+
+fn follow_slow_paste() { @job.set_slow(@is_slow.value) }
 
 pub fn has_run_out(tool: Tool) -> Bool {
   match tool {

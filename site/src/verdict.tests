@@ -1,17 +1,7 @@
-import test_tabs { BrowserTab, css, open_blank_tab, wait }
-import ./helpers { drag, enter, open_game, pick, poke, wall, window_sizes }
+import test_tabs { css, open_blank_tab, wait }
+import ./helpers { drag, enter, finish_with_two_pins, open_game, pick, poke, wall, window_sizes }
 
 with test_tabs
-
-fn finish_with_two_pins(tab: BrowserTab) {
-  pick(tab, "Pin")
-  poke(tab, 36, 38)
-  poke(tab, 38, 73)
-  pick(tab, "Scraper")
-  helpers.point(tab, 48, 60)
-  drag(tab, (54, 60), (96, 60), 14)
-  wait(2.5s)
-}
 
 // The big blister's 632 units take just over three seconds to leave by a pinhole.
 test "a smooth sheet is marked, remembered, and leads to the next room" {
