@@ -102,6 +102,20 @@ test "a soak shows for ten seconds, and fades over five until the wall is as it 
   expect color_of(tab, within) == before.0
 }
 
+// Turning slow paste on after ten seconds keeps the dryness still for the next ten.
+test "a soak fades while the paste waits for the longer clock" {
+  set_time_limit(180s)
+  tab = open_game()
+  enter(tab, "Porch")
+  before = color_of(tab, 6065)
+  dab(tab, 5065)
+  wait(9.5s)
+  tab.press("s")
+  expect color_of(tab, 6065) != before
+  wait(5.5s)
+  expect color_of(tab, 6065) == before
+}
+
 test "rehanging leaves no soaked paper" {
   tab = open_game()
   enter(tab, "Porch")

@@ -32,6 +32,7 @@ pub type Scene {
   last_blisters: List<Blister> = [],
   last_dryness: Int = 0,
   last_dab_count: Int = 0,
+  last_ticks: Int = 0,
   still_frames: Int = 0,
 }
 
@@ -84,15 +85,17 @@ pub fn Scene.draw(edit self, job: Job, hand: Hand?) {
   @sighs.draw(@pen)
 }
 
-// This is most of a frame's work, so it's skipped while the sheet is still. A soak keeps fading
-// because every room with dabs has a clock, and so its dryness keeps changing.
+// This is most of a frame's work, so it's skipped while the sheet is still. A soak fades by the
+// clock, even while slow paste keeps the dryness from changing.
 fn Scene.relight(edit self, sheet: Sheet) {
   if sheet.blisters != @last_blisters
       or sheet.paper.dryness != @last_dryness
-      or sheet.paper.dabs.size != @last_dab_count {
+      or sheet.paper.dabs.size != @last_dab_count
+      or (@last_dab_count > 0 and sheet.paper.ticks != @last_ticks) {
     @last_blisters = sheet.blisters
     @last_dryness = sheet.paper.dryness
     @last_dab_count = sheet.paper.dabs.size
+    @last_ticks = sheet.paper.ticks
     @still_frames = 0
   }
 
