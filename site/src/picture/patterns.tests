@@ -49,14 +49,14 @@ fn blueness(tab: BrowserTab, spot: Spot) -> F64 {
 }
 
 // The attic's damp patches are somewhere else each time.
-test "a damp patch is browner than the paper round it, in every room that's always the same" {
+test "a damp patch is a little browner than the paper round it, in every room but the attic" {
   set_time_limit(180s)
   tab = open_game()
   for room in Room.all.filter(room => room != :attic) {
     enter(tab, room.title)
     sheet = hanging.hang(room, 0).sheet
     (damp, plain) = place_and_plain_twin(room, sheet, at => sheet.paper.paste_at(at) < 42)
-    expect blueness(tab, damp) < 0.88 * blueness(tab, plain)
+    expect blueness(tab, damp) < 0.95 * blueness(tab, plain)
   }
 }
 

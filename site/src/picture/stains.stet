@@ -1,4 +1,5 @@
-// Damp patches stain the print like tea. Each is streaked and has a tide line, as no shadow does.
+// Damp patches stain the print like weak tea. Each is streaked, as no shadow is, and has no outline
+// that could be taken for a blister's.
 import ../rules/grid { side }
 import ../rules/paper { Paper }
 import ./pixels { corners_of, mix, pixels_a_sample, pixels_across, to_byte }
@@ -7,14 +8,12 @@ import ./relief { resampled, samples_a_spot, samples_across }
 // Paste that was brushed on weaker than this makes a damp patch.
 const damp_paste = 42.5
 
-const tea = [160.0, 100.0, 0.0]
-const dregs = [90.0, 52.0, 4.0]
-const salt = [255.0, 246.0, 220.0]
-
-// The line is dark on the inside and pale on the outside, so it shows on any paper. Each half is
-// this many pixels wide.
-const tide_width = 4.0
+const tea = [175.0, 115.0, 0.0]
+const dregs = [70.0, 40.0, 4.0]
 const streak_spacing = 16
+
+// A stain deepens from nothing, until the paste is this much weaker than at its edge.
+const soft_edge = 2.0
 
 pub fn with_stains(take print: List<u8>, paper: Paper) -> List<u8> {
   damps = resampled(paper.wet_paste.map(paste => damp_paste - F64(paste)))
@@ -32,23 +31,21 @@ pub fn with_stains(take print: List<u8>, paper: Paper) -> List<u8> {
 }
 
 fn stain_square(edit print: [u8], first_pixel: Int, damps: [F64]) {
-  // Dividing the damp by its slope gives a pixel's distance inside the tide line.
-  slope = max(0.02, (damps[1] - damps[0]).hypot(damps[2] - damps[0]) / F64(pixels_a_sample))
-  if damps.all(damp => damp / slope < -tide_width) { return }
+  if damps.all(damp => damp <= 0.0) { return }
 
   for down in 0..pixels_a_sample {
     share = F64(down) / F64(pixels_a_sample)
     (from, to) = (mix(damps[0], damps[2], share), mix(damps[1], damps[3], share))
     for across in 0..pixels_a_sample {
-      inside = mix(from, to, F64(across) / F64(pixels_a_sample)) / slope
-      line = max(0.0, 1.0 - (2.0 * inside.abs() / tide_width - 1.0).abs())
-      at = 4 * (first_pixel + down * pixels_across + across)
-      if inside > 0.0 {
-        is_streak = (at / 4 % pixels_across + at / 4 / pixels_across) % streak_spacing < 4
-        tint(edit print, at, tea, 0.2 * min(inside, 1.0))
-        tint(edit print, at, dregs, max(0.5 * line, if is_streak { 0.13 } else { 0.0 }))
-      } else {
-        tint(edit print, at, salt, 0.45 * line)
+      depth = (mix(from, to, F64(across) / F64(pixels_a_sample)) / soft_edge).clamp(0.0, 1.0)
+      pixel = first_pixel + down * pixels_across + across
+      is_streak = (pixel % pixels_across + pixel / pixels_across) % streak_spacing < 4
+
+      // A dark paper needs heavier streaks than a pale one, to show them as well.
+      darkness = 1.0 - F64(print[4 * pixel + 1]) / 255.0
+      tint(edit print, 4 * pixel, tea, depth * 0.12)
+      if is_streak {
+        tint(edit print, 4 * pixel, dregs, depth * (0.05 + 0.22 * darkness))
       }
     }
   }
