@@ -39,15 +39,15 @@ pub fn drag(tab: BrowserTab, from: (Int, Int), to: (Int, Int), moves: Int) {
   tab.pointer_up()
 }
 
-// Smooths the box room's sheet.
-pub fn finish_with_two_pins(tab: BrowserTab) {
+// Smooths the box room's sheet. The last air leaves about 1.5 s into the pause.
+pub fn finish_with_two_pins(tab: BrowserTab, pause: Duration = 2.5s) {
   pick(tab, "Pin")
   poke(tab, 36, 38)
   poke(tab, 38, 73)
   pick(tab, "Scraper")
   point(tab, 48, 60)
   drag(tab, (54, 60), (96, 60), 14)
-  wait(2.5s)
+  wait(pause)
 }
 
 pub fn brightness(tab: BrowserTab, x: Int, y: Int) -> Int {

@@ -25,7 +25,8 @@ fn animate_sheet(pen: CanvasRenderingContext2D) {
   var last_frame = await Window.next_frame(), seconds = 0.0
   while play.sheets_hung == sheet_number {
     steering.steer(seconds)
-    scene.advance(seconds, play.advance(seconds))
+    events = play.advance(seconds)
+    scene.advance(seconds, events, play.job.stage == :smooth)
     scene.draw(play.job, if play.is_hand_shown { play.hand } else { none })
 
     now = await Window.next_frame()

@@ -2,6 +2,7 @@
 import ../rules/grid { side, spot_count }
 import ../rules/paper { Paper, fully_dry, fully_firm }
 import ./relief { resampled, sample_count, samples_a_spot, samples_across }
+import ./stains { damps_in }
 
 // How the light's direction is shared between the left and above.
 const from_left = 0.78
@@ -14,8 +15,13 @@ const ray_fall = 0.1
 // and `lift` is the paper's height. `soak` is 1 on soaked paper, and fades to 0 as it firms.
 pub data Glow { light: F64 = 0.0, gloss: F64 = 0.0, lift: F64 = 0.0, soak: F64 = 0.0 }
 
-// `is_changed` marks the samples that the last `shine` altered enough to see.
-pub type Lighting { pub readonly glows: List<Glow>, pub readonly is_changed: List<Bool> }
+// `is_changed` marks the samples that the last `shine` altered enough to see. `fade` is 0 while
+// the damp shows in full, and 1 when it has gone.
+pub type Lighting {
+  pub readonly glows: List<Glow>,
+  pub readonly is_changed: List<Bool>,
+  pub readonly fade: F64 = 0.0,
+}
 
 pub fn Lighting.new() -> Lighting {
   Lighting {
@@ -24,7 +30,7 @@ pub fn Lighting.new() -> Lighting {
   }
 }
 
-pub fn Lighting.shine(edit self, heights: [F64], paper: Paper) {
+pub fn Lighting.shine(edit self, heights: [F64], paper: Paper, fade: F64 = 0.0) {
   shadows = shadow_depths(heights)
   soaks = soaks_in(paper)
   wetness = 1.0 - F64(paper.dryness) / F64(fully_dry)
@@ -34,7 +40,7 @@ pub fn Lighting.shine(edit self, heights: [F64], paper: Paper) {
       spot = row / samples_a_spot * side + column / samples_a_spot
       lift = if paper.covers(spot) { heights[at] } else { 0.0 }
       damp = if paper.covers(spot) and not paper.is_hard[spot] {
-        wetness * dampness(paper.wet_paste[spot])
+        (1.0 - fade) * wetness * dampness(paper.wet_paste[spot])
       } else {
         0.0
       }
@@ -50,6 +56,12 @@ pub fn Lighting.shine(edit self, heights: [F64], paper: Paper) {
         @glows[at] = Glow { light, gloss: gloss(slope, wetness), lift, soak }
       }
     }
+  }
+
+  if fade == @fade { return }
+  @fade = fade
+  for at, damp in damps_in(paper) {
+    if damp > 0.0 { @is_changed[at] = true }
   }
 }
 

@@ -34,6 +34,14 @@ test "paper that has lost its air lies flat, and then needs no repainting" {
   expect glow_at(lighting, 30, 60).lift <= 0.02 and not lighting.is_changed.has(true)
 }
 
+test "weak paste shows no darker once the damp has faded" {
+  (weak, strong) = (evenly_pasted(30), evenly_pasted(60))
+  var over_weak = lit([[]], weak), over_strong = lit([[]], strong)
+  over_weak.shine(Relief().heights, weak, fade: 1.0)
+  over_strong.shine(Relief().heights, strong, fade: 1.0)
+  expect glow_at(over_weak, 50, 50) == glow_at(over_strong, 50, 50)
+}
+
 test "weak paste shows darker until it dries" {
   var weak = evenly_pasted(30), strong = evenly_pasted(60)
   expect glow_at(lit([[]], weak), 50, 50).light < glow_at(lit([[]], strong), 50, 50).light - 0.1

@@ -1,6 +1,6 @@
 // The paste has to be readable on every paper. These tests compare a place with plain paper that's
 // a whole number of repeats away, and so has the same print.
-import test_tabs { BrowserTab, css, wait }
+import test_tabs { BrowserTab, becomes_true, css, wait }
 import ../helpers { enter, open_game, pick, pixels, poke, wall }
 import ../rules/grid { Spot, center_of, spot_count, steps }
 import ../rules/hanging
@@ -54,10 +54,50 @@ test "a damp patch is a little browner than the paper round it, in every room bu
   tab = open_game()
   for room in Room.all.filter(room => room != :attic) {
     enter(tab, room.title)
-    sheet = hanging.hang(room, 0).sheet
-    (damp, plain) = place_and_plain_twin(room, sheet, at => sheet.paper.paste_at(at) < 42)
-    expect blueness(tab, damp) < 0.95 * blueness(tab, plain)
+    expect blueness_of_damp(tab, room) < 0.95
   }
+}
+
+// This is about 1 where there's no stain.
+fn blueness_of_damp(tab: BrowserTab, room: Room) -> F64 {
+  sheet = hanging.hang(room, 0).sheet
+  (damp, plain) = place_and_plain_twin(room, sheet, at => sheet.paper.paste_at(at) < 42)
+  blueness(tab, damp) / blueness(tab, plain)
+}
+
+// At 60 frames a second, the settling frames alone would be too few for the whole fade.
+test "the stains fade within two seconds of the last air, and rehanging brings them back" {
+  set_time_limit(240s)
+  tab = open_game()
+  stained = blueness_of_damp(tab, :box_room)
+  helpers.finish_with_two_pins(tab, pause: 1s)
+  expect blueness_of_damp(tab, :box_room).is_near(stained, 0.01) and stained < 0.95
+  tab.set_frame_rate(each(10, 60))
+  expect becomes_true(2s, () => tab.name_of(wall()) == "Wallpaper with 0 blisters")
+  wait(500ms)
+  halfway = blueness_of_damp(tab, :box_room)
+  wait(1.5s)
+  gone = blueness_of_damp(tab, :box_room)
+  expect stained + 0.02 < halfway < gone - 0.02 and gone.is_near(1.0, 0.025)
+  tab.click("Rehang")
+  wait(300ms)
+  expect blueness_of_damp(tab, :box_room) == stained
+}
+
+test "a sheet that sets over air keeps its stains" {
+  set_time_limit(180s)
+  tab = open_game()
+  enter(tab, "Ballroom")
+  stained = blueness_of_damp(tab, :ballroom)
+  tab.press("s")
+  poke(tab, 90, 50)
+  wait(36s)
+
+  // The usual clock has run out, so the paste sets as the switch goes off.
+  tab.press("s")
+  expect tab.texts(css("#paste p")) == ["Set hard"] and tab.is_visible("The paste has set")
+  wait(2.5s)
+  expect blueness_of_damp(tab, :ballroom).is_near(stained, 0.02) and stained < 0.95
 }
 
 test "in the old wing, hard paste is chalky white, and a soak is bright blue on it and off it" {

@@ -16,9 +16,9 @@ const longest_shift = 48
 // The grain repeats after this many pixels, which is prime so that it makes no visible pattern.
 const grain_period = 7919
 
-// The flat wall as it was hung, and as it would be if all its paper were soaked. A room that has
-// no dabs leaves the second empty.
-pub data Prints { dry: List<u8>, soaked: List<u8> }
+// The flat wall as it was hung, without its stains, and as it would be if all its paper were
+// soaked. A room that has no dabs leaves the last empty.
+pub data Prints { dry: List<u8>, clean: List<u8>, soaked: List<u8> }
 
 // Speckles a print a little, so that it looks like paper.
 pub fn with_grain(take print: List<u8>) -> List<u8> {
@@ -39,7 +39,8 @@ pub fn repaint(edit pixels: [u8], prints: Prints, lighting: Lighting) {
       corners = corners_of(column, row)
       if corners.any(corner => lighting.is_changed[corner]) {
         first_byte = pixels_a_sample * (row * row_bytes + column * 4)
-        paint_square(edit pixels, prints, first_byte, corners.map(corner => lighting.glows[corner]))
+        glows = corners.map(corner => lighting.glows[corner])
+        paint_square(edit pixels, prints, first_byte, glows, lighting.fade)
       }
     }
   }
@@ -53,18 +54,19 @@ pub fn corners_of(column: Int, row: Int) -> [Int; 4] {
   [top + column, top + right, bottom + column, bottom + right]
 }
 
-fn paint_square(edit pixels: [u8], prints: Prints, first_byte: Int, corners: [Glow]) {
+fn paint_square(edit pixels: [u8], prints: Prints, first_byte: Int, corners: [Glow], fade: F64) {
   for down in 0..pixels_a_sample {
     share = F64(down) / F64(pixels_a_sample)
     from = between(corners[0], corners[2], share)
     to = between(corners[1], corners[3], share)
-    paint_run(edit pixels, prints, first_byte + down * row_bytes, from, to)
+    paint_run(edit pixels, prints, first_byte + down * row_bytes, from, to, fade)
   }
 }
 
 // Paints one row of a square. Lamplight is warm, and the shadows are a little blue.
-fn paint_run(edit pixels: [u8], prints: Prints, first_byte: Int, from: Glow, to: Glow) {
+fn paint_run(edit pixels: [u8], prints: Prints, first_byte: Int, from: Glow, to: Glow, fade: F64) {
   dry = prints.dry
+  clean = prints.clean
   soaked = prints.soaked
   for across in 0..pixels_a_sample {
     glow = between(from, to, F64(across) / F64(pixels_a_sample))
@@ -79,6 +81,12 @@ fn paint_run(edit pixels: [u8], prints: Prints, first_byte: Int, from: Glow, to:
     var red = mix(F64(dry[near]), F64(dry[far]), part)
     var green = mix(F64(dry[near + 1]), F64(dry[far + 1]), part)
     var blue = mix(F64(dry[near + 2]), F64(dry[far + 2]), part)
+    if fade > 0.0 {
+      red = mix(red, mix(F64(clean[near]), F64(clean[far]), part), fade)
+      green = mix(green, mix(F64(clean[near + 1]), F64(clean[far + 1]), part), fade)
+      blue = mix(blue, mix(F64(clean[near + 2]), F64(clean[far + 2]), part), fade)
+    }
+
     if glow.soak > 0.0 {
       red = mix(red, mix(F64(soaked[near]), F64(soaked[far]), part), glow.soak)
       green = mix(green, mix(F64(soaked[near + 1]), F64(soaked[far + 1]), part), glow.soak)

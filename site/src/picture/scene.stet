@@ -21,6 +21,9 @@ import ./tools { draw_hand }
 // The relief takes this many frames to come to rest after the air has.
 const settling_frames = 30
 
+// How long the stains take to fade from a smooth sheet.
+const fading_seconds = 1.0
+
 pub type Scene {
   pen: Pen,
   layout: Layout,
@@ -29,6 +32,7 @@ pub type Scene {
   relief: Relief,
   lighting: Lighting,
   sighs: Sighs,
+  fade: F64 = 0.0,
   last_blisters: List<Blister> = [],
   last_dryness: Int = 0,
   last_dab_count: Int = 0,
@@ -46,11 +50,12 @@ pub fn Scene.new(pen: Pen, room: Room, paper: Paper) -> Scene {
   soaked = if room.dabs > 0 { soaked_print(pen, layout) } else { List<u8>() }
   draw_hard_paste(pen, layout)
   image = snapshot(pen)
-  dry = pixels.with_grain(with_stains(image.data.list(), paper))
+  clean = pixels.with_grain(image.data.list())
+  dry = with_stains(clean, paper)
   Scene {
     pen,
     layout,
-    prints: Prints { dry, soaked },
+    prints: Prints { dry, clean, soaked },
     image,
     relief: Relief(),
     lighting: Lighting(),
@@ -69,7 +74,8 @@ fn soaked_print(pen: Pen, layout: Layout) -> List<u8> {
   soaked
 }
 
-pub fn Scene.advance(edit self, seconds: F64, events: [Event]) {
+pub fn Scene.advance(edit self, seconds: F64, events: [Event], is_smooth: Bool) {
+  if is_smooth { @fade = min(@fade + seconds / fading_seconds, 1.0) }
   @sighs.drift(seconds)
   for event in events {
     if event is :sigh(at, units) { @sighs.add(at, units) }
@@ -99,9 +105,9 @@ fn Scene.relight(edit self, sheet: Sheet) {
     @still_frames = 0
   }
 
-  if @still_frames == settling_frames { return }
+  if @still_frames >= settling_frames and @fade == @lighting.fade { return }
   @still_frames += 1
   @relief.follow(sheet.blisters)
-  @lighting.shine(@relief.heights, sheet.paper)
+  @lighting.shine(@relief.heights, sheet.paper, fade: @fade)
   @image.data.update((edit bytes) => pixels.repaint(edit bytes, @prints, @lighting))
 }

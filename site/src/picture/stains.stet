@@ -15,8 +15,13 @@ const streak_spacing = 16
 // A stain deepens from nothing, until the paste is this much weaker than at its edge.
 const soft_edge = 2.0
 
+// A figure for each sample. A square has a stain only if one of its corners is above zero.
+pub fn damps_in(paper: Paper) -> List<F64> {
+  resampled(paper.wet_paste.map(paste => damp_paste - F64(paste)))
+}
+
 pub fn with_stains(take print: List<u8>, paper: Paper) -> List<u8> {
-  damps = resampled(paper.wet_paste.map(paste => damp_paste - F64(paste)))
+  damps = damps_in(paper)
   for row in 0..samples_across {
     for column in 0..samples_across {
       spot = row / samples_a_spot * side + column / samples_a_spot
