@@ -8,9 +8,11 @@ brown, damp patches, where the paste is weakest, and can't get past woodwork. Ea
 glows, or the paper will crease. The **pin** is the last resort. A smooth sheet earns a star, another
 for no creases and a third for no pinholes. There are six timed rooms, an attic where the paste
 never dries, and an old wing where the air is walled in until you use the **sponge**. Your best scores
-are kept in the browser, and each room's button shows its stars and time.
+are kept in the browser, and each room's button shows its stars and time. If the clock is too tight,
+the **Slow paste** switch doubles it.
 
-On a keyboard, the arrows move, Space presses, 1 to 4 pick a tool, and ? shows the rest.
+On a keyboard, the arrows move, Space presses, 1 to 4 pick a tool, S flips Slow paste, and ? shows
+the rest.
 
     stet run --watch                  # serves the page, and prints its address
     stet prove --thorough             # proves the claims
@@ -63,7 +65,8 @@ and has hard paste and one to four dabs of a sponge. The first seven rooms have 
 On the wall, hard paste is a white, cracked crust. A soak is blue and rippled, and fades as it firms.
 In every room, a damp patch is a faint, streaked brown stain with no outline, where the paste was
 brushed on at 42 or less. The stain stays as the sheet dries, since that's still the weakest paste,
-and on a sheet that sets over air. On a smooth sheet the stains fade away within two seconds.
+and on a sheet that sets over air. On a smooth sheet the stains fade away in a second, and so does the
+shading of wetter and drier paste. Hard paste and any soak stay.
 
 ## Slow paste
 
@@ -89,7 +92,7 @@ pressure comes from how tightly those are packed. The air moves in ticks, a hund
 
 One go at a sheet is a `Job`. The page can change one only by its public methods, and the compiler
 checks that only `hang` calls `Job.new`. The rules below bind each of those methods, including any
-that's added later, unless they name a tick, a pin or a dab.
+that's added later, unless they name a tick, a pin, a dab or a flip of Slow paste.
 
 **Proved,** for every call that returns:
 
@@ -114,9 +117,15 @@ that's added later, unless they name a tick, a pin or a dab.
   blister that's being forced: it's under the tool, and either it's above the safe pressure, or the
   tool is the scraper and part of the blister is under soaked paper. Forcing adds to the strain on
   every tick until the paper gives, and anything less lets it ease.
-- **The clock.** It waits for the first touch, and then each tick moves it on by one. The paste dries
-  steadily, and is dry just as the time runs out. A job ends just when its air is gone
-  or its paste is dry, and nothing changes after that.
+- **The clock.** It waits for the first touch, and then each tick moves it on by one. A fresh sheet has
+  its room's usual clock, or twice that with slow paste. The paste is as dry as the share of the
+  clock that has gone, unless it was drier already, and with slow paste off it's exactly the usual
+  share. It's fully dry just when the time has run out. A job ends just when its air is gone or its
+  paste is dry, and nothing changes after that.
+- **Slow paste.** A flip takes effect at once on a job that isn't over. It changes no air, crease or
+  pinhole, uses no pin or dab, weakens no paste and doesn't start the clock. Turning it on neither
+  dries the paste nor ends a job, and turning it off ends one only if the usual clock has run out.
+  That the page passes the switch's setting to the job is only tested.
 - **Pins.** A pin makes a hole just when the job isn't over, one is left, and the spot is paper with
   no hole. A hole never closes, and a miss changes nothing.
 - **Dabs.** A dab is made just when the job isn't over, one is left, and the spot is paper. Those made
@@ -128,7 +137,7 @@ that's added later, unless they name a tick, a pin or a dab.
 - **Stars.** A sheet earns none while air is left. A smooth one earns three, less one for any creases
   and one for any pinholes. Recording a score keeps the better of the old and the new, by stars and
   then by time, and changes no other room's. A score that's recorded has the stars and the time
-  that a job gave. Only `finish` and the sound switch can write to the browser's storage.
+  that a job gave. Only `finish` and the two switches can write to the browser's storage.
 
 **Where the proofs stop:**
 
@@ -142,7 +151,7 @@ that's added later, unless they name a tick, a pin or a dab.
 - The safe pressure, the spacing of creases, the size of a speck and the length of a tick are
   constants that the claims share with the code. Tests pin them.
 - They don't stop the page from putting back an earlier copy of a job, or `finish` from doing more to
-  the saved scores than record one.
+  the saved scores than record one, or a switch from saving more than its setting.
 - They don't show that a call returns, or that it never panics.
 
 **Checked at run time,** each time that a sheet is hung: that there's paste for every spot, and that
@@ -165,12 +174,17 @@ a new job has no pinholes and no specks.
 - That no blister starts on hard paste, and that blind scraper rows don't earn three stars in the
   old wing.
 - That the first seven rooms play as they did before it was added, by three recorded strokes in each.
+  That with Slow paste off the old wing plays as it did, by one recorded game in each room.
+- That the Slow paste switch works by a click and by S, is remembered, and is followed by other tabs,
+  and that a slow sheet is scored in real seconds.
 - That one press of the sponge is one dab, and that the last hands back the thumb.
 - The page: the pointer, touch and keys, letting go of them when the window loses focus or the
   browser takes the pointer away, the clock's pace at different frame rates, the gauges and the
   verdict, that scores are saved and each under its own room, and the fit in windows from 320 by 256.
 - The picture, by reading pixels back from the canvas, including that creases stay on the paper, the
-  colors of hard paste, soaks and damp patches, and that a soak fades.
+  colors of hard paste, soaks and damp patches, and that a soak fades. That stains are faint and have
+  no outline, fade from a smooth sheet and stay on one that has set. That the blisters are seen first
+  was only judged from pictures of each room.
 
 **Neither:** the sounds. Their code runs in the tests, but nobody has listened to them. Nor has a
 person played the old wing, so its clocks are set from the scripted player's times.

@@ -41,6 +41,7 @@ pub type Job {
     @sheet.paper.dryness == fully_dry and not @sheet.blisters.is_empty()
   }
   claim if @sheet.paper.dryness == fully_dry { @stage is :smooth | :set }
+  // So a job that a flip sets has been started, and has air left.
   claim if @stage is :waiting | :working and @ticks > 0 {
     @stage == :working and not @sheet.blisters.is_empty()
   }
@@ -90,7 +91,7 @@ spec fn share_gone(ticks: Int, seconds: Int) -> Int {
   fully_dry * ticks / (seconds * ticks_a_second)
 }
 
-// With slow paste off the two bounds are the same, and with it on the paste is never the drier.
+// Slow paste is never drier than the usual paste would be. When it's off, the bounds are the same.
 spec fn is_on_schedule(dryness: Int, ticks: Int, usual_seconds: Int, is_slow: Bool) -> Bool {
   seconds = clock_of(usual_seconds, is_slow)
   usual_seconds > 0
