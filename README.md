@@ -90,18 +90,17 @@ it. Every open tab follows it.
 The wall is a grid of spots. A blister is a set of spots and a whole number of units of air, and its
 pressure comes from how tightly those are packed. The air moves in ticks, a hundred to the second.
 
-One go at a sheet is a `Job`. The page can change one only by its public methods, and the compiler
-checks that only `hang` calls `Job.new`. The rules below bind each of those methods, including any
-that's added later, unless they name a tick, a pin, a dab or a flip of Slow paste.
+One go at a sheet is a job (`Job` in the code). Only hanging a sheet makes one, and the page can
+change it only by asking for a tick, a pin, a dab or a flip of Slow paste. A rule below that names
+none of those holds for all four, and for any that's added later.
 
-**Proved,** for every call that returns:
+**Proved:**
 
 - **The count.** The units in the blisters, and those counted out by edges and pinholes, always add
   up to what the sheet began with. That figure never changes, and air that's out never comes back.
-- **Air stays in its own part of the wall.** Draw any border that no blister is on, or could peel its
-  way to in one tick. The air inside it never grows. It shrinks only if a blister is on an edge or a
-  pinhole inside that border, or can peel its way onto one. So a leak in one place lets out nothing
-  elsewhere, and no air passes between blisters that are too far apart to meet.
+- **Air stays in its own part of the wall.** No air passes between blisters that are too far apart to
+  meet in a tick. A blister, or a group that's near enough to meet, loses air only if it reaches an
+  edge or a pinhole itself. So a leak in one place lets out nothing elsewhere.
 - **Peeling.** A spot is lifted only if it's paper, and lay beside a blister whose pressure, as the
   tick began, was greater than the paste there, whether ordinary, hard, soaked or firming. There's
   never air under woodwork or on bare wall. Pressure grows with the square of the air to a spot. Left
@@ -115,44 +114,48 @@ that's added later, unless they name a tick, a pin, a dab or a flip of Slow past
   only if it touches one.
 - **Creases.** Nothing removes or changes a crease. A tick adds at most one, at the middle of a
   blister that's being forced: it's under the tool, and either it's above the safe pressure, or the
-  tool is the scraper and part of the blister is under soaked paper. Forcing adds to the strain on
-  every tick until the paper gives, and anything less lets it ease.
+  tool is the scraper and part of the blister is under soaked paper. Forcing strains the paper more on
+  every tick, until it creases or there's a crease nearby already. Without forcing, the strain eases.
 - **The clock.** It waits for the first touch, and then each tick moves it on by one. A fresh sheet has
-  its room's usual clock, or twice that with slow paste. The paste is as dry as the share of the
-  clock that has gone, unless it was drier already, and with slow paste off it's exactly the usual
-  share. It's fully dry just when the time has run out. A job ends just when its air is gone or its
-  paste is dry, and nothing changes after that.
+  its room's usual clock, or twice that with Slow paste. The paste is as dry as the share of the
+  clock that has gone, but turning Slow paste on never makes it wetter. It's fully dry just when the
+  time has run out. A job ends just when its air is gone or its paste is dry, and nothing changes
+  after that.
 - **Slow paste.** A flip takes effect at once on a job that isn't over. It changes no air, crease or
   pinhole, uses no pin or dab, weakens no paste and doesn't start the clock. Turning it on neither
   dries the paste nor ends a job, and turning it off ends one only if the usual clock has run out.
-  That the page passes the switch's setting to the job is only tested.
 - **Pins.** A pin makes a hole just when the job isn't over, one is left, and the spot is paper with
   no hole. A hole never closes, and a miss changes nothing.
 - **Dabs.** A dab is made just when the job isn't over, one is left, and the spot is paper. Those made
   and those left add up to the room's allowance. A dab starts the clock, and changes no air, crease or
   pinhole, nor the time or the dryness. A miss changes nothing.
-- **Soaks.** A dab puts the paste within 12 spots at its wet strength, and leaves the rest. Nothing
-  else weakens paste, and it's never below its wet strength. It stays so for ten seconds, and firms
-  over five. Fifteen seconds after a spot's last dab, it's as if it had never been dabbed.
+- **Soaks.** A dab puts the paste within 12 spots at its wet strength for ten seconds, and leaves the
+  rest alone. The soaked paste firms over the next five, and is then as if it had never been dabbed.
+  Nothing else weakens paste, and it's never below its wet strength.
 - **Stars.** A sheet earns none while air is left. A smooth one earns three, less one for any creases
-  and one for any pinholes. Recording a score keeps the better of the old and the new, by stars and
-  then by time, and changes no other room's. A score that's recorded has the stars and the time
-  that a job gave. Only `finish` and the two switches can write to the browser's storage.
+  and one for any pinholes.
+- **Best scores.** Recording a score keeps the better of the old and the new, by stars and then by
+  time, and changes no other room's. Its stars are those that a job earned. Its time is only tested.
+  Nothing writes to the browser's storage but finishing a sheet or flipping a switch.
 
 **Where the proofs stop:**
 
+- They're about what a job does when it's asked. That the page asks for the right thing is only
+  tested: that a key or a click does just what it should, that a hundred ticks take a second, and
+  that a finished sheet's score is saved, under its own room, without harming the others. Below ten
+  frames a second, the clock does run slow.
 - They say where a blister may go, and not that it does go: one that never moved would keep them all.
-- For a whole tick, they don't follow air between blisters so near that no border fits between them,
-  which is about three spots. There it's proved of each step alone: moving, splitting, merging and
-  venting. The whole tick is tested against a plain model.
+- Blisters within about three spots of each other count as near enough to meet. What passes between
+  them is proved for each step of a tick alone: moving, splitting, merging and venting. The whole tick
+  is tested against a plain model.
 - They take some geometry on trust, which is only tested: which spots a tool bears on, where a
   blister's middle is, which spot a point is in, and which spots a room's woodwork, cutouts and hard
   paste cover.
 - The safe pressure, the spacing of creases, the size of a speck and the length of a tick are
   constants that the claims share with the code. Tests pin them.
-- They don't stop the page from putting back an earlier copy of a job, or `finish` from doing more to
-  the saved scores than record one, or a switch from saving more than its setting.
-- They don't show that a call returns, or that it never panics.
+- They don't stop the page from putting back an earlier copy of a job, or from saving more than it
+  should when a sheet is finished or a switch is flipped.
+- They don't show that the game never hangs or panics.
 
 **Checked at run time,** each time that a sheet is hung: that there's paste for every spot, and that
 a new job has no pinholes and no specks.
