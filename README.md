@@ -21,13 +21,6 @@ the rest.
 
 It's written in Stet, whose pages are experimental. It has only been tried in Chromium.
 
-## A question for the owner
-
-**Should turning Slow paste on in mid-sheet make the paste wetter again?** By the ticket's words it
-would, but the rule that only a dab weakens paste must always hold, and the ticket doesn't lift it.
-So the rule stands. Turned on 30 seconds into the Box room, the switch gives 90 s left at once, but a
-spot that holds 120 stays at 120 until 60 seconds. By the ticket it would drop to 80.
-
 ## Rules that the spec doesn't give
 
 - **Forcing takes a moment to crease:** 0.05 to 0.4 seconds. It makes no crease within seven spots of
@@ -77,8 +70,9 @@ it. Every open tab follows it.
   clock that has gone, at either setting, except that it never gets wetter.
 - **Turned on in mid-sheet,** it adds the time at once. The paste stays as dry as it is until the
   longer clock catches up with it.
-- **Turned off in mid-sheet,** it dries the paste at once to the usual clock's share. If the usual
-  clock has already run out, the paste sets there and then.
+- **Turned off in mid-sheet,** it leaves that sheet alone, with its doubled clock. The switch shows
+  off and is remembered, and the next sheet has the usual clock.
+- **Before the first touch,** it acts at once either way.
 - **A sheet that's smooth or set stays as it is.** The switch then applies to the next one.
 - **A flip isn't a touch.** It doesn't start the clock, changes no air, crease or pinhole, and uses no
   pin or dab.
