@@ -43,6 +43,35 @@ test "slow paste carries over to other rooms, and the gauge follows a flip in mi
   expect paste_gauge(tab) == "Tacky paste, 70 s left" and share_of_bar(tab).is_near(0.74, 0.01)
 }
 
+test "turning slow paste off, here or in another tab, leaves a started sheet its doubled clock" {
+  set_time_limit(300s)
+  tab = open_game()
+  tab.press("s")
+  enter(tab, "Ballroom")
+  poke(tab, 10, 50)
+  wait(37.2s)
+  expect paste_gauge(tab) == "Tacky paste, 33 s left"
+  if each(true, false) {
+    tab.press("s")
+  } else {
+    other = open_game()
+    other.press("s")
+    other.close()
+  }
+
+  expect paste_gauge(tab) == "Tacky paste, 33 s left" and not is_switched_on(tab)
+  wait(32s)
+  expect paste_gauge(tab) == "Stubborn paste, 1 s left"
+  wait(2s)
+  expect paste_gauge(tab) == "Set hard"
+  tab.press("r")
+  expect paste_gauge(tab) == "Wet paste, 35 s left"
+  for seconds in [70, 35] {
+    tab.press("s")
+    expect paste_gauge(tab) == "Wet paste, {seconds} s left"
+  }
+}
+
 test "in the attic, slow paste changes nothing" {
   set_time_limit(120s)
   tab = open_game()

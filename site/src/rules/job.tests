@@ -283,6 +283,16 @@ test "turning slow paste off dries it at once, and sets it if the usual clock ha
   expect job.seconds_taken() == seconds and job.sheet.trapped_air() == 312
 }
 
+test "a sheet that was given slow paste in mid-sheet keeps it when it's turned off again" {
+  var job = job_after(30, false)
+  job.set_slow(true)
+  idle(edit job, 10)
+  job.set_slow(false)
+  expect left_and_paste(job) == (some(80), 120)
+  idle(edit job, 50)
+  expect left_and_paste(job) == (some(30), 160)
+}
+
 test "slow paste doesn't bring back a sheet that has set" {
   var job = job_after(60, false)
   job.set_slow(true)
