@@ -58,6 +58,16 @@ pub type Job {
     }
   }
   claim every pub method except [set_slow] { @is_slow == old @is_slow }
+  // Only the passing of time can cost a player a sheet that they've started, or change its dryness.
+  claim every pub method except [tick] {
+    if old @stage != :waiting {
+      @stage == old @stage
+        and @sheet.paper.dryness == old @sheet.paper.dryness
+        and if @drying_seconds is some(seconds) {
+          clock_of(seconds, @is_slow) >= clock_of(seconds, old @is_slow)
+        }
+    }
+  }
   // Blisters that meet become one at once, and one that's pinched in two becomes two.
   claim are_all_apart(@sheet.blisters) and are_all_whole(@sheet.blisters)
   // Whatever air is left can still be chased, and no empty blister keeps a job from ending.
