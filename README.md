@@ -115,9 +115,9 @@ none of those holds for all four, and for any that's added later.
   clock that has gone, but turning Slow paste on never makes it wetter. It's fully dry just when the
   time has run out. A job ends just when its air is gone or its paste is dry, and nothing changes
   after that.
-- **Slow paste.** A flip takes effect at once on a job that isn't over. It changes no air, crease or
-  pinhole, uses no pin or dab, weakens no paste and doesn't start the clock. Turning it on neither
-  dries the paste nor ends a job, and turning it off ends one only if the usual clock has run out.
+- **Slow paste.** A flip changes nothing but the length of the clock. Before the first touch it acts
+  either way. After that, turning it on doubles the usual clock of a job that isn't over, and turning
+  it off does nothing. Only a tick takes time from a started job, ends it or changes its dryness.
 - **Pins.** A pin makes a hole just when the job isn't over, one is left, and the spot is paper with
   no hole. A hole never closes, and a miss changes nothing.
 - **Dabs.** A dab is made just when the job isn't over, one is left, and the spot is paper. Those made

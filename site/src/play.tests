@@ -26,7 +26,7 @@ test "S or the switch doubles a fresh sheet's clock, and doesn't start it" {
   expect paste_gauge(tab) == "Wet paste, 60 s left" and not is_switched_on(tab)
 }
 
-test "slow paste carries over to other rooms, and the gauge follows a flip in mid-sheet" {
+test "slow paste carries over to other rooms, and in mid-sheet a flip can only add time" {
   set_time_limit(180s)
   tab = open_game()
   tab.press("s")
@@ -36,8 +36,16 @@ test "slow paste carries over to other rooms, and the gauge follows a flip in mi
   expect paste_gauge(tab) == "Wet paste, 80 s left"
   poke(tab, 30, 30)
   wait(10.3s)
+  for _ in 0..2 {
+    expect paste_gauge(tab) == "Wet paste, 70 s left" and share_of_bar(tab).is_near(0.87, 0.01)
+    tab.press("s")
+  }
+
   expect paste_gauge(tab) == "Wet paste, 70 s left" and share_of_bar(tab).is_near(0.87, 0.01)
   tab.press("s")
+  tab.press("r")
+  poke(tab, 30, 30)
+  wait(10.3s)
   expect paste_gauge(tab) == "Tacky paste, 30 s left" and share_of_bar(tab).is_near(0.74, 0.01)
   tab.press("s")
   expect paste_gauge(tab) == "Tacky paste, 70 s left" and share_of_bar(tab).is_near(0.74, 0.01)

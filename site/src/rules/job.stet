@@ -41,7 +41,7 @@ pub type Job {
     @sheet.paper.dryness == fully_dry and not @sheet.blisters.is_empty()
   }
   claim if @sheet.paper.dryness == fully_dry { @stage is :smooth | :set }
-  // So a job that a flip sets has been started, and has air left.
+  // So a flip that shortens the clock finds none of it gone.
   claim if @stage is :waiting | :working and @ticks > 0 {
     @stage == :working and not @sheet.blisters.is_empty()
   }
@@ -105,6 +105,7 @@ spec fn share_gone(ticks: Int, seconds: Int) -> Int {
 spec fn is_on_schedule(dryness: Int, ticks: Int, usual_seconds: Int, is_slow: Bool) -> Bool {
   seconds = clock_of(usual_seconds, is_slow)
   usual_seconds > 0
+    and ticks <= seconds * ticks_a_second
     and share_gone(ticks, seconds) <= dryness <= share_gone(ticks, usual_seconds)
     and (dryness == fully_dry) == (ticks >= seconds * ticks_a_second)
 }
@@ -113,9 +114,8 @@ fn clock_seconds(usual_seconds: Int?, is_slow: Bool) -> Int? {
   usual_seconds.map(seconds => if is_slow { 2 * seconds } else { seconds })
 }
 
-// The time can be more than up, if slow paste was turned off late.
 fn dryness_after(ticks: Int, seconds: Int) -> Dryness {
-  min(fully_dry * ticks / (seconds * ticks_a_second), fully_dry)
+  fully_dry * ticks / (seconds * ticks_a_second)
 }
 
 // Without `drying_seconds`, the paste stays wet.
@@ -149,37 +149,27 @@ pub fn Job.seconds_taken(self) -> Int { @ticks / ticks_a_second }
 pub fn Job.seconds_left(self) -> Int? {
   claim (result is none) == (@drying_seconds is none)
   claim if @drying_seconds is some(seconds) {
-    result == max(0, clock_of(seconds, @is_slow) - @ticks / ticks_a_second)
+    result == clock_of(seconds, @is_slow) - @ticks / ticks_a_second
   }
 
   // The gauge never runs out on someone who can still play, or offers time once the paste has set.
   claim if not @is_over() { result != 0 }
   claim if @stage == :set { result == 0 }
 
-  max(0, (try clock_seconds(@drying_seconds, @is_slow)) - @seconds_taken())
+  (try clock_seconds(@drying_seconds, @is_slow)) - @seconds_taken()
 }
 
-// Only a dab weakens paste, so paste that's ahead of the longer clock waits for it to catch up.
+// Once the clock has started, it can be made longer but not shorter. Paste that's ahead of the
+// longer clock waits for it to catch up.
 pub fn Job.set_slow(edit self, is_slow: Bool) {
-  claim if not old @is_over() { @is_slow == is_slow }
-  claim @sheet.paper.pinholes == old @sheet.paper.pinholes
-  claim @sheet.out_by_edges == old @sheet.out_by_edges
-  claim @sheet.out_by_pinholes == old @sheet.out_by_pinholes
-
-  // It isn't a touch, and ends a job only if the usual clock has run out.
-  claim @stage == old @stage
-    or (@stage == :set and @drying_seconds is some(seconds) and @ticks >= seconds * ticks_a_second)
-
-  // Asking for more time does no harm.
-  claim if is_slow {
-    @stage == old @stage and @sheet.paper.dryness == old @sheet.paper.dryness
+  claim identical(self, Job { ..old self, is_slow: @is_slow })
+  claim @is_slow == match @stage {
+    :waiting => is_slow
+    :working => is_slow or old @is_slow
+    :smooth | :set => old @is_slow
   }
 
-  if @is_over() { return }
-  @is_slow = is_slow
-  seconds = clock_seconds(@drying_seconds, is_slow) else return
-  @sheet.dry_to(dryness_after(@ticks, seconds))
-  if @sheet.paper.dryness == fully_dry { @stage = :set }
+  if @stage == :waiting or (@stage == :working and is_slow) { @is_slow = is_slow }
 }
 
 // Getting all the air out earns a star, and opens the way to one for no creases and one for no

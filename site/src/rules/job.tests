@@ -275,12 +275,11 @@ test "turning slow paste on adds the time at once, and the paste waits for the l
   }
 }
 
-test "turning slow paste off dries it at once, and sets it if the usual clock has run out" {
-  (seconds, left, paste) = each((30, 30, 120), (59, 1, 197), (60, 0, 200), (90, 0, 200))
+test "turning slow paste off leaves a started sheet alone, even if the usual clock has run out" {
+  (seconds, left, paste) = each((0, 120, 40), (30, 90, 80), (60, 60, 120), (90, 30, 160))
   var job = job_after(seconds, true)
   job.set_slow(false)
-  expect left_and_paste(job) == (some(left), paste) and (job.stage == :set) == (left == 0)
-  expect job.seconds_taken() == seconds and job.sheet.trapped_air() == 312
+  expect left_and_paste(job) == (some(left), paste) and job == job_after(seconds, true)
 }
 
 test "a sheet that was given slow paste in mid-sheet keeps it when it's turned off again" {
@@ -319,12 +318,9 @@ test "the clock agrees with a plain model, whenever slow paste is flipped" (paus
   var ticks = 0, limit = 200, dryness = 0
   expect job.prick(Point(10.0, 10.0))
   for index, pause in pauses {
-    is_slow = index % 2 == 0
+    is_slow = index % 2 == 1
     job.set_slow(is_slow)
-    if ticks < limit {
-      limit = if is_slow { 400 } else { 200 }
-    }
-
+    if is_slow and ticks < limit { limit = 400 }
     for step in 0..=pause {
       if step > 0 { job.tick(none, edit events) }
       if step > 0 and ticks < limit { ticks += 1 }
