@@ -1,4 +1,4 @@
-import test_tabs { css, open_blank_tab }
+import test_tabs { BrowserTab, css, open_blank_tab, wait }
 import ./helpers { enter, open_game, pixels, wall }
 
 with test_tabs
@@ -18,6 +18,36 @@ test "on a small phone, picking a room brings the wall back into view" {
   tab.resize(320, 568)
   enter(tab, "Attic")
   expect tab.bounding_box(wall()).y >= 0.0 and tab.is_focused(wall())
+}
+
+// Of all that a player needs to see, what isn't wholly inside the window.
+fn out_of_view(tab: BrowserTab, width: Int, height: Int) -> List<Str> {
+  [".advice", "#wall", ".toolbox button", "#paste p"].filter(
+    part => tab.bounding_boxes(css(part)).any(
+      box => min(box.x, box.y) < 0.0
+        or box.x + box.width > F64(width)
+        or box.y + box.height > F64(height)
+    )
+  )
+}
+
+fn scroll_to_the_bottom(tab: BrowserTab) {
+  tab.scroll_by(css(".toolbox"), 0.0, 2000.0)
+  wait(100ms)
+  expect tab.bounding_box(css("h1")).y < 0.0
+}
+
+test "a phone shows the advice, the wall, the tools and the clock, at first and in the gallery" {
+  set_time_limit(120s)
+  (width, height) = each((375, 553), (844, 340))
+  tab = open_blank_tab()
+  tab.resize(width, height)
+  tab.visit("/")
+  tab.set_frame_rate(10)
+  expect out_of_view(tab, width, height) == [] and tab.has_text(css("#paste p"), "60 s left")
+  scroll_to_the_bottom(tab)
+  enter(tab, "Gallery")
+  expect out_of_view(tab, width, height) == [] and tab.has_text(css("#paste p"), "45 s left")
 }
 
 test "a room's button shows the stars and the time of a score that was saved before the old wing" {
