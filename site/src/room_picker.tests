@@ -1,5 +1,6 @@
 import test_tabs { BrowserTab, css, open_blank_tab, wait }
 import ./helpers { enter, open_game, pixels, wall }
+import ./rules/rooms { Room }
 
 with test_tabs
 
@@ -48,6 +49,40 @@ test "a phone shows the advice, the wall, the tools and the clock, at first and 
   scroll_to_the_bottom(tab)
   enter(tab, "Gallery")
   expect out_of_view(tab, width, height) == [] and tab.has_text(css("#paste p"), "45 s left")
+}
+
+// Each has the wall's width from before it made room for the clock, of which it may lose a fifth.
+const small_windows = [
+  (390, 664, 366.0), (375, 553, 351.0), (360, 640, 336.0), (320, 568, 296.0), (768, 950, 672.0),
+  (844, 340, 300.0), (667, 331, 255.0),
+]
+
+test "in each small window, all that's needed is in view however a sheet comes to be hung" {
+  set_time_limit(180s)
+  (width, height, full_wall) = small_windows[each(0..small_windows.size)]
+  tab = open_blank_tab()
+  tab.resize(width, height)
+  tab.visit("/")
+  tab.set_frame_rate(10)
+  expect out_of_view(tab, width, height) == []
+  for room in Room.all {
+    scroll_to_the_bottom(tab)
+    enter(tab, room.title)
+    expect out_of_view(tab, width, height) == []
+    expect tab.bounding_box(wall()).width >= 0.8 * full_wall
+  }
+
+  for way in 0..3 {
+    scroll_to_the_bottom(tab)
+    match way {
+      0 => tab.click("Rehang")
+      1 => tab.press("r")
+      else => tab.reload()
+    }
+
+    wait(300ms)
+    expect out_of_view(tab, width, height) == []
+  }
 }
 
 test "a room's button shows the stars and the time of a score that was saved before the old wing" {
