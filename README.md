@@ -79,6 +79,14 @@ it. Every open tab follows it.
 - **Seconds are still real seconds,** for the hand, for soaks and for scores. Stars and best scores
   are earned alike at either setting, and the Attic never dries.
 
+## Small windows
+
+When the page opens or is reloaded, and whenever a sheet is hung, the advice, the whole wall, the four
+tools and the seconds left are all in view. That's so in every room at 390 by 664, 375 by 553, 360 by
+640, 320 by 568, 768 by 950, 844 by 340 and 667 by 331. To make room, an upright or very short window
+has the paste's gauge above the air's, and an upright one shrinks the wall by up to a fifth. If a
+window is too short even so, hanging a sheet shows the whole wall.
+
 ## The rules that it keeps
 
 The wall is a grid of spots. A blister is a set of spots and a whole number of units of air, and its

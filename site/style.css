@@ -40,6 +40,7 @@ h1 {
 .advice {
   min-height: 2lh;
   color: var(--faded);
+  scroll-margin-top: 0.5rem;
 
   b { color: var(--ink) }
 }
@@ -55,6 +56,7 @@ h1 {
   width: min(100%, 100dvh - 1.5rem);
   height: auto;
   margin-inline: auto;
+  border-radius: inherit;
   background: #b9a48f;
   outline-offset: -3px;
   cursor: none;
@@ -103,6 +105,20 @@ h1 {
     h1 { font-size: 2rem }
     .rooms .swatch { height: 0.4rem }
   }
+}
+
+/* Where the page may have to scroll, the advice, the wall, the tools and the clock fit in one view. */
+@media (orientation: portrait), (max-height: 30rem) {
+  .game { row-gap: 0.5rem }
+  h1, .advice { margin: 0 }
+  h1 { font-size: 1.35rem }
+  h1 em { display: inline; font-size: inherit }
+  #paste { order: -1 }
+}
+
+/* The wall gives up a fifth at most. The 16rem leaves room for four lines of advice. */
+@media (orientation: portrait) {
+  #wall { max-width: max(80%, 100svh - 16rem) }
 }
 
 /* Tools and rooms */

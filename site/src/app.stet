@@ -1,3 +1,4 @@
+import browser
 import icons { Icon }
 import ./commands
 import ./gauges { Gauges }
@@ -24,6 +25,9 @@ claim before Scores.record(_, _, score) {
   Job.stars returned score.stars and Job.seconds_taken returned score.seconds
 }
 
+// A reload hangs a fresh sheet, so it shouldn't go back to where the page was scrolled.
+task open_at_the_top { window.history.scroll_restoration = :manual }
+
 fn hear_key(event: KeyEvent) {
   commands.hear(event)
   steering.hold_arrow(event)
@@ -32,7 +36,7 @@ fn hear_key(event: KeyEvent) {
 view Page() {
   <main class="game dark" on.keydown={hear_key(event)} on.keyup={steering.release(event)}>
     <h1>"The Bubble " <em>"Under the Wallpaper"</em></h1>
-    <p class="advice"><b>"{play.room.title}. "</b> {advice_for(play.room)}</p>
+    <p id="advice" class="advice"><b>"{play.room.title}. "</b> {advice_for(play.room)}</p>
     <div class="stage">
       <Wall/>
       <div role="status">

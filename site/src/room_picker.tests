@@ -1,5 +1,5 @@
 import test_tabs { BrowserTab, css, open_blank_tab, wait }
-import ./helpers { enter, open_game, pixels, wall }
+import ./helpers { enter, finish_with_two_pins, open_game, pixels, wall }
 import ./rules/rooms { Room }
 
 with test_tabs
@@ -83,6 +83,25 @@ test "in each small window, all that's needed is in view however a sheet comes t
     wait(300ms)
     expect out_of_view(tab, width, height) == []
   }
+}
+
+test "on a phone, the verdict's buttons bring it all back into view too" {
+  set_time_limit(120s)
+  (width, height, button) = each((375, 553, "Next: Nursery"), (667, 331, "Hang it again"))
+  tab = open_game()
+  finish_with_two_pins(tab)
+  tab.resize(width, height)
+  scroll_to_the_bottom(tab)
+  tab.click(button)
+  expect out_of_view(tab, width, height) == []
+}
+
+test "a window that's too short for the advice as well shows the whole wall" {
+  tab = open_game()
+  tab.resize(568, 320)
+  enter(tab, "Attic")
+  box = tab.bounding_box(wall())
+  expect box.y >= 0.0 and box.y + box.height <= 320.5 and box.width == 296.0
 }
 
 test "a room's button shows the stars and the time of a score that was saved before the old wing" {
