@@ -1,5 +1,5 @@
 import test_tabs { BrowserTab, css, wait }
-import ./helpers { open_game, point }
+import ./helpers { open_game, pick, point }
 
 with test_tabs
 
@@ -79,4 +79,40 @@ test "leaving the window lets go of an arrow, and not only the first time" {
   tab.press("space")
   wait(4s)
   expect tab.texts(css("#air small")) == ["Out by edges 0 · by pinholes {drained}"]
+}
+
+test "Space presses on a page that has just been opened" {
+  set_time_limit(120s)
+  tab = open_game()
+  tab.press("2")
+  tab.key_down("space")
+  tab.key_down("right")
+  wait(2.1s)
+  expect tab.texts(css("#air small")) == ["Out by edges 312 · by pinholes 0"]
+  expect tab.texts(css("#paste p")) == ["Wet paste, 58 s left"]
+}
+
+fn prick_by_space(tab: BrowserTab) {
+  tab.press("3")
+  point(tab, 36, 38)
+  tab.press("space")
+}
+
+test "Space makes a pinhole after a click on a button, or with Shift held" {
+  set_time_limit(120s)
+  tab = open_game()
+  tab.click("Slow paste")
+  match each(0..4) {
+    0 => {}
+    1 => pick(tab, "Pin")
+    2 => for button in ["How to play", "Back to the wall"] { tab.click(button) }
+    else => {
+      tab.press("3")
+      tab.key_down("shift")
+    }
+  }
+
+  prick_by_space(tab)
+  expect tab.is_visible("Pin 1 left") and tab.attribute("Slow paste", "aria-checked") == "true"
+  expect not tab.is_visible(css(".help"))
 }
