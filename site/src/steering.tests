@@ -116,3 +116,83 @@ test "Space makes a pinhole after a click on a button, or with Shift held" {
   expect tab.is_visible("Pin 1 left") and tab.attribute("Slow paste", "aria-checked") == "true"
   expect not tab.is_visible(css(".help"))
 }
+
+fn pins_left(tab: BrowserTab) -> Int {
+  note = tab.texts(css(".toolbox small"))[2]
+  note.cut(' ').0.to_int() else panic("the note begins with a number")
+}
+
+// The room, both switches, and whether the help is open.
+fn settings(tab: BrowserTab) -> List<Text> {
+  tab.texts(css(".advice, footer, [aria-checked=true], .help"))
+}
+
+test "whichever button was clicked last, Space presses the wall and does nothing else" {
+  set_time_limit(240s)
+  tab = open_game()
+  for label in tab.texts(css("button:enabled")) {
+    tab.click(css("button", text: label))
+    if tab.is_visible(css(".help")) { tab.press("escape") }
+    wait(600ms)
+    (pins, before) = (pins_left(tab), settings(tab))
+    prick_by_space(tab)
+    expect pins_left(tab) == pins - 1 and settings(tab) == before
+    tab.press("r")
+  }
+}
+
+fn tab_to(tab: BrowserTab, target: Str) {
+  for _ in 0..30 {
+    tab.press("tab")
+    if tab.is_focused(target) { return }
+  }
+
+  panic("Tab never reached {target}")
+}
+
+test "Space works a button that was reached with Tab, and leaves the wall alone" {
+  set_time_limit(120s)
+  button = each("Slow paste", "How to play", css(".rooms button", showing: "Nursery"))
+  tab = open_game()
+  pick(tab, "Pin")
+  before = settings(tab)
+  tab_to(tab, button)
+  prick_by_space(tab)
+  expect pins_left(tab) == 2 and settings(tab) != before
+}
+
+test "Space presses again once the player has left a button that was reached with Tab" {
+  set_time_limit(120s)
+  tab = open_game()
+  tab_to(tab, "Slow paste")
+  match each(0..4) {
+    0 => tab.click("Slow paste")
+    1 => tab.press("left")
+    2 => tab_to(tab, helpers.wall())
+    else => {
+      tab.click("How to play")
+      tab_to(tab, "Back to the wall")
+      tab.press("space")
+    }
+  }
+
+  before = settings(tab)
+  prick_by_space(tab)
+  expect pins_left(tab) == 1 and settings(tab) == before
+}
+
+test "Space doesn't scroll the page, whatever is held with it, or press behind the help" {
+  set_time_limit(120s)
+  (keys, is_help_open) =
+    each(("space", false), ("shift+space", false), ("ctrl+space", false), ("space", true))
+  tab = open_game()
+  tab.resize(375, 553)
+  tab.press("3")
+  tab.click(if is_help_open { "How to play" } else { "Slow paste" })
+  if is_help_open { tab.click(css(".help h3")) }
+  top = tab.bounding_box(css("h1")).y
+  tab.press(keys)
+  wait(500ms)
+  expect pins_left(tab) == (if is_help_open { 2 } else { 1 })
+  expect tab.bounding_box(css("h1")).y == top
+}
