@@ -79,6 +79,12 @@ it. Every open tab follows it.
 - **Seconds are still real seconds,** for the hand, for soaks and for scores. Stars and best scores
   are earned alike at either setting, and the Attic never dries.
 
+## Presses
+
+- **Space presses the wall,** and does nothing else, whenever How to play is closed and whatever other
+  key is held. The exception is a button that was reached with Tab, which keeps Space until the next
+  click or arrow.
+
 ## Small windows
 
 When the page opens or is reloaded, and whenever a sheet is hung, the advice, the whole wall, the four

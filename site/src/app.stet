@@ -30,11 +30,16 @@ task open_at_the_top { window.history.scroll_restoration = :manual }
 
 fn hear_key(event: KeyEvent) {
   commands.hear(event)
-  steering.hold_arrow(event)
+  steering.hear_key(event)
 }
 
 view Page() {
-  <main class="game dark" on.keydown={hear_key(event)} on.keyup={steering.release(event)}>
+  <main
+    class="game dark"
+    on.keydown={hear_key(event)}
+    on.keyup={steering.release(event)}
+    on.pointerdown={steering.hear_click()}
+  >
     <h1>"The Bubble " <em>"Under the Wallpaper"</em></h1>
     <p id="advice" class="advice"><b>"{play.room.title}. "</b> {advice_for(play.room)}</p>
     <div class="stage">

@@ -6,6 +6,9 @@ const spots_a_second = 30.0
 
 var held_keys = Set<Text>()
 
+// A click leaves the focus on its button, but that doesn't give the button Space.
+var has_clicked_since_tab = false
+
 table direction_of(key: Str) -> Point? {
   "ArrowLeft"  => Point(-1.0, 0.0)
   "ArrowRight" => Point(1.0, 0.0)
@@ -14,18 +17,34 @@ table direction_of(key: Str) -> Point? {
   else         => none
 }
 
+pub fn hear_click() { @has_clicked_since_tab = true }
+
+pub fn hear_key(event: KeyEvent) {
+  match event.key {
+    "Tab" => @has_clicked_since_tab = false
+    " " => hold_space(event)
+    else => hold_arrow(event)
+  }
+}
+
 // An arrow also moves the focus to the wall, so that Space won't press a button instead.
-pub fn hold_arrow(event: KeyEvent) {
+fn hold_arrow(event: KeyEvent) {
   if direction_of(event.key) is none or event.alt or event.ctrl or event.meta { return }
   event.prevent_default()
   @held_keys.add(event.key)
   Window.focus("wall")
 }
 
-pub fn hold_space(event: KeyEvent) {
+fn hold_space(event: KeyEvent) {
+  if has_tabbed_to_a_button() { return }
+  event.prevent_default()
   if event.repeat { return }
   @held_keys.add(event.key)
   play.push()
+}
+
+fn has_tabbed_to_a_button() -> Bool {
+  not @has_clicked_since_tab and Window.find("button", "").any(((_, is_focused)) => is_focused)
 }
 
 pub fn release(event: KeyEvent) {

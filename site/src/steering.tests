@@ -196,3 +196,12 @@ test "Space doesn't scroll the page, whatever is held with it, or press behind t
   expect pins_left(tab) == (if is_help_open { 2 } else { 1 })
   expect tab.bounding_box(css("h1")).y == top
 }
+
+test "letting go of Space is heard when nothing has the focus" {
+  tab = open_game()
+  tab.press("2")
+  tab.press("space")
+  tab.key_down("right")
+  wait(2s)
+  expect tab.texts(css("#air strong")) == ["1,104"]
+}

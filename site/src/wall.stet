@@ -70,7 +70,6 @@ pub view Wall() {
     tabindex="0"
     aria-label="Wallpaper with {play.job.sheet.blisters.size.with_noun("blister", "blisters")}"
     on.mount={await animate(element)}
-    on.keydown.space.prevent={steering.hold_space(event)}
     on.pointerdown={press(event)}
     on.pointermove={move(event)}
     on.pointerup={release(event)}
