@@ -1,5 +1,5 @@
 import test_tabs { BrowserTab, css, wait }
-import ./helpers { drag, enter, open_game, pick, poke }
+import ./helpers { drag, enter, open_game, pick, point, poke, wall }
 
 with test_tabs
 
@@ -37,6 +37,47 @@ test "key 4 picks up the sponge, and holding Space down makes only one dab" {
   wait(300ms)
   tab.key_repeat("space")
   expect tab.is_visible("Sponge 1 left") and tool_in_hand(tab) == "Sponge"
+}
+
+fn with_the_porchs_sponge() -> BrowserTab {
+  tab = open_game()
+  enter(tab, "Porch")
+  pick(tab, "Sponge")
+  point(tab, 65, 24)
+  tab
+}
+
+test "a double click makes one dab, and another click a second later makes another" {
+  tab = with_the_porchs_sponge()
+  tab.double_click(wall())
+  expect tab.is_visible("Sponge 1 left")
+  wait(1s)
+  poke(tab, 65, 24)
+  expect tab.is_visible("Sponge 0 left")
+}
+
+test "Space makes no dab while the mouse holds the sponge down" {
+  tab = with_the_porchs_sponge()
+  tab.pointer_down()
+  wait(2s)
+  tab.press("space")
+  expect tab.is_visible("Sponge 1 left")
+}
+
+test "two quick clicks that are far apart make two dabs" {
+  tab = with_the_porchs_sponge()
+  poke(tab, 65, 24)
+  wait(100ms)
+  poke(tab, 35, 24)
+  expect tab.is_visible("Sponge 0 left")
+}
+
+test "a double click that slips by a spot uses one pin" {
+  tab = open_game()
+  pick(tab, "Pin")
+  poke(tab, 36, 38)
+  poke(tab, 37, 38)
+  expect tab.is_visible("Pin 1 left")
 }
 
 test "the sponge can't be carried into a room that has no dabs, or picked up there" {

@@ -20,6 +20,24 @@ test "a smooth sheet is marked, remembered, and leads to the next room" {
   expect tab.texts(css(".rooms .stars"))[..2] == ["★★☆", "☆☆☆"]
 }
 
+test "a double click on Next doesn't start the new sheet's clock, and a later press does" {
+  set_time_limit(120s)
+  tab = open_game()
+  finish_with_two_pins(tab)
+  tab.click("Next: Nursery")
+
+  // A person's second click lasts long enough for a frame, and that of `double_click` doesn't.
+  wait(100ms)
+  tab.pointer_down()
+  wait(200ms)
+  tab.pointer_up()
+  wait(5s)
+  expect tab.texts(css(".advice b, #paste p")) == ["Nursery.", "Wet paste, 60 s left"]
+  tab.pointer_down()
+  wait(1.2s)
+  expect tab.texts(css("#paste p")) == ["Wet paste, 59 s left"]
+}
+
 // The stage cuts off whatever lies outside it.
 test "the whole verdict shows, in a window of any size" {
   set_time_limit(120s)
