@@ -15,8 +15,10 @@ import ./toolbox { Toolbox }
 import ./verdict { Verdict }
 import ./wall { Wall }
 
-// The page can't get round the rules by making up a job, or change the scores by a second route.
+// The page can't get round the rules by making up a job, or spend or score by a second route.
 claim never uses Job.new except [hanging.hang]
+claim never uses Job.dab except [play.push]
+claim never uses Job.prick except [play.push]
 claim never uses Scores.record except [play.finish]
 claim never uses Storage.set except [play.finish, play.toggle_slow_paste, sounds.toggle]
 

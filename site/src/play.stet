@@ -3,6 +3,7 @@ import storage
 import ./rules/grid { Point, ticks_a_second }
 import ./rules/hand { Hand, Tool }
 import ./rules/hanging
+import ./rules/job { Job }
 import ./rules/rooms { Room }
 import ./rules/scores { Score, Scores }
 import ./rules/sheet { Event }
@@ -61,6 +62,9 @@ pub fn aim_at(point: Point) {
 }
 
 pub fn push() {
+  // One press spends one dab or pin at most, and a tool that's already down spends none.
+  claim Job.dab.calls.size + Job.prick.calls.size <= (if old @hand.is_down { 0 } else { 1 })
+
   sounds.wake()
   @hand.is_down = true
   @is_hand_shown = true

@@ -110,3 +110,77 @@ test "in the porch, the thumb takes a blister through a soak cleanly, and the sc
   wait(500ms)
   expect tab.texts(css(".verdict h2")) == [praise] and tab.is_visible("Next: Pantry")
 }
+
+type Way = mouse | finger | other_finger | space
+
+// The place is in pixels from the wall's corner.
+fn hold(tab: BrowserTab, way: Way, x: F64, y: F64) {
+  if way is :mouse | :space { tab.point_at(wall(), x, y) }
+  match way {
+    :mouse => tab.pointer_down()
+    :finger | :other_finger => tab.finger_down(wall(), x, y, finger: Int(way))
+    :space => tab.key_down("space")
+  }
+}
+
+fn let_go(tab: BrowserTab, way: Way) {
+  match way {
+    :mouse => tab.pointer_up()
+    :finger | :other_finger => tab.finger_up(finger: Int(way))
+    :space => tab.key_up("space")
+  }
+}
+
+fn jab(tab: BrowserTab, way: Way, x: F64, y: F64) {
+  hold(tab, way, x, y)
+  let_go(tab, way)
+}
+
+// The attic has five pins, and the study three dabs. Frames are slow to draw and aren't needed.
+fn open_for_counting() -> (BrowserTab, Str, Int) {
+  (room, tool, allowance) = each(("Attic", "Pin", 5), ("Study", "Sponge", 3))
+  tab = open_game()
+  tab.set_frame_rate(1)
+  enter(tab, room)
+  (tab, tool, allowance)
+}
+
+fn start_afresh(tab: BrowserTab, tool: Str) {
+  wait(600ms)
+  tab.press("r")
+  pick(tab, tool)
+}
+
+test "however it's made, a second press is ignored just within half a second and 20 pixels" {
+  set_time_limit(240s)
+  (tab, tool, allowance) = open_for_counting()
+  first = each(Way.mouse, Way.finger, Way.space)
+  for second in [Way.mouse, Way.finger, Way.space] {
+    for (pause, slip, spent) in [(480ms, 14.0, 1), (520ms, 14.0, 2), (100ms, 15.0, 2)] {
+      start_afresh(tab, tool)
+      jab(tab, first, 200.0, 200.0)
+      wait(pause)
+      jab(tab, second, 200.0 + slip, 200.0 - slip)
+      expect tab.is_visible("{tool} {allowance - spent} left")
+    }
+  }
+}
+
+test "a tool that's held down isn't pressed again or lifted by anything else" {
+  set_time_limit(240s)
+  (tab, tool, allowance) = open_for_counting()
+  first = each(Way.mouse, Way.finger, Way.space)
+  for second in Way.all.filter(way => way != first) {
+    start_afresh(tab, tool)
+    hold(tab, first, 200.0, 200.0)
+    for x in [300.0, 400.0] {
+      wait(1s)
+      jab(tab, second, x, 200.0)
+    }
+
+    let_go(tab, first)
+    expect tab.is_visible("{tool} {allowance - 1} left")
+    jab(tab, second, 500.0, 200.0)
+    expect tab.is_visible("{tool} {allowance - 2} left")
+  }
+}
