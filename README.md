@@ -84,6 +84,12 @@ it. Every open tab follows it.
 - **Space presses the wall,** and does nothing else, whenever How to play is closed and whatever other
   key is held. The exception is a button that was reached with Tab, which keeps Space until the next
   click or arrow.
+- **A double click does one thing.** A press on the wall is ignored if it comes within half a second
+  and 20 pixels of a press that made a dab or a pinhole, or of the click that hung the sheet. That goes
+  for any tool, and for the mouse, a finger or Space, which presses where the tool is. The pixels are
+  the window's, in a straight line. A miss, an ignored press and a sheet that's hung by a key hold
+  nothing back.
+- **A tool that's already down can't be pressed again,** and the end of such a press doesn't lift it.
 
 ## Small windows
 

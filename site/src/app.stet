@@ -54,7 +54,7 @@ view Page() {
     <Gauges/>
     <RoomPicker/>
     <footer>
-      <button class="ghost small" on.click={commands.run(:rehang)}>
+      <button class="ghost small" on.click={play.hang(play.room, event)}>
         <Icon name={icons.rotate_ccw}/>
         "Rehang"
       </button>

@@ -27,7 +27,7 @@ pub fn hear(event: KeyEvent) {
 pub fn run(chosen: Action) {
   match chosen {
     :pick_up(tool) => play.pick_up(tool)
-    :rehang => play.hang(play.room)
+    :rehang => play.hang(play.room, none)
     :toggle_sound => sounds.toggle()
     :toggle_slow_paste => play.toggle_slow_paste()
     :help => {

@@ -1,5 +1,6 @@
 // The game in progress: the sheet that's on the wall, and the hand that's working on it.
 import storage
+import ./clicks { Click, click_of }
 import ./rules/grid { Point, ticks_a_second }
 import ./rules/hand { Hand, Tool }
 import ./rules/hanging
@@ -8,6 +9,8 @@ import ./rules/rooms { Room }
 import ./rules/scores { Score, Scores }
 import ./rules/sheet { Event }
 import ./sounds
+
+pub type Holder = pointer(id: Int) | space
 
 pub live is_slow = storage.slot("slow_paste", false, on.outside_change: follow_slow_paste())
 pub var room = Room.box_room
@@ -18,10 +21,15 @@ pub var is_hand_shown = false
 pub var is_paused = false
 pub live scores = storage.slot("scores", Scores {})
 
+// What last pressed the tool down.
+pub var holder = Holder.space
+
 // The part of a tick that the last frame didn't have time for.
 var ticks_owed = 0.0
 
-pub fn hang(next_room: Room) {
+// `click` is that of the button which asked for it. One that's worked by a key has a count of 0.
+pub fn hang(next_room: Room, click: PointerEvent?) {
+  if click is some(event) and event.click_count > 0 { clicks.guard(click_of(event)) }
   @room = next_room
   @job = hanging.hang(next_room, Random.below(1_000_000), is_slow: @is_slow.value)
   @sheets_hung += 1
@@ -61,15 +69,27 @@ pub fn aim_at(point: Point) {
   @is_hand_shown = true
 }
 
-pub fn push() {
+pub fn push(by: Holder, click: Click) {
   // One press spends one dab or pin at most, and a tool that's already down spends none.
   claim Job.dab.calls.size + Job.prick.calls.size <= (if old @hand.is_down { 0 } else { 1 })
 
+  if @hand.is_down or clicks.is_repeat(click) { return }
   sounds.wake()
+  @holder = by
   @hand.is_down = true
   @is_hand_shown = true
-  if @hand.tool == :pin { _ = @job.prick(@hand.position) }
-  if @hand.tool == :sponge { _ = @job.dab(@hand.position) }
+  has_spent = match @hand.tool {
+    :thumb | :scraper => false
+    :pin => @job.prick(@hand.position)
+    :sponge => @job.dab(@hand.position)
+  }
+
+  if has_spent { clicks.guard(click) }
+}
+
+// The end of a press that was ignored doesn't lift the tool.
+pub fn let_go(by: Holder) {
+  if by == @holder { lift() }
 }
 
 pub fn lift() {

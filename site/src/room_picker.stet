@@ -7,7 +7,7 @@ pub view RoomPicker() {
     for room in Room.all {
       best = play.scores.value.best_in(room)
       stars = best?.stars else 0
-      <button class="plain" aria-pressed={room == play.room} on.click={play.hang(room)}>
+      <button class="plain" aria-pressed={room == play.room} on.click={play.hang(room, event)}>
         <span class="swatch swatch-{room.name}"></span>
         <b>{room.title}</b>
         <span class="best">

@@ -96,6 +96,17 @@ test "on a phone, the verdict's buttons bring it all back into view too" {
   expect out_of_view(tab, width, height) == []
 }
 
+test "a double click on a room doesn't start its clock, though the wall scrolls under the pointer" {
+  (pause, seconds) = each((200ms, 60), (600ms, 59))
+  tab = open_game()
+  tab.resize(568, 320)
+  tab.click(css(".rooms button", showing: "Nursery"))
+  wait(pause)
+  tab.pointer_down()
+  wait(1.2s)
+  expect tab.texts(css("#paste p")) == ["Wet paste, {seconds} s left"]
+}
+
 test "a window that's too short for the advice as well shows the whole wall" {
   tab = open_game()
   tab.resize(568, 320)

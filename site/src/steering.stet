@@ -1,6 +1,8 @@
 // Playing without a pointer: the arrow keys move the hand, and Space presses.
+import page
+import ./clicks { Click }
 import ./play
-import ./rules/grid { Point }
+import ./rules/grid { Point, side }
 
 const spots_a_second = 30.0
 
@@ -39,8 +41,12 @@ fn hold_space(event: KeyEvent) {
   if has_tabbed_to_a_button() { return }
   event.prevent_default()
   if event.repeat { return }
-  @held_keys.add(event.key)
-  play.push()
+  play.push(:space, Click { place: hand_in_window(), time_ms: event.time_stamp })
+}
+
+fn hand_in_window() -> Point {
+  wall = page.rect("#wall") else panic("the wall is always drawn")
+  Point(wall.x, wall.y).plus(play.hand.position.times(wall.width / F64(side)))
 }
 
 fn has_tabbed_to_a_button() -> Bool {
@@ -48,7 +54,8 @@ fn has_tabbed_to_a_button() -> Bool {
 }
 
 pub fn release(event: KeyEvent) {
-  if @held_keys.swap_remove(event.key) and event.key == " " { play.lift() }
+  _ = @held_keys.swap_remove(event.key)
+  if event.key == " " { play.let_go(:space) }
 }
 
 pub fn release_all() {

@@ -184,3 +184,16 @@ test "a tool that's held down isn't pressed again or lifted by anything else" {
     expect tab.is_visible("{tool} {allowance - 2} left")
   }
 }
+
+test "the half second runs from each press that spent something, and from no other" {
+  set_time_limit(120s)
+  (tab, tool, allowance) = open_for_counting()
+  start_afresh(tab, tool)
+
+  // The first is a miss, on bare wall or woodwork, and the last is 600 ms after the second.
+  for (x, spent) in [(36.0, 0), (55.0, 1), (300.0, 2), (65.0, 2), (65.0, 3)] {
+    jab(tab, :mouse, x, 200.0)
+    expect tab.is_visible("{tool} {allowance - spent} left")
+    wait(200ms)
+  }
+}

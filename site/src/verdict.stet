@@ -24,11 +24,11 @@ pub view Verdict() {
       <small>"Your best here: {best.stars.with_noun("star", "stars")} in {best.seconds} s"</small>
     }
     <div class="row">
-      <button class.primary={next_room is none} on.click={play.hang(play.room)}>
+      <button class.primary={next_room is none} on.click={play.hang(play.room, event)}>
         "Hang it again"
       </button>
       if next_room is some(room) {
-        <button class="primary" on.click={play.hang(room)}>"Next: {room.title}"</button>
+        <button class="primary" on.click={play.hang(room, event)}>"Next: {room.title}"</button>
       }
     </div>
   </section>

@@ -1,5 +1,6 @@
 // The canvas, the pointer that works on it, and the loop that keeps it moving.
 import browser
+import ./clicks { click_of }
 import ./picture/pixels { pixels_across }
 import ./picture/scene { Scene }
 import ./play
@@ -9,9 +10,6 @@ import ./steering
 
 // A hidden tab gets no frames, and its paste shouldn't dry while the player is away.
 const longest_frame_ms = 100.0
-
-// The pointer that's pressing. Any other finger is ignored until it lifts.
-var holder: Int? = none
 
 fn animate(canvas: HTMLCanvasElement) {
   pen = canvas.get_context("2d", will_read_frequently: true) else return
@@ -41,9 +39,8 @@ fn point_of(event: PointerEvent) -> Point {
 
 fn press(event: PointerEvent) {
   if event.button != 0 or is_intruder(event) { return }
-  @holder = event.id
   play.aim_at(point_of(event))
-  play.push()
+  play.push(:pointer(event.id), click_of(event))
 }
 
 fn move(event: PointerEvent) {
@@ -51,14 +48,18 @@ fn move(event: PointerEvent) {
 }
 
 fn release(event: PointerEvent) {
-  if @holder != event.id { return }
-  @holder = none
-  play.lift()
+  play.let_go(:pointer(event.id))
   sounds.wake()
 }
 
+// A finger leaves as it lifts, so only a mouse or a pen ends a stroke that Space is holding.
+fn leave(event: PointerEvent) {
+  if not play.hand.is_down or (play.holder == :space and not event.touch) { play.withdraw() }
+}
+
+// While one pointer is pressing, any other is ignored.
 fn is_intruder(event: PointerEvent) -> Bool {
-  play.hand.is_down and @holder is some(id) and id != event.id
+  play.hand.is_down and play.holder is :pointer(id) and id != event.id
 }
 
 pub view Wall() {
@@ -75,6 +76,6 @@ pub view Wall() {
     on.pointerup={release(event)}
     on.pointercancel={release(event)}
     on.lostpointercapture={release(event)}
-    on.pointerleave={if @holder is none { play.withdraw() }}
+    on.pointerleave={leave(event)}
   ></canvas>
 }
