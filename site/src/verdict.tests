@@ -1,4 +1,4 @@
-import test_tabs { css, open_blank_tab, wait }
+import test_tabs { BrowserTab, becomes_true, css, open_blank_tab, wait }
 import ./helpers { drag, enter, finish_with_two_pins, open_game, pick, poke, wall, window_sizes }
 
 with test_tabs
@@ -36,6 +36,35 @@ test "a double click on Next doesn't start the new sheet's clock, and a later pr
   tab.pointer_down()
   wait(1.2s)
   expect tab.texts(css("#paste p")) == ["Wet paste, 59 s left"]
+}
+
+// Returns just as the last air leaves.
+fn smooth_the_box_room(tab: BrowserTab) {
+  finish_with_two_pins(tab, pause: 0s)
+  expect becomes_true(3s, () => tab.texts(css("#air strong")) == ["0"])
+}
+
+// Where a button is, or is about to show, in pixels from the stage's corner.
+fn place_of(tab: BrowserTab, label: Str) -> (F64, F64) {
+  button = tab.bounding_box(css(".verdict button", text: label))
+  stage = tab.bounding_box(css(".stage"))
+  (button.x - stage.x + button.width / 2.0, button.y - stage.y + button.height / 2.0)
+}
+
+test "a click where a button is about to show does nothing, and a later one hangs the sheet again" {
+  set_time_limit(120s)
+  tab = open_game()
+  smooth_the_box_room(tab)
+  wait(100ms)
+  (x, y) = place_of(tab, "Hang it again")
+  tab.point_at(css(".stage"), x, y)
+  tab.pointer_down()
+  tab.pointer_up()
+  wait(1.5s)
+  expect tab.texts(css(".verdict .earned")) == ["All out in 3 s", "No creases"]
+  tab.pointer_down()
+  tab.pointer_up()
+  expect tab.texts(css("#air strong")) == ["1,104"]
 }
 
 // The stage cuts off whatever lies outside it.
