@@ -67,6 +67,52 @@ test "a click where a button is about to show does nothing, and a later one hang
   expect tab.texts(css("#air strong")) == ["1,104"]
 }
 
+type Way = mouse | finger | keys
+
+fn press_button(tab: BrowserTab, label: Str, way: Way, hold: Duration = 0s) {
+  (x, y) = place_of(tab, label)
+  match way {
+    :mouse => {
+      tab.point_at(css(".stage"), x, y)
+      tab.pointer_down()
+      wait(hold)
+      tab.pointer_up()
+    }
+    :finger => {
+      tab.finger_down(css(".stage"), x, y)
+      wait(hold)
+      tab.finger_up()
+    }
+    :keys => {
+      tab.press_in(wall(), "tab")
+      tab.key_down("space")
+      wait(hold)
+      tab.key_up("space")
+    }
+  }
+}
+
+// The card has faded in after 0.8 s.
+test "no press that begins before the verdict is fully shown works a button, and one at 1 s does" {
+  set_time_limit(120s)
+  way = each(Way.mouse, Way.finger, Way.keys)
+  tab = open_game()
+  smooth_the_box_room(tab)
+  for _ in 0..7 {
+    for label in tab.texts(css(".verdict button")) {
+      press_button(tab, label, way)
+      expect tab.texts(css("#air strong")) == ["0"]
+    }
+
+    wait(100ms)
+  }
+
+  press_button(tab, "Hang it again", way, hold: 250ms)
+  expect tab.texts(css("#air strong")) == ["0"]
+  press_button(tab, "Hang it again", way)
+  expect tab.texts(css("#air strong")) == ["1,104"]
+}
+
 // The stage cuts off whatever lies outside it.
 test "the whole verdict shows, in a window of any size" {
   set_time_limit(120s)
