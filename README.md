@@ -90,6 +90,8 @@ it. Every open tab follows it.
   the window's, in a straight line. A miss, an ignored press and a sheet that's hung by a key hold
   nothing back.
 - **A tool that's already down can't be pressed again,** and the end of such a press doesn't lift it.
+- **The verdict's buttons take no press until it has faded in,** 0.8 seconds after the sheet ends. Nor
+  does a press that began before then count.
 
 ## Small windows
 

@@ -218,7 +218,7 @@ h1 {
   outline-offset: -6px;
   background: #faf2e0;
   box-shadow: 0.8rem 0.4rem 1.4rem #1c121880;
-  animation: arrive 0.5s 0.3s backwards;
+  animation: arrive backwards; /* verdict.stet times this, since its buttons wait for it. */
 
   h2 { font: italic 600 1.7rem/1.1 var(--font-heading) }
   ul { display: grid; grid-template-columns: repeat(3, 1fr); width: 100%; margin: 0; padding: 0 }

@@ -1,6 +1,11 @@
 // The card that says how a sheet turned out. It isn't modal, so the wall can still be admired.
 import icons { Icon }
 import ./play
+import ./rules/rooms { Room }
+
+// The card waits a moment, and then fades in.
+const delay = 300ms
+const fade = 500ms
 
 table praise(stars: Int) -> Str {
   3    => "Flat as a millpond"
@@ -10,10 +15,27 @@ table praise(stars: Int) -> Str {
 }
 
 pub view Verdict() {
+  var is_shown = false
+  var has_pressed_since_shown = false
+
+  task arrive {
+    await sleep(delay + fade)
+    @is_shown = true
+  }
+
+  // A finger clicks whatever is under it as it lifts, even if that was inert when it came down.
+  fn hang(room: Room, click: PointerEvent) {
+    if @has_pressed_since_shown or click.click_count == 0 { play.hang(room, click) }
+  }
+
   job = play.job
   next_room = if job.stage == :smooth { play.room.next() } else { none }
 
-  <section class="verdict light">
+  <section
+    class="verdict light"
+    style.animation-delay="{delay.ms()}ms"
+    style.animation-duration="{fade.ms()}ms"
+  >
     <h2>{praise(job.stars())}</h2>
     if job.stage == :smooth {
       <Marks/>
@@ -23,12 +45,12 @@ pub view Verdict() {
     if play.scores.value.best_in(play.room) is some(best) {
       <small>"Your best here: {best.stars.with_noun("star", "stars")} in {best.seconds} s"</small>
     }
-    <div class="row">
-      <button class.primary={next_room is none} on.click={play.hang(play.room, event)}>
+    <div class="row" inert={not @is_shown} on.pointerdown={@has_pressed_since_shown = true}>
+      <button class.primary={next_room is none} on.click={hang(play.room, event)}>
         "Hang it again"
       </button>
       if next_room is some(room) {
-        <button class="primary" on.click={play.hang(room, event)}>"Next: {room.title}"</button>
+        <button class="primary" on.click={hang(room, event)}>"Next: {room.title}"</button>
       }
     </div>
   </section>
