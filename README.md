@@ -145,6 +145,8 @@ none of those holds for all four, and for any that's added later.
 - **Dabs.** A dab is made just when the job isn't over, one is left, and the spot is paper. Those made
   and those left add up to the room's allowance. A dab starts the clock, and changes no air, crease or
   pinhole, nor the time or the dryness. A miss changes nothing.
+- **One press.** The page asks for a dab or a pin only as it handles a press. It asks for one at most,
+  and for none if the tool is already down. When the tool counts as down is only tested.
 - **Soaks.** A dab puts the paste within 12 spots at its wet strength for ten seconds, and leaves the
   rest alone. The soaked paste firms over the next five, and is then as if it had never been dabbed.
   Nothing else weakens paste, and it's never below its wet strength.
@@ -195,8 +197,12 @@ a new job has no pinholes and no specks.
 - That the first seven rooms play as they did before it was added, by three recorded strokes in each.
   That with Slow paste off the old wing plays as it did, by one recorded game in each room.
 - That the Slow paste switch works by a click and by S, is remembered, and is followed by other tabs,
-  and that a slow sheet is scored in real seconds.
-- That one press of the sponge is one dab, and that the last hands back the thumb.
+  that the sheet after it's turned off has the usual clock, and that a slow sheet is scored in real
+  seconds.
+- That a press of the sponge does make a dab, and that the last hands back the thumb.
+- The rules under Presses: Space after a click on each button and after Tab, the limits of a double
+  click for each pair of mouse, finger and Space, and the verdict's buttons all through its fade.
+- What's in view in each of the small windows, in every room. A phone's own fonts haven't been tried.
 - The page: the pointer, touch and keys, letting go of them when the window loses focus or the
   browser takes the pointer away, the clock's pace at different frame rates, the gauges and the
   verdict, that scores are saved and each under its own room, and the fit in windows from 320 by 256.
@@ -215,6 +221,7 @@ person played the old wing, so its clocks are set from the scripted player's tim
 - site/src/picture draws. relief.stet domes the blisters, lamp.stet lights them from the side, and
   pixels.stet bends the pattern over them. paste.stet and stains.stet show the state of the paste.
 - site/src/play.stet has the state, and the files beside it have the views, the input and the sound.
+  clicks.stet tells a double click from a fresh press.
 
 The page uses Stet's look, icons, dialog and shortcuts. The verdict isn't a dialog or a toast, since a
 dialog would dim the finished wall and a toast has room for one line and one button. The arrows and
