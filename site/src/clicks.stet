@@ -25,7 +25,8 @@ pub fn guard(click: Click) {
 }
 
 pub fn is_repeat(click: Click) -> Bool {
-  @guarded.any(earlier =>
-    click.is_soon_after(earlier) and click.place.distance_to(earlier.place) <= widest_slip
+  @guarded.any(
+    earlier => click.is_soon_after(earlier)
+      and click.place.distance_to(earlier.place) <= widest_slip
   )
 }

@@ -35,8 +35,8 @@ pub fn hang(next_room: Room, click: PointerEvent?) {
   @sheets_hung += 1
   pick_up(if @hand.tool is :pin | :sponge { :thumb } else { @hand.tool })
 
-  // On a phone, the button that was pressed may be a long way below the wall. In a window that's too
-  // short for both, the wall matters more than the advice.
+  // On a phone, the button that was pressed may be a long way below the wall. In a window that's
+  // too short for both, the wall matters more than the advice.
   Window.focus("wall")
   Window.scroll_into_view("advice")
   Window.scroll_into_view("wall")
