@@ -89,12 +89,8 @@ test "a sheet that sets over air keeps its stains" {
   tab = open_game()
   enter(tab, "Ballroom")
   stained = blueness_of_damp(tab, :ballroom)
-  tab.press("s")
   poke(tab, 90, 50)
   wait(36s)
-
-  // The usual clock has run out, so the paste sets as the switch goes off.
-  tab.press("s")
   expect tab.texts(css("#paste p")) == ["Set hard"] and tab.is_visible("The paste has set")
   wait(2.5s)
   expect blueness_of_damp(tab, :ballroom).is_near(stained, 0.02) and stained < 0.95
