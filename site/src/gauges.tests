@@ -1,5 +1,5 @@
 import test_tabs { css, wait }
-import ./helpers { drag, enter, open_game, pick, poke }
+import ./helpers { air_out, drag, enter, open_game, paste_gauge, pick, poke, share_of_bar }
 
 with test_tabs
 
@@ -14,30 +14,28 @@ test "the gauge accounts for every unit of air" {
   poke(tab, 38, 73)
   wait(1s)
   expect tab.texts(css("#air p")) == ["632 of 1,104 units trapped"]
-  expect tab.texts(css("#air small")) == ["Out by edges 312 · by pinholes 160"]
-  share = tab.bounding_box(css("#air i")).width / tab.bounding_box(css("#air .bar")).width
-  expect share.is_near(0.572, 0.005)
+  expect air_out(tab) == "Out by edges 312 · by pinholes 160"
+  expect share_of_bar(tab, "#air").is_near(0.572, 0.005)
 }
 
 test "the paste dries from the first touch, but not while the tab is hidden" {
   tab = open_game()
   wait(1.5s)
-  expect tab.texts(css("#paste p")) == ["Wet paste, 60 s left"]
+  expect paste_gauge(tab) == "Wet paste, 60 s left"
   poke(tab, 80, 20)
   wait(2.3s)
   tab.hide()
   wait(5m)
   tab.show()
   wait(200ms)
-  expect tab.texts(css("#paste p")) == ["Wet paste, 58 s left"]
-  share = tab.bounding_box(css("#paste i")).width / tab.bounding_box(css("#paste .bar")).width
-  expect share.is_near(0.957, 0.01)
+  expect paste_gauge(tab) == "Wet paste, 58 s left"
+  expect share_of_bar(tab, "#paste").is_near(0.957, 0.01)
 }
 
 test "the attic has no clock" {
   tab = open_game()
   enter(tab, "Attic")
-  expect tab.texts(css("#paste p")) == ["Wet paste that never dries"]
+  expect paste_gauge(tab) == "Wet paste that never dries"
 }
 
 // The stroke forces the big blister far enough to crease the paper in two places.
@@ -57,7 +55,7 @@ test "the paste dries as fast at any frame rate" {
   poke(tab, 80, 20)
   tab.set_frame_rate(each(12, 144))
   wait(800ms)
-  expect tab.texts(css("#paste p")) == ["Wet paste, 60 s left"]
+  expect paste_gauge(tab) == "Wet paste, 60 s left"
   wait(300ms)
-  expect tab.texts(css("#paste p")) == ["Wet paste, 59 s left"]
+  expect paste_gauge(tab) == "Wet paste, 59 s left"
 }

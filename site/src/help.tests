@@ -1,5 +1,5 @@
 import test_tabs { css, wait }
-import ./helpers { open_game, poke }
+import ./helpers { open_game, paste_gauge, poke }
 
 test "the paste waits while the help is open" with test_tabs {
   tab = open_game()
@@ -8,7 +8,7 @@ test "the paste waits while the help is open" with test_tabs {
   wait(2s)
   tab.click("Back to the wall")
   wait(1s)
-  expect tab.texts(css("#paste p")) == ["Wet paste, 59 s left"]
+  expect paste_gauge(tab) == "Wet paste, 59 s left"
 }
 
 test "the help explains the old wing and slow paste, and fits a laptop and a phone" with test_tabs {

@@ -1,5 +1,6 @@
-// Steps that the page tests share. Places on the wall are given in spots, from 0 to 100.
-import test_tabs { BrowserTab, css, open_tab, wait }
+// Steps and questions that the page tests share. Places on the wall are given in spots, from 0 to
+// 100, unless they're said to be in pixels.
+import test_tabs { BrowserTab, css, open_blank_tab, open_tab, wait }
 
 pub fn wall() -> Text { css("#wall") }
 
@@ -7,6 +8,14 @@ pub fn open_game() -> BrowserTab {
   tab = open_tab("/")
   tab.set_frame_rate(10)
   wait(300ms)
+  tab
+}
+
+pub fn open_with_scores(saved: Str) -> BrowserTab {
+  tab = open_blank_tab()
+  tab.store(:local, "scores", saved)
+  tab.visit("/")
+  tab.set_frame_rate(10)
   tab
 }
 
@@ -50,14 +59,60 @@ pub fn finish_with_two_pins(tab: BrowserTab, pause: Duration = 2.5s) {
   wait(pause)
 }
 
-pub fn brightness(tab: BrowserTab, x: Int, y: Int) -> Int {
-  color = tab.color_at(wall(), pixels(tab, x), pixels(tab, y))
-  (color.r + color.g + color.b) / 3
-}
-
 pub fn enter(tab: BrowserTab, room: Str) {
   tab.click(css(".rooms button", showing: room))
   wait(300ms)
+}
+
+// What a press can be made with.
+pub type Way = mouse | finger | other_finger | space
+
+// The place is in pixels from the corner of the element that `within` selects.
+pub fn hold(tab: BrowserTab, way: Way, x: F64, y: F64, within: Str = "#wall") {
+  if way is :mouse | :space { tab.point_at(css(within), x, y) }
+  match way {
+    :mouse => tab.pointer_down()
+    :finger | :other_finger => tab.finger_down(css(within), x, y, finger: Int(way))
+    :space => tab.key_down("space")
+  }
+}
+
+pub fn let_go(tab: BrowserTab, way: Way) {
+  match way {
+    :mouse => tab.pointer_up()
+    :finger | :other_finger => tab.finger_up(finger: Int(way))
+    :space => tab.key_up("space")
+  }
+}
+
+// The place is in pixels from the wall's corner.
+pub fn jab(tab: BrowserTab, way: Way, x: F64, y: F64) {
+  hold(tab, way, x, y)
+  let_go(tab, way)
+}
+
+fn text_of(tab: BrowserTab, selector: Str) -> Text { tab.texts(css(selector)).join(" ") }
+
+pub fn paste_gauge(tab: BrowserTab) -> Text { text_of(tab, "#paste p") }
+
+pub fn air_trapped(tab: BrowserTab) -> Text { text_of(tab, "#air strong") }
+
+pub fn air_out(tab: BrowserTab) -> Text { text_of(tab, "#air small") }
+
+pub fn tool_in_hand(tab: BrowserTab) -> Text { text_of(tab, ".toolbox [aria-pressed=true] b") }
+
+// How full the bar of "#air" or "#paste" is, from 0 to 1.
+pub fn share_of_bar(tab: BrowserTab, gauge: Str) -> F64 {
+  tab.bounding_box(css("{gauge} i")).width / tab.bounding_box(css("{gauge} .bar")).width
+}
+
+pub fn is_slow_paste_on(tab: BrowserTab) -> Bool {
+  tab.attribute("Slow paste", "aria-checked") == "true"
+}
+
+pub fn brightness(tab: BrowserTab, x: Int, y: Int) -> Int {
+  color = tab.color_at(wall(), pixels(tab, x), pixels(tab, y))
+  (color.r + color.g + color.b) / 3
 }
 
 // From a small phone or a zoomed-in laptop to a desktop, with both sides of the styles'

@@ -1,29 +1,24 @@
-import test_tabs { BrowserTab, css, open_blank_tab, wait }
-import ./helpers { brightness, enter, finish_with_two_pins, open_game, pick, pixels, poke, wall }
-
-with test_tabs
-
-fn paste_gauge(tab: BrowserTab) -> Text { tab.texts(css("#paste p")).join(" ") }
-
-fn share_of_bar(tab: BrowserTab) -> F64 {
-  tab.bounding_box(css("#paste i")).width / tab.bounding_box(css("#paste .bar")).width
+import test_tabs { css, wait }
+import ./helpers {
+  brightness, enter, finish_with_two_pins, is_slow_paste_on, open_game, open_with_scores,
+  paste_gauge, pick, pixels, poke, share_of_bar, wall,
 }
 
-fn is_switched_on(tab: BrowserTab) -> Bool { tab.attribute("Slow paste", "aria-checked") == "true" }
+with test_tabs
 
 test "S or the switch doubles a fresh sheet's clock, and doesn't start it" {
   set_time_limit(120s)
   tab = open_game()
   wait(3s)
   shadow = brightness(tab, 75, 61)
-  expect paste_gauge(tab) == "Wet paste, 60 s left" and not is_switched_on(tab)
+  expect paste_gauge(tab) == "Wet paste, 60 s left" and not is_slow_paste_on(tab)
   tab.press("s")
-  expect paste_gauge(tab) == "Wet paste, 120 s left" and is_switched_on(tab)
+  expect paste_gauge(tab) == "Wet paste, 120 s left" and is_slow_paste_on(tab)
   wait(5s)
   expect paste_gauge(tab) == "Wet paste, 120 s left"
   expect tab.name_of(wall()) == "Wallpaper with 3 blisters" and brightness(tab, 75, 61) == shadow
   tab.click("Slow paste")
-  expect paste_gauge(tab) == "Wet paste, 60 s left" and not is_switched_on(tab)
+  expect paste_gauge(tab) == "Wet paste, 60 s left" and not is_slow_paste_on(tab)
 }
 
 test "slow paste carries over to other rooms, and in mid-sheet a flip can only add time" {
@@ -37,18 +32,22 @@ test "slow paste carries over to other rooms, and in mid-sheet a flip can only a
   poke(tab, 30, 30)
   wait(10.3s)
   for _ in 0..2 {
-    expect paste_gauge(tab) == "Wet paste, 70 s left" and share_of_bar(tab).is_near(0.87, 0.01)
+    expect paste_gauge(tab) == "Wet paste, 70 s left"
+      and share_of_bar(tab, "#paste").is_near(0.87, 0.01)
     tab.press("s")
   }
 
-  expect paste_gauge(tab) == "Wet paste, 70 s left" and share_of_bar(tab).is_near(0.87, 0.01)
+  expect paste_gauge(tab) == "Wet paste, 70 s left"
+    and share_of_bar(tab, "#paste").is_near(0.87, 0.01)
   tab.press("s")
   tab.press("r")
   poke(tab, 30, 30)
   wait(10.3s)
-  expect paste_gauge(tab) == "Tacky paste, 30 s left" and share_of_bar(tab).is_near(0.74, 0.01)
+  expect paste_gauge(tab) == "Tacky paste, 30 s left"
+    and share_of_bar(tab, "#paste").is_near(0.74, 0.01)
   tab.press("s")
-  expect paste_gauge(tab) == "Tacky paste, 70 s left" and share_of_bar(tab).is_near(0.74, 0.01)
+  expect paste_gauge(tab) == "Tacky paste, 70 s left"
+    and share_of_bar(tab, "#paste").is_near(0.74, 0.01)
 }
 
 test "turning slow paste off, here or in another tab, leaves a started sheet its doubled clock" {
@@ -67,7 +66,7 @@ test "turning slow paste off, here or in another tab, leaves a started sheet its
     other.close()
   }
 
-  expect paste_gauge(tab) == "Tacky paste, 33 s left" and not is_switched_on(tab)
+  expect paste_gauge(tab) == "Tacky paste, 33 s left" and not is_slow_paste_on(tab)
   wait(32s)
   expect paste_gauge(tab) == "Stubborn paste, 1 s left"
   wait(2s)
@@ -91,20 +90,18 @@ test "in the attic, slow paste changes nothing" {
   air = tab.texts(css("#air"))
   tab.press("s")
   wait(200ms)
-  expect is_switched_on(tab) and paste_gauge(tab) == "Wet paste that never dries"
+  expect is_slow_paste_on(tab) and paste_gauge(tab) == "Wet paste that never dries"
   expect tab.is_visible("Pin 4 left") and tab.texts(css("#air")) == air
   middle = pixels(tab, 21) / 2.0
   expect tab.color_at(wall(), middle, middle).r < 60
 }
 
 test "slow paste is off for a player who has older scores, and is remembered" {
-  tab = open_blank_tab()
-  tab.store(:local, "scores", `{"by_room":{"box_room":{"seconds":8,"stars":3}}}`)
-  tab.visit("/")
-  expect tab.texts(css(".rooms button"))[0] == "Box room ★★★ 8 s" and not is_switched_on(tab)
+  tab = open_with_scores(`{"by_room":{"box_room":{"seconds":8,"stars":3}}}`)
+  expect tab.texts(css(".rooms button"))[0] == "Box room ★★★ 8 s" and not is_slow_paste_on(tab)
   tab.click("Slow paste")
   tab.reload()
-  expect is_switched_on(tab) and paste_gauge(tab) == "Wet paste, 120 s left"
+  expect is_slow_paste_on(tab) and paste_gauge(tab) == "Wet paste, 120 s left"
   expect tab.texts(css(".rooms button"))[0] == "Box room ★★★ 8 s"
 }
 
@@ -113,17 +110,17 @@ test "the sheet follows a flip that's made in another tab" {
   (first, second) = (open_game(), open_game())
   second.press("s")
   wait(100ms)
-  expect is_switched_on(first) and paste_gauge(first) == "Wet paste, 120 s left"
+  expect is_slow_paste_on(first) and paste_gauge(first) == "Wet paste, 120 s left"
   first.press("s")
   wait(100ms)
-  expect not is_switched_on(second) and paste_gauge(second) == "Wet paste, 60 s left"
+  expect not is_slow_paste_on(second) and paste_gauge(second) == "Wet paste, 60 s left"
 }
 
 test "the switch and the clock agree when the browser can't save" {
   tab = open_game()
   tab.set_storage_full(true)
   tab.press("s")
-  expect is_switched_on(tab) and paste_gauge(tab) == "Wet paste, 120 s left"
+  expect is_slow_paste_on(tab) and paste_gauge(tab) == "Wet paste, 120 s left"
 }
 
 // The last air leaves just over three seconds after the first pin.

@@ -1,5 +1,7 @@
 import test_tabs { BrowserTab, css, open_blank_tab, wait }
-import ./helpers { enter, finish_with_two_pins, open_game, pixels, wall }
+import ./helpers {
+  enter, finish_with_two_pins, open_game, open_with_scores, paste_gauge, pixels, wall,
+}
 import ./rules/rooms { Room }
 
 with test_tabs
@@ -45,10 +47,10 @@ test "a phone shows the advice, the wall, the tools and the clock, at first and 
   tab.resize(width, height)
   tab.visit("/")
   tab.set_frame_rate(10)
-  expect out_of_view(tab, width, height) == [] and tab.has_text(css("#paste p"), "60 s left")
+  expect out_of_view(tab, width, height) == [] and paste_gauge(tab) == "Wet paste, 60 s left"
   scroll_to_the_bottom(tab)
   enter(tab, "Gallery")
-  expect out_of_view(tab, width, height) == [] and tab.has_text(css("#paste p"), "45 s left")
+  expect out_of_view(tab, width, height) == [] and paste_gauge(tab) == "Wet paste, 45 s left"
 }
 
 // Each has the wall's width from before it made room for the clock, of which it may lose a fifth.
@@ -104,7 +106,7 @@ test "a double click on a room doesn't start its clock, though the wall scrolls 
   wait(pause)
   tab.pointer_down()
   wait(1.2s)
-  expect tab.texts(css("#paste p")) == ["Wet paste, {seconds} s left"]
+  expect paste_gauge(tab) == "Wet paste, {seconds} s left"
 }
 
 test "a window that's too short for the advice as well shows the whole wall" {
@@ -116,10 +118,8 @@ test "a window that's too short for the advice as well shows the whole wall" {
 }
 
 test "a room's button shows the stars and the time of a score that was saved before the old wing" {
-  tab = open_blank_tab()
   saved = `{"by_room":{"box_room":{"seconds":8,"stars":3},"attic":{"seconds":12345,"stars":1}}}`
-  tab.store(:local, "scores", saved)
-  tab.visit("/")
+  tab = open_with_scores(saved)
   buttons = tab.texts(css(".rooms button"))
   expect (buttons[0], buttons[6], buttons[7])
     == ("Box room ★★★ 8 s", "Attic ★☆☆ 12345 s", "Porch ☆☆☆")

@@ -1,5 +1,7 @@
 import test_tabs { BrowserTab, css, wait }
-import ./helpers { open_game, pick, point }
+import ./helpers {
+  air_out, air_trapped, is_slow_paste_on, open_game, paste_gauge, pick, point, wall,
+}
 
 with test_tabs
 
@@ -13,7 +15,7 @@ test "a blister can be scraped out with the keys" {
   tab.key_down("space")
   tab.key_down("right")
   wait(2.5s)
-  expect tab.texts(css("#air small")) == ["Out by edges 312 · by pinholes 0"]
+  expect air_out(tab) == "Out by edges 312 · by pinholes 0"
 }
 
 test "letting go of Space, changing tools or opening the help ends the stroke" {
@@ -21,7 +23,7 @@ test "letting go of Space, changing tools or opening the help ends the stroke" {
   tab = open_game()
   tab.press("2")
   point(tab, 53, 60)
-  tab.focus(helpers.wall())
+  tab.focus(wall())
   tab.key_down("space")
   match each(0..3) {
     0 => tab.key_up("space")
@@ -31,7 +33,7 @@ test "letting go of Space, changing tools or opening the help ends the stroke" {
 
   tab.key_down("right")
   wait(2s)
-  expect tab.texts(css("#air strong")) == ["1,104"]
+  expect air_trapped(tab) == "1,104"
 }
 
 test "holding Space down uses only one pin" {
@@ -57,12 +59,12 @@ test "leaving the window ends a stroke, whether Space or the mouse's button was 
   tab = open_game()
   tab.press("2")
   point(tab, 53, 60)
-  tab.focus(helpers.wall())
+  tab.focus(wall())
   if is_by_key { tab.key_down("space") } else { tab.pointer_down() }
   if does_leave { look_away(tab) }
   tab.key_down("right")
   wait(2s)
-  expect tab.texts(css("#air strong")) == [trapped]
+  expect air_trapped(tab) == trapped
 }
 
 // The hand starts on the small blister, and a second of the up arrow takes it to the big one.
@@ -78,7 +80,7 @@ test "leaving the window lets go of an arrow, and not only the first time" {
   wait(1s)
   tab.press("space")
   wait(4s)
-  expect tab.texts(css("#air small")) == ["Out by edges 0 · by pinholes {drained}"]
+  expect air_out(tab) == "Out by edges 0 · by pinholes {drained}"
 }
 
 test "Space presses on a page that has just been opened" {
@@ -88,8 +90,8 @@ test "Space presses on a page that has just been opened" {
   tab.key_down("space")
   tab.key_down("right")
   wait(2.1s)
-  expect tab.texts(css("#air small")) == ["Out by edges 312 · by pinholes 0"]
-  expect tab.texts(css("#paste p")) == ["Wet paste, 58 s left"]
+  expect air_out(tab) == "Out by edges 312 · by pinholes 0"
+  expect paste_gauge(tab) == "Wet paste, 58 s left"
 }
 
 fn prick_by_space(tab: BrowserTab) {
@@ -113,7 +115,7 @@ test "Space makes a pinhole after a click on a button, or with Shift held" {
   }
 
   prick_by_space(tab)
-  expect tab.is_visible("Pin 1 left") and tab.attribute("Slow paste", "aria-checked") == "true"
+  expect tab.is_visible("Pin 1 left") and is_slow_paste_on(tab)
   expect not tab.is_visible(css(".help"))
 }
 
@@ -168,7 +170,7 @@ test "Space presses again once the player has left a button that was reached wit
   match each(0..4) {
     0 => tab.click("Slow paste")
     1 => tab.press("left")
-    2 => tab_to(tab, helpers.wall())
+    2 => tab_to(tab, wall())
     else => {
       tab.click("How to play")
       tab_to(tab, "Back to the wall")
@@ -203,5 +205,5 @@ test "letting go of Space is heard when nothing has the focus" {
   tab.press("space")
   tab.key_down("right")
   wait(2s)
-  expect tab.texts(css("#air strong")) == ["1,104"]
+  expect air_trapped(tab) == "1,104"
 }

@@ -1,11 +1,10 @@
 import test_tabs { BrowserTab, css, wait }
-import ./helpers { drag, enter, open_game, pick, point, poke, wall }
+import ./helpers {
+  Way, air_out, drag, enter, hold, jab, let_go, open_game, paste_gauge, pick, point, poke,
+  tool_in_hand, wall,
+}
 
 with test_tabs
-
-fn tool_in_hand(tab: BrowserTab) -> Text {
-  tab.texts(css(".toolbox [aria-pressed=true] b")).join(" ")
-}
 
 test "each press of the sponge on paper is one dab, and the last hands back the thumb" {
   set_time_limit(120s)
@@ -15,12 +14,12 @@ test "each press of the sponge on paper is one dab, and the last hands back the 
   poke(tab, 3, 50)
   poke(tab, 97, 50)
   wait(1.2s)
-  expect tab.is_visible("Sponge 2 left") and tab.texts(css("#paste p")) == ["Wet paste, 60 s left"]
+  expect tab.is_visible("Sponge 2 left") and paste_gauge(tab) == "Wet paste, 60 s left"
 
   // A thumb or a scraper that went this way would push the small blister out.
   drag(tab, (72, 26), (96, 26), 12)
-  expect tab.is_visible("Sponge 1 left") and tab.texts(css("#paste p")) == ["Wet paste, 59 s left"]
-  expect tab.texts(css("#air small")) == ["Out by edges 0 · by pinholes 0"]
+  expect tab.is_visible("Sponge 1 left") and paste_gauge(tab) == "Wet paste, 59 s left"
+  expect air_out(tab) == "Out by edges 0 · by pinholes 0"
 
   poke(tab, 30, 20)
   expect tab.is_disabled("Sponge 0 left") and tool_in_hand(tab) == "Thumb"
@@ -103,37 +102,12 @@ test "in the porch, the thumb takes a blister through a soak cleanly, and the sc
   drag(tab, (42, 24), (78, 24), 18)
   pick(tab, "Scraper")
   for y in [12, 34] {
-    helpers.point(tab, 60, y)
+    point(tab, 60, y)
     drag(tab, (64, y), (98, y), 11)
   }
 
   wait(500ms)
   expect tab.texts(css(".verdict h2")) == [praise] and tab.is_visible("Next: Pantry")
-}
-
-type Way = mouse | finger | other_finger | space
-
-// The place is in pixels from the wall's corner.
-fn hold(tab: BrowserTab, way: Way, x: F64, y: F64) {
-  if way is :mouse | :space { tab.point_at(wall(), x, y) }
-  match way {
-    :mouse => tab.pointer_down()
-    :finger | :other_finger => tab.finger_down(wall(), x, y, finger: Int(way))
-    :space => tab.key_down("space")
-  }
-}
-
-fn let_go(tab: BrowserTab, way: Way) {
-  match way {
-    :mouse => tab.pointer_up()
-    :finger | :other_finger => tab.finger_up(finger: Int(way))
-    :space => tab.key_up("space")
-  }
-}
-
-fn jab(tab: BrowserTab, way: Way, x: F64, y: F64) {
-  hold(tab, way, x, y)
-  let_go(tab, way)
 }
 
 // The attic has five pins, and the study three dabs. Frames are slow to draw and aren't needed.

@@ -1,5 +1,8 @@
-import test_tabs { BrowserTab, becomes_true, css, open_blank_tab, wait }
-import ./helpers { drag, enter, finish_with_two_pins, open_game, pick, poke, wall, window_sizes }
+import test_tabs { BrowserTab, becomes_true, css, wait }
+import ./helpers {
+  Way, air_trapped, drag, enter, finish_with_two_pins, hold, let_go, open_game, open_with_scores,
+  paste_gauge, pick, point, poke, wall, window_sizes,
+}
 
 with test_tabs
 
@@ -32,16 +35,16 @@ test "a double click on Next doesn't start the new sheet's clock, and a later pr
   wait(200ms)
   tab.pointer_up()
   wait(5s)
-  expect tab.texts(css(".advice b, #paste p")) == ["Nursery.", "Wet paste, 60 s left"]
+  expect tab.texts(css(".advice b")) == ["Nursery."] and paste_gauge(tab) == "Wet paste, 60 s left"
   tab.pointer_down()
   wait(1.2s)
-  expect tab.texts(css("#paste p")) == ["Wet paste, 59 s left"]
+  expect paste_gauge(tab) == "Wet paste, 59 s left"
 }
 
 // Returns just as the last air leaves.
 fn smooth_the_box_room(tab: BrowserTab) {
   finish_with_two_pins(tab, pause: 0s)
-  expect becomes_true(3s, () => tab.texts(css("#air strong")) == ["0"])
+  expect becomes_true(3s, () => air_trapped(tab) == "0")
 }
 
 // Where a button is, or is about to show, in pixels from the stage's corner.
@@ -64,53 +67,37 @@ test "a click where a button is about to show does nothing, and a later one hang
   expect tab.texts(css(".verdict .earned")) == ["All out in 3 s", "No creases"]
   tab.pointer_down()
   tab.pointer_up()
-  expect tab.texts(css("#air strong")) == ["1,104"]
+  expect air_trapped(tab) == "1,104"
 }
 
-type Way = mouse | finger | keys
-
-fn press_button(tab: BrowserTab, label: Str, way: Way, hold: Duration = 0s) {
+// Space works the first button that Tab reaches from the wall.
+fn press_button(tab: BrowserTab, label: Str, way: Way, held_for: Duration = 0s) {
   (x, y) = place_of(tab, label)
-  match way {
-    :mouse => {
-      tab.point_at(css(".stage"), x, y)
-      tab.pointer_down()
-      wait(hold)
-      tab.pointer_up()
-    }
-    :finger => {
-      tab.finger_down(css(".stage"), x, y)
-      wait(hold)
-      tab.finger_up()
-    }
-    :keys => {
-      tab.press_in(wall(), "tab")
-      tab.key_down("space")
-      wait(hold)
-      tab.key_up("space")
-    }
-  }
+  if way == :space { tab.press_in(wall(), "tab") }
+  hold(tab, way, x, y, within: ".stage")
+  wait(held_for)
+  let_go(tab, way)
 }
 
 // The card has faded in after 0.8 s.
 test "no press that begins before the verdict is fully shown works a button, and one at 1 s does" {
   set_time_limit(120s)
-  way = each(Way.mouse, Way.finger, Way.keys)
+  way = each(Way.mouse, Way.finger, Way.space)
   tab = open_game()
   smooth_the_box_room(tab)
   for _ in 0..7 {
     for label in tab.texts(css(".verdict button")) {
       press_button(tab, label, way)
-      expect tab.texts(css("#air strong")) == ["0"]
+      expect air_trapped(tab) == "0"
     }
 
     wait(100ms)
   }
 
-  press_button(tab, "Hang it again", way, hold: 250ms)
-  expect tab.texts(css("#air strong")) == ["0"]
+  press_button(tab, "Hang it again", way, held_for: 250ms)
+  expect air_trapped(tab) == "0"
   press_button(tab, "Hang it again", way)
-  expect tab.texts(css("#air strong")) == ["1,104"]
+  expect air_trapped(tab) == "1,104"
 }
 
 // The stage cuts off whatever lies outside it.
@@ -132,39 +119,34 @@ test "paste that sets over air earns nothing, and the room can be tried again" {
   enter(tab, "Ballroom")
   poke(tab, 10, 50)
   wait(10s)
-  expect tab.texts(css("#paste p")) == ["Tacky paste, 25 s left"]
+  expect paste_gauge(tab) == "Tacky paste, 25 s left"
   wait(24s)
-  expect tab.texts(css("#paste p")) == ["Stubborn paste, 1 s left"]
+  expect paste_gauge(tab) == "Stubborn paste, 1 s left"
   wait(2s)
-  expect tab.texts(css("#paste p")) == ["Set hard"]
+  expect paste_gauge(tab) == "Set hard"
   expect tab.texts(css(".verdict"))
     == ["The paste has set You'll be living with 5 blisters. Hang it again"]
   expect tab.count(css(".rooms .stars", text: "☆☆☆")) == 12
 
   tab.click("Hang it again")
-  expect tab.texts(css("#paste p")) == ["Wet paste, 35 s left"]
+  expect paste_gauge(tab) == "Wet paste, 35 s left"
 }
 
 test "saved scores that make no sense are ignored" {
   (stars, shown) = each((3, "★★★"), (9, "☆☆☆"))
-  tab = open_blank_tab()
-  tab.store(:local, "scores", `{"by_room":{"box_room":{"seconds":4,"stars":` + "{stars}}}}")
-  tab.visit("/")
+  tab = open_with_scores(`{"by_room":{"box_room":{"seconds":4,"stars":` + "{stars}}}}")
   expect tab.texts(css(".rooms .stars"))[0] == shown
 }
 
 test "a score goes to the room that earned it, and leaves the others alone" {
   set_time_limit(180s)
-  tab = open_blank_tab()
-  tab.store(:local, "scores", `{"by_room":{"box_room":{"seconds":4,"stars":1}}}`)
-  tab.visit("/")
-  tab.set_frame_rate(10)
+  tab = open_with_scores(`{"by_room":{"box_room":{"seconds":4,"stars":1}}}`)
   enter(tab, "Ballroom")
   pick(tab, "Pin")
   poke(tab, 50, 48)
   pick(tab, "Scraper")
   for (from, to, y) in [(44, 2, 15), (58, 98, 16), (42, 2, 80), (60, 98, 80)] {
-    helpers.point(tab, from + (from - to).sign() * 4, y)
+    point(tab, from + (from - to).sign() * 4, y)
     drag(tab, (from, y), (to, y), 16)
   }
 

@@ -1,5 +1,7 @@
 import test_tabs { BrowserTab, css, wait }
-import ./helpers { brightness, drag, enter, open_game, pick, pixels, point, poke, wall }
+import ./helpers {
+  brightness, drag, enter, open_game, pick, pixels, point, poke, tool_in_hand, wall,
+}
 import ./rules/grid { center_of, spot_count, steps }
 import ./rules/hanging
 import ./rules/rooms { Room }
@@ -53,7 +55,7 @@ test "the last pin hands back the thumb" {
   wait(1s)
   expect tab.name_of(wall()) == "Wallpaper with 2 blisters"
   expect tab.is_disabled("Pin 0 left")
-  expect tab.texts(css(".toolbox [aria-pressed=true] b")) == ["Thumb"]
+  expect tool_in_hand(tab) == "Thumb"
 }
 
 test "a second finger is ignored until the first one's touch ends" {

@@ -1,7 +1,7 @@
 // The paste has to be readable on every paper. These tests compare a place with plain paper that's
 // a whole number of repeats away, and so has the same print.
 import test_tabs { BrowserTab, becomes_true, css, wait }
-import ../helpers { enter, open_game, pick, pixels, poke, wall }
+import ../helpers { enter, finish_with_two_pins, open_game, paste_gauge, pick, pixels, poke, wall }
 import ../rules/grid { Spot, center_of, spot_count, steps }
 import ../rules/hanging
 import ../rules/sheet { Sheet }
@@ -70,7 +70,7 @@ test "the stains fade within two seconds of the last air, and rehanging brings t
   set_time_limit(240s)
   tab = open_game()
   stained = blueness_of_damp(tab, :box_room)
-  helpers.finish_with_two_pins(tab, pause: 1s)
+  finish_with_two_pins(tab, pause: 1s)
   expect blueness_of_damp(tab, :box_room).is_near(stained, 0.01) and stained < 0.95
   tab.set_frame_rate(each(10, 60))
   expect becomes_true(2s, () => tab.name_of(wall()) == "Wallpaper with 0 blisters")
@@ -91,7 +91,7 @@ test "a sheet that sets over air keeps its stains" {
   stained = blueness_of_damp(tab, :ballroom)
   poke(tab, 90, 50)
   wait(36s)
-  expect tab.texts(css("#paste p")) == ["Set hard"] and tab.is_visible("The paste has set")
+  expect paste_gauge(tab) == "Set hard" and tab.is_visible("The paste has set")
   wait(2.5s)
   expect blueness_of_damp(tab, :ballroom).is_near(stained, 0.02) and stained < 0.95
 }
