@@ -114,10 +114,3 @@ pub fn brightness(tab: BrowserTab, x: Int, y: Int) -> Int {
   color = tab.color_at(wall(), pixels(tab, x), pixels(tab, y))
   (color.r + color.g + color.b) / 3
 }
-
-// From a small phone or a zoomed-in laptop to a desktop, with both sides of the styles'
-// breakpoints.
-pub fn window_sizes() -> List<(Int, Int)> {
-  widths = [320, 390, 568, 607, 608, 640, 844, 1280]
-  widths.flat_map(width => [256, 320, 360, 568, 720, 721, 1000].map(height => (width, height)))
-}

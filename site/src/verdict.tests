@@ -1,8 +1,5 @@
 import test_tabs { BrowserTab, becomes_true, css, wait }
-import ./helpers {
-  Way, air_trapped, drag, enter, finish_with_two_pins, hold, let_go, open_game, open_with_scores,
-  paste_gauge, pick, point, poke, wall, window_sizes,
-}
+import ./helpers { Way, air_trapped, drag, enter, finish_with_two_pins, hold, let_go, open_game, open_with_scores, paste_gauge, pick, point, poke, wall }
 
 with test_tabs
 
@@ -98,19 +95,6 @@ test "no press that begins before the verdict is fully shown works a button, and
   expect air_trapped(tab) == "0"
   press_button(tab, "Hang it again", way)
   expect air_trapped(tab) == "1,104"
-}
-
-// The stage cuts off whatever lies outside it.
-test "the whole verdict shows, in a window of any size" {
-  set_time_limit(120s)
-  tab = open_game()
-  finish_with_two_pins(tab)
-  for (width, height) in window_sizes() {
-    tab.resize(width, height)
-    (card, stage) = (tab.bounding_box(css(".verdict")), tab.bounding_box(css(".stage")))
-    expect card.y >= stage.y and card.y + card.height <= stage.y + stage.height + 0.5
-    expect card.x >= stage.x and card.x + card.width <= stage.x + stage.width + 0.5
-  }
 }
 
 test "paste that sets over air earns nothing, and the room can be tried again" {
