@@ -114,3 +114,27 @@ pub fn brightness(tab: BrowserTab, x: Int, y: Int) -> Int {
   color = tab.color_at(wall(), pixels(tab, x), pixels(tab, y))
   (color.r + color.g + color.b) / 3
 }
+
+pub fn with_the_porchs_sponge() -> BrowserTab {
+  tab = open_game()
+  enter(tab, "Porch")
+  pick(tab, "Sponge")
+  point(tab, 65, 24)
+  tab
+}
+
+// Gives the tab, a tool that can run out, and how many uses it has.
+// The attic has five pins, and the study three dabs. Frames are slow to draw and aren't needed.
+pub fn open_for_counting() -> (BrowserTab, Str, Int) {
+  (room, tool, allowance) = each(("Attic", "Pin", 5), ("Study", "Sponge", 3))
+  tab = open_game()
+  tab.set_frame_rate(1)
+  enter(tab, room)
+  (tab, tool, allowance)
+}
+
+pub fn start_afresh(tab: BrowserTab, tool: Str) {
+  wait(600ms)
+  tab.press("r")
+  pick(tab, tool)
+}

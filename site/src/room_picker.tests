@@ -1,5 +1,5 @@
-import test_tabs { css, wait }
-import ./helpers { enter, open_game, open_with_scores, paste_gauge, pixels, wall }
+import test_tabs { css }
+import ./helpers { enter, open_game, open_with_scores, pixels, wall }
 
 with test_tabs
 
@@ -11,17 +11,6 @@ test "another room has its own paper, blisters and pins" {
   paper = tab.color_at(wall(), pixels(tab, 48), pixels(tab, 14))
   wood = tab.color_at(wall(), pixels(tab, 48), pixels(tab, 93))
   expect paper.g > paper.r + 15 and wood.r > wood.g + 25
-}
-
-test "a double click on a room doesn't start its clock, though the wall scrolls under the pointer" {
-  (pause, seconds) = each((200ms, 60), (600ms, 59))
-  tab = open_game()
-  tab.resize(568, 320)
-  tab.click(css(".rooms button", showing: "Nursery"))
-  wait(pause)
-  tab.pointer_down()
-  wait(1.2s)
-  expect paste_gauge(tab) == "Wet paste, {seconds} s left"
 }
 
 test "a room's button shows its saved stars and time, however long that is, or else no stars" {

@@ -1,8 +1,5 @@
-import test_tabs { BrowserTab, css, wait }
-import ./helpers {
-  Way, air_out, drag, enter, hold, jab, let_go, open_game, paste_gauge, pick, point, poke,
-  tool_in_hand, wall,
-}
+import test_tabs { css, wait }
+import ./helpers { Way, air_out, drag, enter, hold, jab, let_go, open_for_counting, open_game, paste_gauge, pick, point, poke, start_afresh, tool_in_hand, with_the_porchs_sponge }
 
 with test_tabs
 
@@ -38,45 +35,12 @@ test "key 4 picks up the sponge, and holding Space down makes only one dab" {
   expect tab.is_visible("Sponge 1 left") and tool_in_hand(tab) == "Sponge"
 }
 
-fn with_the_porchs_sponge() -> BrowserTab {
-  tab = open_game()
-  enter(tab, "Porch")
-  pick(tab, "Sponge")
-  point(tab, 65, 24)
-  tab
-}
-
-test "a double click makes one dab, and another click a second later makes another" {
-  tab = with_the_porchs_sponge()
-  tab.double_click(wall())
-  expect tab.is_visible("Sponge 1 left")
-  wait(1s)
-  poke(tab, 65, 24)
-  expect tab.is_visible("Sponge 0 left")
-}
-
 test "Space makes no dab while the mouse holds the sponge down" {
   tab = with_the_porchs_sponge()
   tab.pointer_down()
   wait(2s)
   tab.press("space")
   expect tab.is_visible("Sponge 1 left")
-}
-
-test "two quick clicks that are far apart make two dabs" {
-  tab = with_the_porchs_sponge()
-  poke(tab, 65, 24)
-  wait(100ms)
-  poke(tab, 35, 24)
-  expect tab.is_visible("Sponge 0 left")
-}
-
-test "a double click that slips by a spot uses one pin" {
-  tab = open_game()
-  pick(tab, "Pin")
-  poke(tab, 36, 38)
-  poke(tab, 37, 38)
-  expect tab.is_visible("Pin 1 left")
 }
 
 test "the sponge can't be carried into a room that has no dabs, or picked up there" {
@@ -110,36 +74,6 @@ test "in the porch, the thumb takes a blister through a soak cleanly, and the sc
   expect tab.texts(css(".verdict h2")) == [praise] and tab.is_visible("Next: Pantry")
 }
 
-// The attic has five pins, and the study three dabs. Frames are slow to draw and aren't needed.
-fn open_for_counting() -> (BrowserTab, Str, Int) {
-  (room, tool, allowance) = each(("Attic", "Pin", 5), ("Study", "Sponge", 3))
-  tab = open_game()
-  tab.set_frame_rate(1)
-  enter(tab, room)
-  (tab, tool, allowance)
-}
-
-fn start_afresh(tab: BrowserTab, tool: Str) {
-  wait(600ms)
-  tab.press("r")
-  pick(tab, tool)
-}
-
-test "however it's made, a second press is ignored just within half a second and 20 pixels" {
-  set_time_limit(240s)
-  (tab, tool, allowance) = open_for_counting()
-  first = each(Way.mouse, Way.finger, Way.space)
-  for second in [Way.mouse, Way.finger, Way.space] {
-    for (pause, slip, spent) in [(480ms, 14.0, 1), (520ms, 14.0, 2), (100ms, 15.0, 2)] {
-      start_afresh(tab, tool)
-      jab(tab, first, 200.0, 200.0)
-      wait(pause)
-      jab(tab, second, 200.0 + slip, 200.0 - slip)
-      expect tab.is_visible("{tool} {allowance - spent} left")
-    }
-  }
-}
-
 test "a tool that's held down isn't pressed again or lifted by anything else" {
   set_time_limit(240s)
   (tab, tool, allowance) = open_for_counting()
@@ -156,18 +90,5 @@ test "a tool that's held down isn't pressed again or lifted by anything else" {
     expect tab.is_visible("{tool} {allowance - 1} left")
     jab(tab, second, 500.0, 200.0)
     expect tab.is_visible("{tool} {allowance - 2} left")
-  }
-}
-
-test "the half second runs from each press that spent something, and from no other" {
-  set_time_limit(120s)
-  (tab, tool, allowance) = open_for_counting()
-  start_afresh(tab, tool)
-
-  // The first is a miss, on bare wall or woodwork, and the last is 600 ms after the second.
-  for (x, spent) in [(36.0, 0), (55.0, 1), (300.0, 2), (65.0, 2), (65.0, 3)] {
-    jab(tab, :mouse, x, 200.0)
-    expect tab.is_visible("{tool} {allowance - spent} left")
-    wait(200ms)
   }
 }

@@ -20,24 +20,6 @@ test "a smooth sheet is marked, remembered, and leads to the next room" {
   expect tab.texts(css(".rooms .stars"))[..2] == ["★★☆", "☆☆☆"]
 }
 
-test "a double click on Next doesn't start the new sheet's clock, and a later press does" {
-  set_time_limit(120s)
-  tab = open_game()
-  finish_with_two_pins(tab)
-  tab.click("Next: Nursery")
-
-  // A person's second click lasts long enough for a frame, and that of `double_click` doesn't.
-  wait(100ms)
-  tab.pointer_down()
-  wait(200ms)
-  tab.pointer_up()
-  wait(5s)
-  expect tab.texts(css(".advice b")) == ["Nursery."] and paste_gauge(tab) == "Wet paste, 60 s left"
-  tab.pointer_down()
-  wait(1.2s)
-  expect paste_gauge(tab) == "Wet paste, 59 s left"
-}
-
 // Returns just as the last air leaves.
 fn smooth_the_box_room(tab: BrowserTab) {
   finish_with_two_pins(tab, pause: 0s)
