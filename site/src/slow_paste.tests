@@ -1,3 +1,4 @@
+// The Slow paste switch, as the player meets it. The rules' own tests have the clock's arithmetic.
 import test_tabs { css, wait }
 import ./helpers {
   brightness, enter, finish_with_two_pins, is_slow_paste_on, open_game, open_with_scores,
@@ -96,7 +97,7 @@ test "in the attic, slow paste changes nothing" {
   expect tab.color_at(wall(), middle, middle).r < 60
 }
 
-test "slow paste is off for a player who has older scores, and is remembered" {
+test "slow paste is off until it's flipped, is remembered, and leaves saved scores alone" {
   tab = open_with_scores(`{"by_room":{"box_room":{"seconds":8,"stars":3}}}`)
   expect tab.texts(css(".rooms button"))[0] == "Box room ★★★ 8 s" and not is_slow_paste_on(tab)
   tab.click("Slow paste")
