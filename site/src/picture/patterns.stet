@@ -6,9 +6,9 @@ import ../rules/rooms { Room }
 import ./pen { Pen, dot, fill, place, stroke }
 
 // A motif is printed every `width` across and `height` down, with every other row shifted by half.
-data Repeat { ground: Text, width: Int, height: Int }
+pub data Repeat { ground: Text, width: Int, height: Int }
 
-table repeat_of(room: Room) -> Repeat {
+pub table repeat_of(room: Room) -> Repeat {
   :box_room => Repeat { ground: "#e9dfc4", width: 20, height: 7 }
   :nursery  => Repeat { ground: "#8fb7cf", width: 16, height: 8 }
   :hallway  => Repeat { ground: "#c4745a", width: 12, height: 8 }
