@@ -49,6 +49,25 @@ test "the whole verdict shows, in a window of any size" {
   }
 }
 
+test "each kind of window has its size of wall, its order of gauges and its place for the verdict" {
+  set_time_limit(120s)
+  tab = open_game()
+  finish_with_two_pins(tab)
+  for (width, height, across, is_air_first, is_verdict_over) in [
+    (1280, 800, 760.0, true, true),
+    (1280, 640, 600.0, true, true),
+    (844, 340, 300.0, false, true),
+    (768, 950, 672.0, false, true),
+    (375, 553, 297.0, false, false),
+  ] {
+    tab.resize(width, height)
+    (canvas, card) = (tab.bounding_box(wall()), tab.bounding_box(css(".verdict")))
+    expect canvas.width == across
+    expect (tab.bounding_box(css("#air")).y < tab.bounding_box(css("#paste")).y) == is_air_first
+    expect if is_verdict_over { card.overlaps(canvas) } else { card.y >= canvas.y + canvas.height }
+  }
+}
+
 test "a laptop's short window shows every control" {
   tab = open_game()
   tab.resize(1280, 640)

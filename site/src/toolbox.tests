@@ -1,5 +1,8 @@
 import test_tabs { css, wait }
-import ./helpers { Way, air_out, drag, enter, hold, jab, let_go, open_for_counting, open_game, paste_gauge, pick, point, poke, start_afresh, tool_in_hand, with_the_porchs_sponge }
+import ./helpers {
+  Way, air_out, drag, enter, hold, jab, let_go, open_for_counting, open_game, paste_gauge, pick,
+  point, poke, start_afresh, tool_in_hand, with_the_porchs_sponge,
+}
 
 with test_tabs
 
@@ -91,4 +94,15 @@ test "a tool that's held down isn't pressed again or lifted by anything else" {
     jab(tab, second, 500.0, 200.0)
     expect tab.is_visible("{tool} {allowance - 2} left")
   }
+}
+
+test "the scraper stays in hand for a fresh sheet, and the pin gives way to the thumb" {
+  tab = open_game()
+  tab.press("2")
+  enter(tab, "Nursery")
+  expect tool_in_hand(tab) == "Scraper"
+  tab.press("3")
+  expect tool_in_hand(tab) == "Pin"
+  tab.press("r")
+  expect tool_in_hand(tab) == "Thumb" and tab.is_visible("Pin 2 left")
 }

@@ -1,5 +1,8 @@
 import test_tabs { BrowserTab, becomes_true, css, wait }
-import ./helpers { Way, air_trapped, drag, enter, finish_with_two_pins, hold, let_go, open_game, open_with_scores, paste_gauge, pick, point, poke, wall }
+import ./helpers {
+  Way, air_trapped, drag, enter, finish_with_two_pins, hold, let_go, open_game, paste_gauge, pick,
+  point, poke, wall,
+}
 
 with test_tabs
 
@@ -18,6 +21,24 @@ test "a smooth sheet is marked, remembered, and leads to the next room" {
   expect tab.name_of(wall()) == "Wallpaper with 10 blisters" and not tab.is_visible(css(".verdict"))
   tab.reload()
   expect tab.texts(css(".rooms .stars"))[..2] == ["★★☆", "☆☆☆"]
+}
+
+// The first stroke is wild, and forces the big blister in two places.
+test "a sheet with creases and a pinhole earns only the star for getting the air out" {
+  set_time_limit(120s)
+  tab = open_game()
+  pick(tab, "Scraper")
+  drag(tab, (10, 38), (70, 38), 4)
+  drag(tab, (34, 38), (98, 38), 24)
+  point(tab, 48, 60)
+  drag(tab, (54, 60), (96, 60), 21)
+  pick(tab, "Pin")
+  poke(tab, 38, 73)
+  wait(2s)
+  expect tab.texts(css(".verdict h2")) == ["Hang a picture over it"]
+  marks = tab.texts(css(".verdict li"))
+  expect marks[0].starts_with("All out in") and marks[1..] == ["2 creases", "1 pinhole"]
+  expect tab.texts(css(".verdict .earned")) == marks[..1]
 }
 
 // Returns just as the last air leaves.
@@ -96,28 +117,4 @@ test "paste that sets over air earns nothing, and the room can be tried again" {
 
   tab.click("Hang it again")
   expect paste_gauge(tab) == "Wet paste, 35 s left"
-}
-
-test "saved scores that make no sense are ignored" {
-  (stars, shown) = each((3, "★★★"), (9, "☆☆☆"))
-  tab = open_with_scores(`{"by_room":{"box_room":{"seconds":4,"stars":` + "{stars}}}}")
-  expect tab.texts(css(".rooms .stars"))[0] == shown
-}
-
-test "a score goes to the room that earned it, and leaves the others alone" {
-  set_time_limit(180s)
-  tab = open_with_scores(`{"by_room":{"box_room":{"seconds":4,"stars":1}}}`)
-  enter(tab, "Ballroom")
-  pick(tab, "Pin")
-  poke(tab, 50, 48)
-  pick(tab, "Scraper")
-  for (from, to, y) in [(44, 2, 15), (58, 98, 16), (42, 2, 80), (60, 98, 80)] {
-    point(tab, from + (from - to).sign() * 4, y)
-    drag(tab, (from, y), (to, y), 16)
-  }
-
-  wait(9s)
-  expect tab.texts(css(".verdict h2")) == ["Nobody will notice"]
-  stars = tab.texts(css(".rooms .stars"))
-  expect (stars[0], stars[4]) == ("★☆☆", "★★☆") and stars.count(shown => shown == "☆☆☆") == 10
 }

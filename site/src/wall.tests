@@ -1,5 +1,7 @@
-import test_tabs { wait }
-import ./helpers { brightness, drag, open_game, pick, pixels, point, poke, tool_in_hand, wall }
+import test_tabs { css, wait }
+import ./helpers {
+  air_out, brightness, drag, open_game, paste_gauge, pick, pixels, point, poke, tool_in_hand, wall,
+}
 
 with test_tabs
 
@@ -64,4 +66,26 @@ test "a second finger is ignored until the first one's touch ends" {
   tab.cancel_touch()
   tab.finger_down(wall(), pixels(tab, 60), pixels(tab, 20), finger: 2)
   expect tab.is_visible("Pin 0 left")
+}
+
+test "a right click uses no pin, and doesn't start the clock" {
+  tab = open_game()
+  tab.press("3")
+  tab.right_click(wall())
+  wait(2s)
+  expect tab.is_visible("Pin 2 left") and paste_gauge(tab) == "Wet paste, 60 s left"
+}
+
+test "a mouse that leaves the wall ends a stroke that Space is holding" {
+  set_time_limit(120s)
+  (does_leave, out_by_edges) = each((true, 0), (false, 312))
+  tab = open_game()
+  tab.press("2")
+  point(tab, 53, 60)
+  tab.key_down("space")
+  wait(200ms)
+  if does_leave { tab.hover(css("h1")) }
+  tab.key_down("right")
+  wait(2s)
+  expect air_out(tab) == "Out by edges {out_by_edges} · by pinholes 0"
 }
