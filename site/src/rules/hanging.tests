@@ -1,7 +1,7 @@
 import math
 import ./blister { Blister, largest_speck }
 import ./hand { Hand }
-import ./helpers { evenly_pasted, old_wing, spot }
+import ./helpers { drag_by, drag_toward, evenly_pasted, idle, old_wing, spot }
 
 test "a fresh sheet keeps all its air until someone chases it" {
   var sheet = copy hang(Room.all[each(0..Room.all.size)], 1).sheet, events = List<Event>()
@@ -48,7 +48,7 @@ fn scrape_with_care(edit job: Job) {
   radius = (F64(job.sheet.blisters[0].spots.size) / 3.0).sqrt()
   start = center.minus(forward.times(radius + 4.0))
 
-  var hand = Hand { tool: :scraper }, events = List<Event>()
+  var hand = Hand { tool: :scraper }
   hand.aim_at(start.minus(forward.times(3.0)))
   hand.aim_at(start)
   hand.is_down = true
@@ -56,13 +56,11 @@ fn scrape_with_care(edit job: Job) {
     press = hand.press() else panic("the hand is down")
     pressure = job.tightest_under(press)?.pressure() else 0
     speed = if pressure > 400 { 0.05 } else { 0.3 }
-    hand.aim_at(hand.position.plus(grid.heading(goal.minus(hand.position).angle()).times(speed)))
-    hand.tick()
-    job.tick(hand.press(), edit events)
+    drag_by(edit job, edit hand, grid.heading(goal.minus(hand.position).angle()).times(speed))
   }
 
   // A person takes a moment to line up the next stroke.
-  for _ in 0..100 { job.tick(none, edit events) }
+  idle(edit job, 1)
 }
 
 test "a careful player can earn three stars with only a scraper in each room up to the attic" {
@@ -77,14 +75,12 @@ test "a careful player can earn three stars with only a scraper in each room up 
 
 // The blade passes over the edge of the switch's cutout just as the last of a blister is leaving.
 test "a sheet can still be finished after a stroke that overtakes a leak" {
-  var job = hang(:library, 0), hand = Hand { tool: :scraper }, events = List<Event>()
+  var job = hang(:library, 0), hand = Hand { tool: :scraper }
   (start, end) = (Point(16.0, 68.0), Point(48.0, 43.0))
   hand.aim_at(start)
   hand.is_down = true
   for tick in 1..=100 {
-    hand.aim_at(start.plus(end.minus(start).times(F64(tick) / 100.0)))
-    hand.tick()
-    job.tick(hand.press(), edit events)
+    drag_toward(edit job, edit hand, start.plus(end.minus(start).times(F64(tick) / 100.0)))
   }
 
   while not job.is_over() { scrape_with_care(edit job) }
@@ -114,13 +110,7 @@ fn chase_with_thumb(edit job: Job, edit hand: Hand) {
   behind = center.minus(forward.times(radius + 1.0))
   step = behind.minus(hand.position).times(1.0 / 20.0)
   hand.is_down = step.length() < 0.5
-
-  var events = List<Event>()
-  for _ in 0..20 {
-    hand.aim_at(hand.position.plus(step))
-    hand.tick()
-    job.tick(hand.press(), edit events)
-  }
+  drag_by(edit job, edit hand, step, ticks: 20)
 }
 
 test "the first room can be finished cleanly with only a thumb" {
@@ -149,8 +139,8 @@ fn after_three_strokes(room: Room) -> (Int, Int, Int) {
   (job.sheet.trapped_air(), spots, job.creases.size)
 }
 
-// These figures were recorded before the old wing was added. Saved times can only be compared with
-// new ones for as long as they hold.
+// The same strokes have to go on moving the same air, or a player's saved times couldn't be
+// compared with their new ones.
 test after_three_strokes {
   :box_room => (1104, 1816425, 0)
   :nursery  => (696, 1390433, 1)

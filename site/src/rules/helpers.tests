@@ -1,6 +1,9 @@
-import ./grid { Area, Spot, side, spot_count }
+import ./grid { Area, Point, Spot, side, spot_count, ticks_a_second }
+import ./hand { Hand }
+import ./job { Job }
 import ./paper { Layout, Paper }
 import ./rooms { Room }
+import ./sheet { Event }
 
 pub const old_wing: List<Room> = [:porch, :pantry, :landing, :study, :gallery]
 
@@ -28,4 +31,22 @@ pub fn strip(from: Int, to: Int, top: Int = 50) -> Set<Spot> {
   }
 
   spots
+}
+
+pub fn idle(edit job: Job, seconds: Int) {
+  var events = List<Event>()
+  for _ in 0..seconds * ticks_a_second { job.tick(none, edit events) }
+}
+
+// Plays one tick as the page does, with the hand following a pointer that's at `aim`.
+pub fn drag_toward(edit job: Job, edit hand: Hand, aim: Point) {
+  var events = List<Event>()
+  hand.aim_at(aim)
+  hand.tick()
+  job.tick(hand.press(), edit events)
+}
+
+// Moves the hand by `step` on each tick.
+pub fn drag_by(edit job: Job, edit hand: Hand, step: Point, ticks: Int = 1) {
+  for _ in 0..ticks { drag_toward(edit job, edit hand, hand.position.plus(step)) }
 }

@@ -1,17 +1,12 @@
 import ./blister { round_blister }
 import ./hand { Hand, Tool }
-import ./helpers { banded, evenly_pasted, spot, strip }
+import ./helpers { banded, evenly_pasted, idle, spot, strip }
 
 const middle = Point { x: 50.0, y: 50.0 }
 
 fn new_job(drying_seconds: Int? = 20) -> Job {
   paper = evenly_pasted(paste: 50)
   Job(Sheet(paper, [round_blister(middle, 7.0, paper)]), 2, drying_seconds)
-}
-
-fn idle(edit job: Job, seconds: Int) {
-  var events = List<Event>()
-  for _ in 0..seconds * ticks_a_second { job.tick(none, edit events) }
 }
 
 fn touch_a_corner(edit job: Job) {

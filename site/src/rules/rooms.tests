@@ -1,9 +1,9 @@
 // A scripted player for the old wing. It follows a plan for each room, and steers by what it sees.
 import ./blister { Blister }
-import ./grid { Point, Spot, center_of, heading, spot_at, spot_count, ticks_a_second }
+import ./grid { Point, Spot, center_of, heading, spot_at, spot_count }
 import ./hand { Hand, Tool }
 import ./hanging { hang }
-import ./helpers { old_wing, spot }
+import ./helpers { drag_by, idle, old_wing, spot }
 import ./job { Job }
 import ./paper { Paper, fully_dry }
 import ./press { Press }
@@ -19,13 +19,8 @@ const reaction_ticks = 20
 // `speed` is in spots a tick.
 data Player { job: Job, speed: F64, hand: Hand = Hand {} }
 
-fn Player.wait_a_second(edit self) {
-  var events = List<Event>()
-  for _ in 0..ticks_a_second { @job.tick(none, edit events) }
-}
-
 fn Player.pick_up(edit self, tool: Tool) {
-  if @hand.tool != tool { @wait_a_second() }
+  if @hand.tool != tool { idle(edit @job, 1) }
   @hand.tool = tool
 }
 
@@ -46,12 +41,7 @@ fn Player.steer(edit self, blister: Blister, forward: Point) {
   sideways = gap.minus(forward.times(gap.dot(forward)))
   onward = forward.times(@speed * (1.0 - 1.5 * glow))
   step = onward.plus(sideways.times(1.0 / F64(reaction_ticks)))
-  var events = List<Event>()
-  for _ in 0..reaction_ticks {
-    @hand.aim_at(@hand.position.plus(step))
-    @hand.tick()
-    @job.tick(@hand.press(), edit events)
-  }
+  drag_by(edit @job, edit @hand, step, ticks: reaction_ticks)
 }
 
 const compass = [-1, 1, -side, side, -side - 1, -side + 1, side - 1, side + 1]
@@ -104,7 +94,7 @@ fn Player.make(edit self, move: Move) {
     :dab(x, y) => {
       @pick_up(:sponge)
       _ = @job.dab(center_of(spot(x, y)))
-      @wait_a_second()
+      idle(edit @job, 1)
     }
     :herd(area, x, y) => {
       @pick_up(:thumb)
@@ -112,7 +102,7 @@ fn Player.make(edit self, move: Move) {
         centers = @job.sheet.blisters.map(blister => blister.center())
         start = centers.first_where(center => area.has(spot_at(center))) else break
         @chase(start, spot(x, y))
-        @wait_a_second()
+        idle(edit @job, 1)
       }
     }
   }
@@ -188,7 +178,8 @@ fn ticks_and_dryness_at_the_end(room: Room) -> (Int, Int) {
   (job.ticks, job.sheet.paper.dryness)
 }
 
-// These figures were recorded before slow paste was added.
+// With slow paste off, the same game has to go on taking the same time, or a player's saved times
+// couldn't be compared with their new ones.
 test ticks_and_dryness_at_the_end {
   :porch   => (697, 116)
   :pantry  => (2116, 325)
