@@ -2,15 +2,13 @@
 import storage
 import ./clicks { Click, click_of }
 import ./rules/grid { Point, ticks_a_second }
-import ./rules/hand { Hand, Tool }
+import ./rules/hand { Hand, Holder, Tool }
 import ./rules/hanging
 import ./rules/job { Job }
 import ./rules/rooms { Room }
 import ./rules/scores { Score, Scores }
 import ./rules/sheet { Event }
 import ./sounds
-
-pub type Holder = pointer(id: Int) | space
 
 pub live is_slow = storage.slot("slow_paste", false, on.outside_change: follow_slow_paste())
 pub var room = Room.box_room
@@ -20,9 +18,6 @@ pub var hand = Hand {}
 pub var is_hand_shown = false
 pub var is_paused = false
 pub live scores = storage.slot("scores", Scores {})
-
-// What last pressed the tool down.
-pub var holder = Holder.space
 
 // The part of a tick that the last frame didn't have time for.
 var ticks_owed = 0.0
@@ -71,12 +66,11 @@ pub fn aim_at(point: Point) {
 
 pub fn push(by: Holder, click: Click) {
   // One press spends one dab or pin at most, and a tool that's already down spends none.
-  claim Job.dab.calls.size + Job.prick.calls.size <= (if old @hand.is_down { 0 } else { 1 })
+  claim Job.dab.calls.size + Job.prick.calls.size <= (if old @hand.is_down() { 0 } else { 1 })
 
-  if @hand.is_down or clicks.is_repeat(click) { return }
+  if @hand.is_down() or clicks.is_repeat(click) { return }
   sounds.wake()
-  @holder = by
-  @hand.is_down = true
+  @hand.holder = by
   @is_hand_shown = true
   has_spent = match @hand.tool {
     :thumb | :scraper => false
@@ -89,11 +83,11 @@ pub fn push(by: Holder, click: Click) {
 
 // The end of a press that was ignored doesn't lift the tool.
 pub fn let_go(by: Holder) {
-  if by == @holder { lift() }
+  if @hand.holder == by { lift() }
 }
 
 pub fn lift() {
-  @hand.is_down = false
+  @hand.holder = none
   if has_run_out(@hand.tool) { @hand.tool = :thumb }
 }
 

@@ -54,12 +54,12 @@ fn release(event: PointerEvent) {
 
 // A finger leaves as it lifts, so only a mouse or a pen ends a stroke that Space is holding.
 fn leave(event: PointerEvent) {
-  if not play.hand.is_down or (play.holder == :space and not event.touch) { play.withdraw() }
+  if not play.hand.is_down() or (play.hand.holder == :space and not event.touch) { play.withdraw() }
 }
 
 // While one pointer is pressing, any other is ignored.
 fn is_intruder(event: PointerEvent) -> Bool {
-  play.hand.is_down and play.holder is :pointer(id) and id != event.id
+  play.hand.holder is some(:pointer(id)) and id != event.id
 }
 
 pub view Wall() {

@@ -8,9 +8,9 @@ import ./pen { Pen, dot, dotted_ring, fill, place, raise, shade, stroke }
 
 pub fn draw_hand(pen: Pen, hand: Hand) {
   // A tool's shadow closes up on it as it meets the paper.
-  height = if hand.is_down { 7.0 } else { 26.0 }
+  height = if hand.is_down() { 7.0 } else { 26.0 }
   match hand.tool {
-    :thumb => place(pen, hand.position, -0.4, () => draw_thumb(pen, height, hand.is_down))
+    :thumb => place(pen, hand.position, -0.4, () => draw_thumb(pen, height, hand.is_down()))
     :scraper => place(pen, hand.position, hand.facing + pi / 2.0, () => draw_scraper(pen, height))
     :pin => place(pen, hand.position, -0.6, () => draw_pin(pen, height))
     :sponge => place(pen, hand.position, -0.25, () => draw_sponge(pen, height))

@@ -13,18 +13,24 @@ pub const blade_half_width = 12.0
 
 pub type Tool = thumb | scraper | pin | sponge
 
-// `facing` is the angle in which the hand pushes, and `aim` is where it's trying to be.
+// What can hold a tool down.
+pub type Holder = pointer(id: Int) | space
+
+// `facing` is the angle in which the hand pushes, and `aim` is where it's trying to be. `holder` is
+// none while the tool is lifted.
 pub data Hand {
   tool: Tool = :thumb,
   position: Point = Point { x: 50.0, y: 50.0 },
   aim: Point = Point { x: 50.0, y: 50.0 },
   facing: F64 = -pi / 2.0,
-  is_down: Bool = false,
+  holder: Holder? = none,
 }
+
+pub fn Hand.is_down(self) -> Bool { @holder is not none }
 
 pub fn Hand.aim_at(edit self, point: Point) {
   @aim = Point(point.x.clamp(0.0, F64(side)), point.y.clamp(0.0, F64(side)))
-  if not @is_down { @move_by(@aim.minus(@position)) }
+  if not @is_down() { @move_by(@aim.minus(@position)) }
 }
 
 pub fn Hand.tick(edit self) {
@@ -40,10 +46,10 @@ fn Hand.move_by(edit self, step: Point) {
 }
 
 pub fn Hand.press(self) -> Press? {
-  claim (result is not none) == (@is_down and @tool is :thumb | :scraper)
+  claim (result is not none) == (@holder is not none and @tool is :thumb | :scraper)
   claim if result is some(press) { press.is_scraper == (@tool == :scraper) }
 
-  if not @is_down { return none }
+  if not @is_down() { return none }
 
   across = heading(@facing + pi / 2.0)
   match @tool {

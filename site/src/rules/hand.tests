@@ -5,14 +5,14 @@ test "a lifted hand goes straight to the pointer, but stays on the wall" {
 }
 
 test "a pressing hand drags after the pointer" {
-  var hand = Hand { is_down: true }
+  var hand = Hand { holder: :space }
   hand.aim_at(Point(90.0, 50.0))
   hand.tick()
   expect hand.position == Point(51.5, 50.0)
 }
 
 test "the blade swings across the stroke, and doesn't spin when the stroke turns back" {
-  var hand = Hand { tool: :scraper, is_down: true }
+  var hand = Hand { tool: :scraper, holder: :space }
   hand.aim_at(Point(90.0, 50.0))
   for _ in 0..10 { hand.tick() }
   hand.aim_at(Point(10.0, 50.0))
@@ -22,5 +22,5 @@ test "the blade swings across the stroke, and doesn't spin when the stroke turns
   }
 }
 
-expect Hand { tool: :pin, is_down: true }.press() is none
-expect Hand { tool: :sponge, is_down: true }.press() is none
+expect Hand { tool: :pin, holder: :space }.press() is none
+expect Hand { tool: :sponge, holder: :space }.press() is none

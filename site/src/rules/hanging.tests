@@ -51,7 +51,7 @@ fn scrape_with_care(edit job: Job) {
   var hand = Hand { tool: :scraper }
   hand.aim_at(start.minus(forward.times(3.0)))
   hand.aim_at(start)
-  hand.is_down = true
+  hand.holder = :space
   while hand.position.distance_to(goal) > 2.0 and not job.is_over() {
     press = hand.press() else panic("the hand is down")
     pressure = job.tightest_under(press)?.pressure() else 0
@@ -78,7 +78,7 @@ test "a sheet can still be finished after a stroke that overtakes a leak" {
   var job = hang(:library, 0), hand = Hand { tool: :scraper }
   (start, end) = (Point(16.0, 68.0), Point(48.0, 43.0))
   hand.aim_at(start)
-  hand.is_down = true
+  hand.holder = :space
   for tick in 1..=100 {
     drag_toward(edit job, edit hand, start.plus(end.minus(start).times(F64(tick) / 100.0)))
   }
@@ -93,7 +93,7 @@ test "the smallest blister can be swept out from the strongest paste in the hous
   paper.dry_to(1000)
   smallest = Blister { spots: Set.of([spot(80, 50)]), air: largest_speck + 1 }
   var sheet = Sheet(paper, [smallest]), events = List<Event>()
-  var hand = Hand { tool: :scraper, facing: 0.0, is_down: true }
+  var hand = Hand { tool: :scraper, facing: 0.0, holder: :space }
   for step in 0..300 {
     hand.position = Point(70.0 + 0.1 * F64(step), 50.0)
     sheet.tick(hand.press(), edit events)
@@ -109,7 +109,7 @@ fn chase_with_thumb(edit job: Job, edit hand: Hand) {
   radius = (F64(job.sheet.blisters[0].spots.size) / 3.0).sqrt()
   behind = center.minus(forward.times(radius + 1.0))
   step = behind.minus(hand.position).times(1.0 / 20.0)
-  hand.is_down = step.length() < 0.5
+  hand.holder = if step.length() < 0.5 { :space } else { none }
   drag_by(edit job, edit hand, step, ticks: 20)
 }
 
@@ -121,7 +121,7 @@ test "the first room can be finished cleanly with only a thumb" {
 
 // Drags the scraper along a line at `speed` spots a tick, without looking.
 fn scrape_blindly(edit job: Job, from: Point, to: Point, speed: F64) {
-  var hand = Hand { tool: :scraper, facing: to.minus(from).angle(), is_down: true }
+  var hand = Hand { tool: :scraper, facing: to.minus(from).angle(), holder: :space }
   var events = List<Event>()
   for tick in 0..(from.distance_to(to) / speed).to_int_clamped() {
     hand.position = from.plus(grid.heading(hand.facing).times(speed * F64(tick)))

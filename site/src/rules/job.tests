@@ -82,7 +82,7 @@ test "just putting a thumb on a wet blister does no harm" {
   paper = evenly_pasted(paste: 50)
   var job = Job(Sheet(paper, [round_blister(middle, each(3.5, 7.0, 14.0), paper)]), 0, 60)
   var events = List<Event>()
-  thumb = Hand { position: Point(each(50.0, 52.3), 50.0), is_down: true }
+  thumb = Hand { position: Point(each(50.0, 52.3), 50.0), holder: :space }
   for _ in 0..100 { job.tick(thumb.press(), edit events) }
   expect job.creases.is_empty()
 }
@@ -174,7 +174,7 @@ test "a late dab buys no time, and the sponge does nothing once the paste has se
 
 // Keeps a tool just behind the blister, and draws back if it tightens. Returns the brightest glow.
 fn nudge_right(edit job: Job, tool: Tool, speed: F64, ticks: Int) -> F64 {
-  var hand = Hand { tool, facing: 0.0, is_down: true }, events = List<Event>(), glow = 0.0
+  var hand = Hand { tool, facing: 0.0, holder: :space }, events = List<Event>(), glow = 0.0
   hand.position = job.sheet.blisters[0].center().minus(Point(11.0, 0.0))
   for _ in 0..ticks {
     blister = job.sheet.blisters.first() else break

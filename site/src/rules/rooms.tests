@@ -32,8 +32,8 @@ fn Player.blister_near(self, place: Point) -> Blister? {
 // Keeps the thumb behind the blister, and eases off as it starts to glow.
 fn Player.steer(edit self, blister: Blister, forward: Point) {
   back = blister.center().minus(forward.times((F64(blister.spots.size) / 3.0).sqrt() + 4.0))
-  if not @hand.is_down {
-    @hand = Hand { position: back, aim: back, facing: forward.angle(), is_down: true }
+  if not @hand.is_down() {
+    @hand = Hand { position: back, aim: back, facing: forward.angle(), holder: :space }
   }
 
   glow = @job.danger_from(@hand.press() else panic("the hand is down"))
@@ -82,11 +82,11 @@ fn Player.chase(edit self, start: Point, goal: Spot) {
     var ahead = spot_at(last_seen)
     for _ in 0..10 { ahead = next[ahead] }
     forward = heading(center_of(ahead).minus(last_seen).angle())
-    if @hand.is_down and last_seen.minus(@hand.position).dot(forward) < 3.0 { break }
+    if @hand.is_down() and last_seen.minus(@hand.position).dot(forward) < 3.0 { break }
     @steer(blister, forward)
   }
 
-  @hand.is_down = false
+  @hand.holder = none
 }
 
 fn Player.make(edit self, move: Move) {
