@@ -1,5 +1,6 @@
 import browser
 import icons { Icon }
+import ./clicks { click_on_button }
 import ./commands
 import ./gauges { Gauges }
 import ./help { Help }
@@ -54,7 +55,7 @@ view Page() {
     <Gauges/>
     <RoomPicker/>
     <footer>
-      <button class="ghost small" on.click={play.hang(play.room, event)}>
+      <button class="ghost small" on.click={wall.hang(play.room, click_on_button(event))}>
         <Icon name={icons.rotate_ccw}/>
         "Rehang"
       </button>

@@ -12,6 +12,11 @@ pub fn click_of(event: PointerEvent) -> Click {
   Click { place: Point(event.client_x, event.client_y), time_ms: event.time_stamp }
 }
 
+// A button that's worked by a key gets a click event too, but nothing was clicked.
+pub fn click_on_button(event: PointerEvent) -> Click? {
+  if event.click_count > 0 { click_of(event) } else { none }
+}
+
 fn Click.is_soon_after(self, earlier: Click) -> Bool {
   @time_ms - earlier.time_ms <= longest_gap_ms
 }

@@ -4,6 +4,7 @@ import ./play
 import ./rules/hand { Tool }
 import ./sounds
 import ./steering
+import ./wall
 
 pub type Action = pick_up(Tool) | rehang | toggle_sound | toggle_slow_paste | help
 
@@ -27,7 +28,7 @@ pub fn hear(event: KeyEvent) {
 pub fn run(chosen: Action) {
   match chosen {
     :pick_up(tool) => play.pick_up(tool)
-    :rehang => play.hang(play.room, none)
+    :rehang => wall.hang(play.room, none)
     :toggle_sound => sounds.toggle()
     :toggle_slow_paste => play.toggle_slow_paste()
     :help => {

@@ -1,6 +1,6 @@
 // The game in progress: the sheet that's on the wall, and the hand that's working on it.
 import storage
-import ./clicks { Click, click_of }
+import ./clicks { Click }
 import ./rules/grid { Point, ticks_a_second }
 import ./rules/hand { Hand, Holder, Tool }
 import ./rules/hanging
@@ -22,19 +22,11 @@ pub live scores = storage.slot("scores", Scores {})
 // The part of a tick that the last frame didn't have time for.
 var ticks_owed = 0.0
 
-// `click` is that of the button which asked for it. One that's worked by a key has a count of 0.
-pub fn hang(next_room: Room, click: PointerEvent?) {
-  if click is some(event) and event.click_count > 0 { clicks.guard(click_of(event)) }
+pub fn start_sheet(next_room: Room) {
   @room = next_room
   @job = hanging.hang(next_room, Random.below(1_000_000), is_slow: @is_slow.value)
   @sheets_hung += 1
   pick_up(if @hand.tool is :pin | :sponge { :thumb } else { @hand.tool })
-
-  // On a phone, the button that was pressed may be a long way below the wall. In a window that's
-  // too short for both, the wall matters more than the advice.
-  Window.focus("wall")
-  Window.scroll_into_view("advice")
-  Window.scroll_into_view("wall")
 }
 
 pub fn toggle_slow_paste() {

@@ -1,7 +1,9 @@
 // The card that says how a sheet turned out. It isn't modal, so the wall can still be admired.
 import icons { Icon }
+import ./clicks { click_on_button }
 import ./play
 import ./rules/rooms { Room }
+import ./wall
 
 // The card waits a moment, and then fades in.
 const delay = 300ms
@@ -24,8 +26,9 @@ pub view Verdict() {
   }
 
   // A finger clicks whatever is under it as it lifts, even if that was inert when it came down.
-  fn hang(room: Room, click: PointerEvent) {
-    if @has_pressed_since_shown or click.click_count == 0 { play.hang(room, click) }
+  fn choose(room: Room, event: PointerEvent) {
+    click = click_on_button(event)
+    if @has_pressed_since_shown or click is none { wall.hang(room, click) }
   }
 
   job = play.job
@@ -46,11 +49,11 @@ pub view Verdict() {
       <small>"Your best here: {best.stars.with_noun("star", "stars")} in {best.seconds} s"</small>
     }
     <div class="row" inert={not @is_shown} on.pointerdown={@has_pressed_since_shown = true}>
-      <button class.primary={next_room is none} on.click={hang(play.room, event)}>
+      <button class.primary={next_room is none} on.click={choose(play.room, event)}>
         "Hang it again"
       </button>
       if next_room is some(room) {
-        <button class="primary" on.click={hang(room, event)}>"Next: {room.title}"</button>
+        <button class="primary" on.click={choose(room, event)}>"Next: {room.title}"</button>
       }
     </div>
   </section>

@@ -1,15 +1,31 @@
 // The canvas, the pointer that works on it, and the loop that keeps it moving.
 import browser
-import ./clicks { click_of }
+import ./clicks { Click, click_of }
 import ./picture/pixels { pixels_across }
 import ./picture/scene { Scene }
 import ./play
 import ./rules/grid { Point, side }
+import ./rules/rooms { Room }
 import ./sounds
 import ./steering
 
 // A hidden tab gets no frames, and its paste shouldn't dry while the player is away.
 const longest_frame_ms = 100.0
+
+// Hangs a fresh sheet, and shows it. `click` is the one that asked for it, or none if a key did.
+pub fn hang(room: Room, click: Click?) {
+  if click is some(asking) { clicks.guard(asking) }
+  play.start_sheet(room)
+  bring_into_view()
+}
+
+// On a phone, the button that was pressed may be a long way below the wall. In a window that's too
+// short for both, the wall matters more than the advice.
+fn bring_into_view() {
+  Window.focus("wall")
+  Window.scroll_into_view("advice")
+  Window.scroll_into_view("wall")
+}
 
 fn animate(canvas: HTMLCanvasElement) {
   pen = canvas.get_context("2d", will_read_frequently: true) else return
