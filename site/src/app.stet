@@ -5,6 +5,7 @@ import ./commands
 import ./gauges { Gauges }
 import ./help { Help }
 import ./play
+import ./presses
 import ./room_picker { RoomPicker }
 import ./rules/hanging
 import ./rules/job { Job }
@@ -18,8 +19,8 @@ import ./wall { Wall }
 
 // The page can't get round the rules by making up a job, or spend or score by a second route.
 claim never uses Job.new except [hanging.hang]
-claim never uses Job.dab except [play.push]
-claim never uses Job.prick except [play.push]
+claim never uses Job.dab except [presses.begin]
+claim never uses Job.prick except [presses.begin]
 claim never uses Scores.record except [play.finish]
 claim never uses Storage.set except [play.finish, play.toggle_slow_paste, sounds.toggle]
 
@@ -31,17 +32,23 @@ claim before Scores.record(_, _, score) {
 // A reload hangs a fresh sheet, so it shouldn't go back to where the page was scrolled.
 task open_at_the_top { window.history.scroll_restoration = :manual }
 
-fn hear_key(event: KeyEvent) {
-  commands.hear(event)
-  steering.hear_key(event)
+fn key_down(event: KeyEvent) {
+  commands.key_down(event)
+  presses.key_down(event)
+  steering.key_down(event)
+}
+
+fn key_up(event: KeyEvent) {
+  presses.key_up(event)
+  steering.key_up(event)
 }
 
 view Page() {
   <main
     class="game dark"
-    on.keydown={hear_key(event)}
-    on.keyup={steering.release(event)}
-    on.pointerdown={steering.hear_click()}
+    on.keydown={key_down(event)}
+    on.keyup={key_up(event)}
+    on.pointerdown={presses.take_space_from_buttons()}
   >
     <h1>"The Bubble " <em>"Under the Wallpaper"</em></h1>
     <p id="advice" class="advice"><b>"{play.room.title}. "</b> {advice_for(play.room)}</p>

@@ -1,6 +1,7 @@
 // The keyboard's shortcuts.
 import widgets/shortcuts { Command }
 import ./play
+import ./presses
 import ./rules/hand { Tool }
 import ./sounds
 import ./steering
@@ -21,18 +22,19 @@ pub const all: List<Command<Action>> = [
 
 var listener = shortcuts.Listener()
 
-pub fn hear(event: KeyEvent) {
+pub fn key_down(event: KeyEvent) {
   if not event.repeat and @listener.press(event, all) is some(chosen) { run(chosen) }
 }
 
 pub fn run(chosen: Action) {
   match chosen {
-    :pick_up(tool) => play.pick_up(tool)
+    :pick_up(tool) => presses.pick_up(tool)
     :rehang => wall.hang(play.room, none)
     :toggle_sound => sounds.toggle()
     :toggle_slow_paste => play.toggle_slow_paste()
     :help => {
-      steering.release_all()
+      steering.stop()
+      presses.lift()
       play.set_paused(true)
     }
   }

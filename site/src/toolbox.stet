@@ -1,6 +1,7 @@
 // The buttons that choose a tool.
 import icons { Icon }
 import ./play
+import ./presses
 import ./rules/hand { Tool }
 
 pub view Toolbox() {
@@ -23,9 +24,9 @@ pub view Toolbox() {
 view ToolButton(tool: Tool, label: Str, note: Str, children: view()) {
   <button
     class="plain"
-    aria-pressed={play.hand.tool == tool}
+    aria-pressed={presses.hand.tool == tool}
     disabled={play.has_run_out(tool)}
-    on.click={play.pick_up(tool)}
+    on.click={presses.pick_up(tool)}
   >
     children()
     <b>{label}</b>

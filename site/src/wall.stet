@@ -1,12 +1,11 @@
-// The canvas, the pointer that works on it, and the loop that keeps it moving.
+// The canvas, how a sheet is hung on it, and the loop that keeps it moving.
 import browser
-import ./clicks { Click, click_of }
+import ./clicks { Click }
 import ./picture/pixels { pixels_across }
 import ./picture/scene { Scene }
 import ./play
-import ./rules/grid { Point, side }
+import ./presses
 import ./rules/rooms { Room }
-import ./sounds
 import ./steering
 
 // A hidden tab gets no frames, and its paste shouldn't dry while the player is away.
@@ -16,6 +15,7 @@ const longest_frame_ms = 100.0
 pub fn hang(room: Room, click: Click?) {
   if click is some(asking) { clicks.guard(asking) }
   play.start_sheet(room)
+  presses.prepare_for_sheet()
   bring_into_view()
 }
 
@@ -39,43 +39,15 @@ fn animate_sheet(pen: CanvasRenderingContext2D) {
   var last_frame = await Window.next_frame(), seconds = 0.0
   while play.sheets_hung == sheet_number {
     steering.steer(seconds)
-    events = play.advance(seconds)
+    ticks = play.take_ticks(seconds)
+    events = play.advance(presses.drag(ticks, seconds))
     scene.advance(seconds, events, play.job.stage == :smooth)
-    scene.draw(play.job, if play.is_hand_shown { play.hand } else { none })
+    scene.draw(play.job, if presses.is_hand_shown { presses.hand } else { none })
 
     now = await Window.next_frame()
     seconds = min(now - last_frame, longest_frame_ms) / 1000.0
     last_frame = now
   }
-}
-
-fn point_of(event: PointerEvent) -> Point {
-  Point(event.x / event.width, event.y / event.height).times(F64(side))
-}
-
-fn press(event: PointerEvent) {
-  if event.button != 0 or is_intruder(event) { return }
-  play.aim_at(point_of(event))
-  play.push(:pointer(event.id), click_of(event))
-}
-
-fn move(event: PointerEvent) {
-  if not is_intruder(event) { play.aim_at(point_of(event)) }
-}
-
-fn release(event: PointerEvent) {
-  play.let_go(:pointer(event.id))
-  sounds.wake()
-}
-
-// A finger leaves as it lifts, so only a mouse or a pen ends a stroke that Space is holding.
-fn leave(event: PointerEvent) {
-  if not play.hand.is_down() or (play.hand.holder == :space and not event.touch) { play.withdraw() }
-}
-
-// While one pointer is pressing, any other is ignored.
-fn is_intruder(event: PointerEvent) -> Bool {
-  play.hand.holder is some(:pointer(id)) and id != event.id
 }
 
 pub view Wall() {
@@ -87,11 +59,11 @@ pub view Wall() {
     tabindex="0"
     aria-label="Wallpaper with {play.job.sheet.blisters.size.with_noun("blister", "blisters")}"
     on.mount={await animate(element)}
-    on.pointerdown={press(event)}
-    on.pointermove={move(event)}
-    on.pointerup={release(event)}
-    on.pointercancel={release(event)}
-    on.lostpointercapture={release(event)}
-    on.pointerleave={leave(event)}
+    on.pointerdown={presses.pointer_down(event)}
+    on.pointermove={presses.pointer_move(event)}
+    on.pointerup={presses.pointer_up(event)}
+    on.pointercancel={presses.pointer_up(event)}
+    on.lostpointercapture={presses.pointer_up(event)}
+    on.pointerleave={presses.pointer_leave(event)}
   ></canvas>
 }
