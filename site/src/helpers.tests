@@ -138,3 +138,9 @@ pub fn start_afresh(tab: BrowserTab, tool: Str) {
   tab.press("r")
   pick(tab, tool)
 }
+
+// The page hears that a hidden tab has lost the focus, and never hears what's let go meanwhile.
+pub fn look_away(tab: BrowserTab) {
+  tab.hide()
+  tab.show()
+}

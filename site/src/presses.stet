@@ -74,7 +74,9 @@ pub fn pick_up(tool: Tool) {
 }
 
 // A fresh sheet ends the press too, and is never met with a pin or a sponge in hand.
-pub fn prepare_for_sheet() { pick_up(if @hand.tool is :pin | :sponge { :thumb } else { @hand.tool }) }
+pub fn prepare_for_sheet() {
+  pick_up(if @hand.tool is :pin | :sponge { :thumb } else { @hand.tool })
+}
 
 // A mouse, a pen or a finger on the wall
 

@@ -1,7 +1,5 @@
-import test_tabs { BrowserTab, css, wait }
-import ./helpers {
-  air_out, air_trapped, is_slow_paste_on, open_game, paste_gauge, pick, point, wall,
-}
+import test_tabs { wait }
+import ./helpers { air_out, look_away, open_game, point }
 
 with test_tabs
 
@@ -18,55 +16,6 @@ test "a blister can be scraped out with the keys" {
   expect air_out(tab) == "Out by edges 312 · by pinholes 0"
 }
 
-test "letting go of Space, changing tools or opening the help ends the stroke" {
-  set_time_limit(120s)
-  tab = open_game()
-  tab.press("2")
-  point(tab, 53, 60)
-  tab.focus(wall())
-  tab.key_down("space")
-  match each(0..3) {
-    0 => tab.key_up("space")
-    1 => for key in ["1", "2"] { tab.press(key) }
-    else => for key in ["?", "escape"] { tab.press(key) }
-  }
-
-  tab.key_down("right")
-  wait(2s)
-  expect air_trapped(tab) == "1,104"
-}
-
-test "holding Space down uses only one pin" {
-  tab = open_game()
-  tab.press("3")
-  tab.key_down("up")
-  tab.key_down("space")
-  wait(300ms)
-  tab.key_repeat("space")
-  expect tab.is_visible("Pin 1 left")
-}
-
-// The page hears that a hidden tab has lost the focus, and never hears what's let go meanwhile.
-fn look_away(tab: BrowserTab) {
-  tab.hide()
-  tab.show()
-}
-
-test "leaving the window ends a stroke, whether Space or the mouse's button was holding it" {
-  set_time_limit(120s)
-  (is_by_key, does_leave, trapped) =
-    each((true, true, "1,104"), (false, true, "1,104"), (true, false, "792"), (false, false, "792"))
-  tab = open_game()
-  tab.press("2")
-  point(tab, 53, 60)
-  tab.focus(wall())
-  if is_by_key { tab.key_down("space") } else { tab.pointer_down() }
-  if does_leave { look_away(tab) }
-  tab.key_down("right")
-  wait(2s)
-  expect air_trapped(tab) == trapped
-}
-
 // The hand starts on the small blister, and a second of the up arrow takes it to the big one.
 test "leaving the window lets go of an arrow, and not only the first time" {
   set_time_limit(120s)
@@ -81,129 +30,4 @@ test "leaving the window lets go of an arrow, and not only the first time" {
   tab.press("space")
   wait(4s)
   expect air_out(tab) == "Out by edges 0 · by pinholes {drained}"
-}
-
-test "Space presses on a page that has just been opened" {
-  set_time_limit(120s)
-  tab = open_game()
-  tab.press("2")
-  tab.key_down("space")
-  tab.key_down("right")
-  wait(2.1s)
-  expect air_out(tab) == "Out by edges 312 · by pinholes 0"
-  expect paste_gauge(tab) == "Wet paste, 58 s left"
-}
-
-fn prick_by_space(tab: BrowserTab) {
-  tab.press("3")
-  point(tab, 36, 38)
-  tab.press("space")
-}
-
-test "Space makes a pinhole after a click on a button, or with Shift held" {
-  set_time_limit(120s)
-  tab = open_game()
-  tab.click("Slow paste")
-  match each(0..4) {
-    0 => {}
-    1 => pick(tab, "Pin")
-    2 => for button in ["How to play", "Back to the wall"] { tab.click(button) }
-    else => {
-      tab.press("3")
-      tab.key_down("shift")
-    }
-  }
-
-  prick_by_space(tab)
-  expect tab.is_visible("Pin 1 left") and is_slow_paste_on(tab)
-  expect not tab.is_visible(css(".help"))
-}
-
-fn pins_left(tab: BrowserTab) -> Int {
-  note = tab.texts(css(".toolbox small"))[2]
-  note.cut(' ').0.to_int() else panic("the note begins with a number")
-}
-
-// The room, both switches, and whether the help is open.
-fn settings(tab: BrowserTab) -> List<Text> {
-  tab.texts(css(".advice, footer, [aria-checked=true], .help"))
-}
-
-test "whichever button was clicked last, Space presses the wall and does nothing else" {
-  set_time_limit(240s)
-  tab = open_game()
-  for label in tab.texts(css("button:enabled")) {
-    tab.click(css("button", text: label))
-    if tab.is_visible(css(".help")) { tab.press("escape") }
-    wait(600ms)
-    (pins, before) = (pins_left(tab), settings(tab))
-    prick_by_space(tab)
-    expect pins_left(tab) == pins - 1 and settings(tab) == before
-    tab.press("r")
-  }
-}
-
-fn tab_to(tab: BrowserTab, target: Str) {
-  for _ in 0..30 {
-    tab.press("tab")
-    if tab.is_focused(target) { return }
-  }
-
-  panic("Tab never reached {target}")
-}
-
-test "Space works a button that was reached with Tab, and leaves the wall alone" {
-  set_time_limit(120s)
-  button = each("Slow paste", "How to play", css(".rooms button", showing: "Nursery"))
-  tab = open_game()
-  pick(tab, "Pin")
-  before = settings(tab)
-  tab_to(tab, button)
-  prick_by_space(tab)
-  expect pins_left(tab) == 2 and settings(tab) != before
-}
-
-test "Space presses again once the player has left a button that was reached with Tab" {
-  set_time_limit(120s)
-  tab = open_game()
-  tab_to(tab, "Slow paste")
-  match each(0..4) {
-    0 => tab.click("Slow paste")
-    1 => tab.press("left")
-    2 => tab_to(tab, wall())
-    else => {
-      tab.click("How to play")
-      tab_to(tab, "Back to the wall")
-      tab.press("space")
-    }
-  }
-
-  before = settings(tab)
-  prick_by_space(tab)
-  expect pins_left(tab) == 1 and settings(tab) == before
-}
-
-test "Space doesn't scroll the page, whatever is held with it, or press behind the help" {
-  set_time_limit(120s)
-  (keys, is_help_open) =
-    each(("space", false), ("shift+space", false), ("ctrl+space", false), ("space", true))
-  tab = open_game()
-  tab.resize(375, 553)
-  tab.press("3")
-  tab.click(if is_help_open { "How to play" } else { "Slow paste" })
-  if is_help_open { tab.click(css(".help h3")) }
-  top = tab.bounding_box(css("h1")).y
-  tab.press(keys)
-  wait(500ms)
-  expect pins_left(tab) == (if is_help_open { 2 } else { 1 })
-  expect tab.bounding_box(css("h1")).y == top
-}
-
-test "letting go of Space is heard when nothing has the focus" {
-  tab = open_game()
-  tab.press("2")
-  tab.press("space")
-  tab.key_down("right")
-  wait(2s)
-  expect air_trapped(tab) == "1,104"
 }

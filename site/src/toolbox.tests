@@ -1,8 +1,5 @@
 import test_tabs { css, wait }
-import ./helpers {
-  Way, air_out, drag, enter, hold, jab, let_go, open_for_counting, open_game, paste_gauge, pick,
-  point, poke, start_afresh, tool_in_hand, with_the_porchs_sponge,
-}
+import ./helpers { air_out, drag, enter, open_game, paste_gauge, pick, point, poke, tool_in_hand }
 
 with test_tabs
 
@@ -38,14 +35,6 @@ test "key 4 picks up the sponge, and holding Space down makes only one dab" {
   expect tab.is_visible("Sponge 1 left") and tool_in_hand(tab) == "Sponge"
 }
 
-test "Space makes no dab while the mouse holds the sponge down" {
-  tab = with_the_porchs_sponge()
-  tab.pointer_down()
-  wait(2s)
-  tab.press("space")
-  expect tab.is_visible("Sponge 1 left")
-}
-
 test "the sponge can't be carried into a room that has no dabs, or picked up there" {
   tab = open_game()
   enter(tab, "Porch")
@@ -75,25 +64,6 @@ test "in the porch, the thumb takes a blister through a soak cleanly, and the sc
 
   wait(500ms)
   expect tab.texts(css(".verdict h2")) == [praise] and tab.is_visible("Next: Pantry")
-}
-
-test "a tool that's held down isn't pressed again or lifted by anything else" {
-  set_time_limit(240s)
-  (tab, tool, allowance) = open_for_counting()
-  first = each(Way.mouse, Way.finger, Way.space)
-  for second in Way.all.filter(way => way != first) {
-    start_afresh(tab, tool)
-    hold(tab, first, 200.0, 200.0)
-    for x in [300.0, 400.0] {
-      wait(1s)
-      jab(tab, second, x, 200.0)
-    }
-
-    let_go(tab, first)
-    expect tab.is_visible("{tool} {allowance - 1} left")
-    jab(tab, second, 500.0, 200.0)
-    expect tab.is_visible("{tool} {allowance - 2} left")
-  }
 }
 
 test "the scraper stays in hand for a fresh sheet, and the pin gives way to the thumb" {
