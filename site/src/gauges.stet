@@ -39,7 +39,7 @@ view AirGauge() {
 
 view PasteGauge() {
   dryness = play.job.sheet.paper.dryness
-  creases = play.job.creases.size
+  creases = play.job.wear.creases.size
 
   <section id="paste" aria-label="Paste">
     <p>

@@ -62,7 +62,7 @@ pub view Verdict() {
 view Marks() {
   <ul>
     <Mark is_earned={true}>"All out in {play.job.seconds_taken()} s"</Mark>
-    <Flaws count={play.job.creases.size} noun="crease"/>
+    <Flaws count={play.job.wear.creases.size} noun="crease"/>
     <Flaws count={play.job.sheet.paper.pinholes.size} noun="pinhole"/>
   </ul>
 }

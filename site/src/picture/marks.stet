@@ -2,8 +2,9 @@
 import browser
 import math { pi }
 import random { Rng }
+import ../rules/forcing { Crease }
 import ../rules/grid { Point, center_of }
-import ../rules/job { Crease, Job }
+import ../rules/job { Job }
 import ../rules/paper { Layout }
 import ../rules/press { Press }
 import ./decor { on_the_paper }
@@ -14,7 +15,7 @@ const easily_missed = 70
 
 pub fn draw_marks(pen: Pen, job: Job, layout: Layout) {
   on_the_paper(pen, layout, () => {
-    for index, crease in job.creases { draw_crease(pen, crease, index) }
+    for index, crease in job.wear.creases { draw_crease(pen, crease, index) }
     for spot in job.sheet.paper.pinholes { draw_pinhole(pen, center_of(spot)) }
   })
 

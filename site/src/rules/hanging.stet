@@ -21,7 +21,7 @@ const settling_ticks = 60
 
 // Only the attic uses `seed`. Other rooms are always the same, so that times there can be compared.
 pub fn hang(room: Room, seed: Int, is_slow: Bool = false) -> Job {
-  claim result.stage == :waiting and result.ticks == 0 and result.creases.is_empty()
+  claim result.stage == :waiting and result.ticks == 0 and result.wear.creases.is_empty()
   claim result.pins_left() == room.pins and result.is_slow == is_slow
   claim match room.drying_seconds {
     some(seconds) => result.seconds_left() == (if is_slow { 2 * seconds } else { seconds })

@@ -1,5 +1,6 @@
 import math
 import ./blister { Blister, largest_speck }
+import ./forcing { tightest_under }
 import ./hand { Hand }
 import ./helpers { drag_by, drag_toward, evenly_pasted, idle, old_wing, spot }
 
@@ -54,7 +55,7 @@ fn scrape_with_care(edit job: Job) {
   hand.holder = :space
   while hand.position.distance_to(goal) > 2.0 and not job.is_over() {
     press = hand.press() else panic("the hand is down")
-    pressure = job.tightest_under(press)?.pressure() else 0
+    pressure = tightest_under(press, job.sheet)?.pressure() else 0
     speed = if pressure > 400 { 0.05 } else { 0.3 }
     drag_by(edit job, edit hand, grid.heading(goal.minus(hand.position).angle()).times(speed))
   }
@@ -136,7 +137,7 @@ fn after_three_strokes(room: Room) -> (Int, Int, Int) {
   scrape_blindly(edit job, Point(40.0, 95.0), Point(55.0, 30.0), 1.4)
   scrape_blindly(edit job, Point(90.0, 70.0), Point(30.0, 55.0), 0.6)
   spots = job.sheet.blisters.sum(blister => blister.spots.keys().sum())
-  (job.sheet.trapped_air(), spots, job.creases.size)
+  (job.sheet.trapped_air(), spots, job.wear.creases.size)
 }
 
 // The same strokes have to go on moving the same air, or a player's saved times couldn't be

@@ -1,32 +1,20 @@
-// One go at smoothing a sheet: the drying paste, the pins and dabs, the creases and the outcome.
-import ./blister {
-  Blister, has_no_specks, is_pressed_by, is_under_soak, largest_speck, pressure_in,
-}
+// One go at smoothing a sheet: the drying paste, the pins and dabs, and the outcome.
+import ./blister { has_no_specks, largest_speck }
+import ./forcing { Wear, creased_fairly, is_forcing, strained_fairly }
 import ./grid { Point, spot_at, ticks_a_second }
-import ./paper { Dab, Dryness, Paper, fully_dry, is_nowhere_weaker, is_papered, is_soaked_round }
+import ./paper { Dab, Dryness, fully_dry, is_nowhere_weaker, is_papered, is_soaked_round }
 import ./press { Press }
 import ./regroup { are_all_apart, are_all_whole }
 import ./sheet { Event, Sheet, is_fair_step }
 
-// A blister that's pressed above this pressure is being forced, and strains the paper.
-const safe_pressure = 520
-const worrying_pressure = 340
-const breaking_strain = 40
-
-// Paper that has creased has some give, and doesn't crease again within this distance.
-const crease_spacing = 7.0
-
 // The clock waits for the first touch. A job ends smooth, or with the paste set over some air.
 pub type Stage = waiting | working | smooth | set
-
-pub data Crease { center: Point, across: Point, length: F64 }
 
 pub type Job {
   pub readonly sheet: Sheet,
   pub readonly stage: Stage = :waiting,
   pub readonly ticks: Int = 0,
-  pub readonly creases: List<Crease> = [],
-  pub readonly strain: Int = 0,
+  pub readonly wear: Wear = Wear(),
   pub readonly pins: Size,
   pub readonly dabs: Size,
   // The room's usual clock, which slow paste doubles.
@@ -82,15 +70,13 @@ pub type Job {
   }
   claim every pub method except [tick] {
     identical(@sheet.blisters, old @sheet.blisters)
-      and identical(@creases, old @creases)
-      and @strain == old @strain
+      and identical(@wear, old @wear)
       and @ticks == old @ticks
   }
   // Only a dab weakens paste.
   claim every pub method except [dab] {
     @sheet.paper.dabs == old @sheet.paper.dabs and is_nowhere_weaker(old @sheet.paper, @sheet.paper)
   }
-  claim 0 <= @strain < breaking_strain
 
 spec fn clock_of(usual_seconds: Int, is_slow: Bool) -> Int {
   if is_slow { 2 * usual_seconds } else { usual_seconds }
@@ -178,7 +164,7 @@ pub fn Job.stars(self) -> Int {
   claim 0 <= result <= 3
   claim (result > 0) == (@stage == :smooth)
   claim if @stage == :smooth {
-    result == 3 - min(@creases.size, 1) - min(@sheet.paper.pinholes.size, 1)
+    result == 3 - min(@wear.creases.size, 1) - min(@sheet.paper.pinholes.size, 1)
   }
 
   claim if result > 0 {
@@ -186,11 +172,11 @@ pub fn Job.stars(self) -> Int {
   }
 
   claim if result == 3 {
-    @creases.is_empty() and @sheet.out_by_edges == @sheet.air_at_first
+    @wear.creases.is_empty() and @sheet.out_by_edges == @sheet.air_at_first
   }
 
   if @stage != :smooth { return 0 }
-  [true, @creases.is_empty(), @sheet.paper.pinholes.is_empty()].count(is_earned => is_earned)
+  [true, @wear.creases.is_empty(), @sheet.paper.pinholes.is_empty()].count(is_earned => is_earned)
 }
 
 // Returns false if no hole was made, and then no pin is used up.
@@ -234,48 +220,8 @@ pub fn Job.dab(edit self, at: Point) -> Bool {
   true
 }
 
-// Soaked paper is too tender for a scraper at any pressure.
-spec fn is_forced(blister: Blister, press: Press?, paper: Paper) -> Bool {
-  press is some(tool)
-    and is_pressed_by(tool, blister)
-    and (pressure_in(blister) > safe_pressure
-      or (tool.is_scraper and is_under_soak(paper, blister)))
-}
-
-fn forces(press: Press, blister: Blister, paper: Paper) -> Bool {
-  claim result == is_forced(blister, press, paper)
-
-  blister.is_under(press)
-    and (blister.pressure() > safe_pressure or (press.is_scraper and blister.is_tender(paper)))
-}
-
-spec fn is_forcing(press: Press?, sheet: Sheet) -> Bool {
-  any blister in sheet.blisters { is_forced(blister, press, sheet.paper) }
-}
-
-// A crease is permanent. There's at most one more, at the middle of a blister that's being forced.
-spec fn creased_fairly(before: [Crease], after: [Crease], press: Press?, sheet: Sheet) -> Bool {
-  identical(after, before)
-    or (after.size == before.size + 1
-      and identical(after[..before.size], before)
-      and any blister in sheet.blisters {
-        is_forced(blister, press, sheet.paper)
-          and identical(after[before.size].center, blister.center())
-      })
-}
-
-// A blister that's being forced has a crease at its middle, or near enough to have some give.
-spec fn has_given_way(creases: [Crease], press: Press?, sheet: Sheet) -> Bool {
-  any blister in sheet.blisters {
-    is_forced(blister, press, sheet.paper) and any crease in creases {
-      identical(crease.center, blister.center())
-        or crease.center.distance_to(blister.center()) < crease_spacing
-    }
-  }
-}
-
 pub fn Job.tick(edit self, press: Press?, edit events: List<Event>) {
-  claim creased_fairly(old @creases, @creases, press, @sheet)
+  claim creased_fairly(old @wear.creases, @wear.creases, press, @sheet)
   claim @sheet.paper.pinholes == old @sheet.paper.pinholes
 
   // From the first touch to the end, each call moves the clock and the air on once.
@@ -292,12 +238,7 @@ pub fn Job.tick(edit self, press: Press?, edit events: List<Event>) {
 
   claim before Sheet.tick(_, passed, _) { identical(passed, press) }
 
-  // Forcing adds to the strain until the paper gives, and anything less lets it ease.
-  claim if runs and is_forcing(press, @sheet) {
-    @strain > old @strain or has_given_way(@creases, press, @sheet)
-  }
-
-  claim if runs and not is_forcing(press, @sheet) { @strain == max(0, old @strain - 1) }
+  claim if runs { strained_fairly(old @wear, @wear, press, @sheet) }
 
   if @stage == :waiting and press is not none { @stage = :working }
   if @stage != :working { return }
@@ -315,68 +256,12 @@ pub fn Job.tick(edit self, press: Press?, edit events: List<Event>) {
     @stage = :set
   }
 
-  @strain = max(0, @strain - 1)
-  if press is some(tool) { @force(tool, edit events) }
-}
-
-// Of the blisters that the tool is touching, the one with the highest pressure.
-pub fn Job.tightest_under(self, press: Press) -> read Blister? {
-  claim if result is some(found) {
-    is_pressed_by(press, found) and any blister in @sheet.blisters { identical(blister, found) }
-  }
-
-  claim every blister in @sheet.blisters {
-    if is_pressed_by(press, blister) {
-      result is some(found) and pressure_in(found) >= pressure_in(blister)
-    }
-  }
-
-  tightest = try @sheet.blisters.max_by(blister => (blister.is_under(press), blister.pressure()))
-  if tightest.is_under(press) { tightest } else { none }
-}
-
-// Of the blisters that the tool is forcing, the one with the highest pressure.
-fn Job.tightest_forced_by(self, press: Press) -> read Blister? {
-  claim (result is not none) == is_forcing(press, @sheet)
-  claim if result is some(found) {
-    is_forced(found, press, @sheet.paper)
-      and any blister in @sheet.blisters { identical(blister, found) }
-  }
-
-  tightest = try @sheet.blisters.max_by(
-    blister => (forces(press, blister, @sheet.paper), blister.pressure())
-  )
-  if forces(press, tightest, @sheet.paper) { tightest } else { none }
+  @wear.tick(press, @sheet, edit events)
 }
 
 // How near the tool is to forcing a blister, from 0 to 1.
 pub fn Job.danger_from(self, press: Press) -> F64 {
   claim if not @is_over() and is_forcing(press, @sheet) { result == 1.0 }
 
-  if @is_over() { return 0.0 }
-  if @tightest_forced_by(press) is not none { return 1.0 }
-  pressure = @tightest_under(press)?.pressure() else 0
-  (F64(pressure - worrying_pressure) / F64(safe_pressure - worrying_pressure)).clamp(0.0, 1.0)
-}
-
-// The harder a blister is forced, the sooner the paper gives.
-fn Job.force(edit self, press: Press, edit events: List<Event>) {
-  claim creased_fairly(old @creases, @creases, press, @sheet)
-  claim identical(self, Job { ..old self, creases: @creases, strain: @strain })
-  claim if is_forcing(press, @sheet) {
-    @strain >= old @strain + 2 or has_given_way(@creases, press, @sheet)
-  } else {
-    @strain == old @strain
-  }
-
-  forced = @tightest_forced_by(press) else return
-  excess = max(0, forced.pressure() - safe_pressure)
-  (center, length) = (forced.center(), 6.0 + 0.7 * F64(forced.air).sqrt())
-  @strain += min(2 + excess / 60, 10)
-  if @strain < breaking_strain { return }
-
-  @strain = 0
-  if @creases.any(crease => crease.center.distance_to(center) < crease_spacing) { return }
-  @creases.push(Crease { center, across: press.across, length })
-  events.push(:crease)
+  if @is_over() { 0.0 } else { forcing.danger_from(press, @sheet) }
 }

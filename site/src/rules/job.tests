@@ -1,6 +1,6 @@
 import ./blister { round_blister }
 import ./hand { Hand, Tool }
-import ./helpers { banded, evenly_pasted, idle, spot, strip }
+import ./helpers { banded, evenly_pasted, idle, spot }
 
 const middle = Point { x: 50.0, y: 50.0 }
 
@@ -60,13 +60,13 @@ test "the same stroke creases the paper once the paste is nearly dry" {
   touch_a_corner(edit job)
   idle(edit job, 16)
   sweep(edit job, 0.45)
-  expect not job.creases.is_empty()
+  expect not job.wear.creases.is_empty()
 }
 
 test "a wild stroke creases even wet paper" {
   var job = new_job()
   sweep(edit job, 1.5)
-  expect not job.creases.is_empty()
+  expect not job.wear.creases.is_empty()
 }
 
 test "pins run out, a miss off the paper is free, and a pinhole costs a star" {
@@ -84,7 +84,7 @@ test "just putting a thumb on a wet blister does no harm" {
   var events = List<Event>()
   thumb = Hand { position: Point(each(50.0, 52.3), 50.0), holder: :space }
   for _ in 0..100 { job.tick(thumb.press(), edit events) }
-  expect job.creases.is_empty()
+  expect job.wear.creases.is_empty()
 }
 
 test "a smooth sheet with a crease and a pinhole earns one star" {
@@ -93,46 +93,6 @@ test "a smooth sheet with a crease and a pinhole earns one star" {
   for center in job.sheet.blisters.map(blister => blister.center()) { expect job.prick(center) }
   idle(edit job, 3)
   expect job.stage == :smooth and job.stars() == 1
-}
-
-fn job_with(take blisters: List<Blister>) -> Job { Job(Sheet(evenly_pasted(), blisters), 0, none) }
-
-test "the safe pressure is 520, and a crease lies along the tool at the blister's middle" {
-  (air, pressure, creases) = each((612, 520, 0), (613, 521, 1))
-  var job = job_with([Blister { spots: strip(20, 80), air }]), events = List<Event>()
-  expect job.sheet.blisters[0].pressure() == pressure
-  thumb = Press { center: Point(30.0, 50.0), reach: 9.0, across: Point(0.0, 1.0) }
-  for _ in 0..19 { job.force(thumb, edit events) }
-  expect job.creases.is_empty()
-
-  // However long it's forced after that, the same place doesn't crease again.
-  for _ in 0..each(1, 100) { job.force(thumb, edit events) }
-  expect job.creases.size == creases and events.count(event => event is :crease) == creases
-  for crease in job.creases {
-    expect crease.center.distance_to(Point(50.0, 51.5)) < 0.001 and crease.across == thumb.across
-  }
-}
-
-test "a tight blister neither creases nor makes the tool glow, unless the tool is on it" {
-  (y, creases, danger) = each((21.0, 1, 1.0), (51.0, 0, 0.0), (85.0, 0, 0.0))
-  tight = Blister { spots: strip(20, 30, top: 20), air: 200 }
-  var job = job_with([tight, Blister { spots: strip(20, 30), air: 60 }]), events = List<Event>()
-  thumb = Press { center: Point(25.0, y), reach: 9.0 }
-  for _ in 0..100 { job.force(thumb, edit events) }
-  expect job.creases.size == creases and job.danger_from(thumb) == danger
-}
-
-test "paper has some give within seven spots of a crease, and none further off" {
-  (gap, creases) = each((6, 1), (7, 2))
-  var job = job_with([50, 50 + gap].map(top => Blister { spots: strip(20, 30, top), air: 200 }))
-  var events = List<Event>()
-  for y in [49.0, 54.0 + F64(gap)] {
-    for _ in 0..20 {
-      job.force(Press { center: Point(25.0, y), reach: 3.0 }, edit events)
-    }
-  }
-
-  expect job.creases.size == creases
 }
 
 const mid_band = Point { x: 65.0, y: 50.0 }
@@ -207,25 +167,8 @@ test "on a blister under soaked paper, the gentlest scraper glows and creases, a
   var job = walled_in_job()
   expect job.dab(mid_band)
   _ = nudge_right(edit job, :thumb, 0.15, 150)
-  expect nudge_right(edit job, tool, each(0.0, 0.01), 100) == glow and job.creases.size == creases
-}
-
-test "one soaked spot makes a blister tender, until it starts to firm" {
-  (column, ticks, is_tender) = each((60, 1000, true), (61, 1000, false), (60, 1001, false))
-  var paper = evenly_pasted()
-  expect paper.dab(spot(column, 51))
-  paper.age_to(ticks)
-  expect Blister { spots: strip(39, 49), air: 60 }.is_tender(paper) == is_tender
-}
-
-test "a scraper forces a tender blister, though a tighter one is under it too" {
-  slack = Blister { spots: strip(20, 30), air: 50 }
-  tight = Blister { spots: strip(40, 50), air: 80 }
-  var job = Job(Sheet(evenly_pasted(), [slack, tight]), 0, none, dabs: 1), events = List<Event>()
-  expect job.dab(Point(15.0, 51.0))
-  blade = Press { center: Point(35.0, 51.0), reach: 7.0, half_width: 12.0, is_scraper: true }
-  for _ in 0..20 { job.force(blade, edit events) }
-  expect job.creases.map(crease => crease.center) == [slack.center()]
+  expect nudge_right(edit job, tool, each(0.0, 0.01), 100) == glow
+    and job.wear.creases.size == creases
 }
 
 // It has been going for this many seconds, on a usual clock of 60.
