@@ -21,14 +21,16 @@ const settling_ticks = 60
 
 // Only the attic uses `seed`. Other rooms are always the same, so that times there can be compared.
 pub fn hang(room: Room, seed: Int, is_slow: Bool = false) -> Job {
-  claim result.stage == :waiting and result.ticks == 0 and result.wear.creases.is_empty()
-  claim result.pins_left() == room.pins and result.is_slow == is_slow
+  claim result.stage == :waiting
+    and result.sheet.paper.ticks == 0
+    and result.wear.creases.is_empty()
+  claim result.pins_left() == room.pins and result.clock.is_doubled == is_slow
   claim match room.drying_seconds {
     some(seconds) => result.seconds_left() == (if is_slow { 2 * seconds } else { seconds })
     none => result.seconds_left() is none
   }
 
-  claim result.dabs == room.dabs and result.sheet.paper.dabs.is_empty()
+  claim result.dabs_allowed == room.dabs and result.sheet.paper.dabs.is_empty()
 
   var rng = random.new(if room == :attic { seed } else { Int(room) })
   paper = Paper(rooms.layout_of(room), brush_paste(rooms.warm_patches_in(room), edit rng))

@@ -2,7 +2,10 @@
 import ./blister { has_no_specks, largest_speck }
 import ./forcing { Wear, creased_fairly, is_forcing, strained_fairly }
 import ./grid { Point, spot_at, ticks_a_second }
-import ./paper { Dab, Dryness, fully_dry, is_nowhere_weaker, is_papered, is_soaked_round }
+import ./paper { Dab, fully_dry, is_nowhere_weaker, is_papered, is_soaked_round }
+import ./paste_clock {
+  PasteClock, clock_of, clock_seconds, dried_fairly, dryness_after, is_no_shorter, is_on_schedule,
+}
 import ./press { Press }
 import ./regroup { are_all_apart, are_all_whole }
 import ./sheet { Event, Sheet, is_fair_step }
@@ -10,99 +13,59 @@ import ./sheet { Event, Sheet, is_fair_step }
 // The clock waits for the first touch. A job ends smooth, or with the paste set over some air.
 pub type Stage = waiting | working | smooth | set
 
+// The sheet's paper has the time, and the pinholes and dabs that have been made.
 pub type Job {
   pub readonly sheet: Sheet,
   pub readonly stage: Stage = :waiting,
-  pub readonly ticks: Int = 0,
+  pub readonly clock: PasteClock,
   pub readonly wear: Wear = Wear(),
-  pub readonly pins: Size,
-  pub readonly dabs: Size,
-  // The room's usual clock, which slow paste doubles.
-  drying_seconds: Int?,
-  pub readonly is_slow: Bool = false,
+  pub readonly pins_allowed: Size,
+  pub readonly dabs_allowed: Size,
 }
-  claim @sheet.paper.pinholes.size <= @pins and @sheet.paper.dabs.size <= @dabs
-  // Soaks firm by the job's clock.
-  claim @sheet.paper.ticks == @ticks
-  claim if @stage == :smooth { @sheet.blisters.is_empty() }
-  claim if @stage == :set {
-    @sheet.paper.dryness == fully_dry and not @sheet.blisters.is_empty()
-  }
-  claim if @sheet.paper.dryness == fully_dry { @stage is :smooth | :set }
-  // So a flip that shortens the clock finds none of it gone.
-  claim if @stage is :waiting | :working and @ticks > 0 {
-    @stage == :working and not @sheet.blisters.is_empty()
-  }
-  // The paste keeps up with its clock, and is dry just as its time runs out.
-  claim @ticks >= 0 and match @drying_seconds {
-    some(seconds) => is_on_schedule(@sheet.paper.dryness, @ticks, seconds, @is_slow)
-    none => @sheet.paper.dryness == 0
-  }
-  // It's as dry as the share of the clock that has gone, unless it was drier already.
-  claim every pub method {
-    if @drying_seconds is some(seconds) {
-      @sheet.paper.dryness
-        == max(old @sheet.paper.dryness, share_gone(@ticks, clock_of(seconds, @is_slow)))
-    }
-  }
-  claim every pub method except [set_slow] { @is_slow == old @is_slow }
-  // Only the passing of time can cost a player a sheet that they've started, or change its dryness.
-  claim every pub method except [tick] {
-    if old @stage != :waiting {
-      @stage == old @stage
-        and @sheet.paper.dryness == old @sheet.paper.dryness
-        and if @drying_seconds is some(seconds) {
-          clock_of(seconds, @is_slow) >= clock_of(seconds, old @is_slow)
-        }
-    }
-  }
-  // Blisters that meet become one at once, and one that's pinched in two becomes two.
-  claim are_all_apart(@sheet.blisters) and are_all_whole(@sheet.blisters)
-  // Whatever air is left can still be chased, and no empty blister keeps a job from ending.
-  claim has_no_specks(@sheet.blisters)
-  // These are all that the page can call, so the rules of the air hold for the whole game.
-  claim every pub method { is_fair_step(old @sheet, @sheet) }
-  claim every pub method {
-    @pins == old @pins and @dabs == old @dabs and @drying_seconds == old @drying_seconds
+  // The stage. A job ends as soon as a tick leaves no air or dry paste, and then nothing changes.
+  claim match @stage {
+    :waiting => @sheet.paper.ticks == 0 and @sheet.paper.dryness < fully_dry
+    :working => @sheet.paper.dryness < fully_dry
+      and (@sheet.paper.ticks == 0 or not @sheet.blisters.is_empty())
+    :smooth => @sheet.blisters.is_empty()
+    :set => @sheet.paper.dryness == fully_dry and not @sheet.blisters.is_empty()
   }
   claim every pub method {
     if old @is_over() { identical(self, old self) }
   }
-  claim every pub method except [tick] {
-    identical(@sheet.blisters, old @sheet.blisters)
-      and identical(@wear, old @wear)
-      and @ticks == old @ticks
+  // The air. These methods are all that the page can call, so its rules hold for the whole game.
+  claim every pub method { is_fair_step(old @sheet, @sheet) }
+  // Blisters that meet become one at once, and one that's pinched in two becomes two.
+  claim are_all_apart(@sheet.blisters) and are_all_whole(@sheet.blisters)
+  // Whatever air is left can still be chased, and no empty blister keeps a job from ending.
+  claim has_no_specks(@sheet.blisters)
+  // The clock. It alone says how dry the paste is.
+  claim is_on_schedule(@sheet.paper, @clock)
+  claim every pub method { dried_fairly(old @sheet.paper, @sheet.paper, @clock) }
+  // The room's limits. They're never passed, and never change.
+  claim @sheet.paper.pinholes.size <= @pins_allowed and @sheet.paper.dabs.size <= @dabs_allowed
+  claim every pub method {
+    @pins_allowed == old @pins_allowed
+      and @dabs_allowed == old @dabs_allowed
+      and @clock.usual_seconds == old @clock.usual_seconds
   }
+  // What only one method may do. Only a flip doubles the clock or undoes that.
+  claim every pub method except [set_slow] { @clock.is_doubled == old @clock.is_doubled }
   // Only a dab weakens paste.
   claim every pub method except [dab] {
     @sheet.paper.dabs == old @sheet.paper.dabs and is_nowhere_weaker(old @sheet.paper, @sheet.paper)
   }
-
-spec fn clock_of(usual_seconds: Int, is_slow: Bool) -> Int {
-  if is_slow { 2 * usual_seconds } else { usual_seconds }
-}
-
-spec fn share_gone(ticks: Int, seconds: Int) -> Int {
-  if ticks >= seconds * ticks_a_second { return fully_dry }
-  fully_dry * ticks / (seconds * ticks_a_second)
-}
-
-// Slow paste is never drier than the usual paste would be. When it's off, the bounds are the same.
-spec fn is_on_schedule(dryness: Int, ticks: Int, usual_seconds: Int, is_slow: Bool) -> Bool {
-  seconds = clock_of(usual_seconds, is_slow)
-  usual_seconds > 0
-    and ticks <= seconds * ticks_a_second
-    and share_gone(ticks, seconds) <= dryness <= share_gone(ticks, usual_seconds)
-    and (dryness == fully_dry) == (ticks >= seconds * ticks_a_second)
-}
-
-fn clock_seconds(usual_seconds: Int?, is_slow: Bool) -> Int? {
-  usual_seconds.map(seconds => if is_slow { 2 * seconds } else { seconds })
-}
-
-fn dryness_after(ticks: Int, seconds: Int) -> Dryness {
-  fully_dry * ticks / (seconds * ticks_a_second)
-}
+  // Only a tick moves air, wears the paper, passes time or dries the paste.
+  claim every pub method except [tick] {
+    identical(@sheet.blisters, old @sheet.blisters)
+      and identical(@wear, old @wear)
+      and @sheet.paper.ticks == old @sheet.paper.ticks
+      and @sheet.paper.dryness == old @sheet.paper.dryness
+  }
+  // Only a tick can cost a player a sheet that they've started, or any of its time.
+  claim every pub method except [tick] {
+    if old @stage != :waiting { @stage == old @stage and is_no_shorter(old @clock, @clock) }
+  }
 
 // Without `drying_seconds`, the paste stays wet.
 pub fn Job.new(take sheet: Sheet, pins: Size, drying_seconds: Int?, dabs: Size = 0) -> Job {
@@ -111,9 +74,11 @@ pub fn Job.new(take sheet: Sheet, pins: Size, drying_seconds: Int?, dabs: Size =
   proved require are_all_apart(sheet.blisters) and are_all_whole(sheet.blisters)
   proved require sheet.paper.dryness == 0 and sheet.paper.ticks == 0 and sheet.paper.dabs.is_empty()
   proved require if drying_seconds is some(seconds) { seconds > 0 }
-  claim identical(result, Job { sheet, pins, dabs, drying_seconds })
+  spec usual_clock = PasteClock { usual_seconds: drying_seconds }
+  claim identical(result, Job { sheet, clock: usual_clock, pins_allowed: pins, dabs_allowed: dabs })
 
-  Job { sheet, pins, dabs, drying_seconds }
+  clock = PasteClock { usual_seconds: drying_seconds }
+  Job { sheet, clock, pins_allowed: pins, dabs_allowed: dabs }
 }
 
 pub fn Job.is_over(self) -> Bool {
@@ -122,40 +87,40 @@ pub fn Job.is_over(self) -> Bool {
   @stage is :smooth | :set
 }
 
-pub fn Job.pins_left(self) -> Int { @pins - @sheet.paper.pinholes.size }
+pub fn Job.pins_left(self) -> Int { @pins_allowed - @sheet.paper.pinholes.size }
 
 pub fn Job.dabs_left(self) -> Int {
-  claim result >= 0 and @sheet.paper.dabs.size + result == @dabs
+  claim result >= 0 and @sheet.paper.dabs.size + result == @dabs_allowed
 
-  @dabs - @sheet.paper.dabs.size
+  @dabs_allowed - @sheet.paper.dabs.size
 }
 
-pub fn Job.seconds_taken(self) -> Int { @ticks / ticks_a_second }
+pub fn Job.seconds_taken(self) -> Int { @sheet.paper.ticks / ticks_a_second }
 
 pub fn Job.seconds_left(self) -> Int? {
-  claim (result is none) == (@drying_seconds is none)
-  claim if @drying_seconds is some(seconds) {
-    result == clock_of(seconds, @is_slow) - @ticks / ticks_a_second
+  claim (result is none) == (@clock.usual_seconds is none)
+  claim if @clock.usual_seconds is some(seconds) {
+    result == clock_of(seconds, @clock.is_doubled) - @sheet.paper.ticks / ticks_a_second
   }
 
   // The gauge never runs out on someone who can still play, or offers time once the paste has set.
   claim if not @is_over() { result != 0 }
   claim if @stage == :set { result == 0 }
 
-  (try clock_seconds(@drying_seconds, @is_slow)) - @seconds_taken()
+  (try clock_seconds(@clock)) - @seconds_taken()
 }
 
-// Once the clock has started, it can be made longer but not shorter. Paste that's ahead of the
-// longer clock waits for it to catch up.
+// `is_slow` is the switch. Once the clock has started, it can be made longer but not shorter. Paste
+// that's ahead of the longer clock waits for it to catch up.
 pub fn Job.set_slow(edit self, is_slow: Bool) {
-  claim identical(self, Job { ..old self, is_slow: @is_slow })
-  claim @is_slow == match @stage {
+  claim identical(self, Job { ..old self, clock: @clock })
+  claim @clock.is_doubled == match @stage {
     :waiting => is_slow
-    :working => is_slow or old @is_slow
-    :smooth | :set => old @is_slow
+    :working => is_slow or old @clock.is_doubled
+    :smooth | :set => old @clock.is_doubled
   }
 
-  if @stage == :waiting or (@stage == :working and is_slow) { @is_slow = is_slow }
+  if @stage == :waiting or (@stage == :working and is_slow) { @clock.is_doubled = is_slow }
 }
 
 // Getting all the air out earns a star, and opens the way to one for no creases and one for no
@@ -184,7 +149,7 @@ pub fn Job.prick(edit self, at: Point) -> Bool {
   spec holes = old @sheet.paper.pinholes
   claim result
     == (not old @is_over()
-      and holes.size < @pins
+      and holes.size < @pins_allowed
       and is_papered(@sheet.paper.surfaces, spot_at(at))
       and not holes.has(spot_at(at)))
   claim if result {
@@ -202,9 +167,12 @@ pub fn Job.prick(edit self, at: Point) -> Bool {
 pub fn Job.dab(edit self, at: Point) -> Bool {
   spec made = old @sheet.paper.dabs
   claim result
-    == (not old @is_over() and made.size < @dabs and is_papered(@sheet.paper.surfaces, spot_at(at)))
+    == (not old @is_over()
+      and made.size < @dabs_allowed
+      and is_papered(@sheet.paper.surfaces, spot_at(at)))
   claim if result {
-    @sheet.paper.dabs == made + [Dab { spot: spot_at(at), tick: @ticks }] and @stage == :working
+    @sheet.paper.dabs == made + [Dab { spot: spot_at(at), tick: @sheet.paper.ticks }]
+      and @stage == :working
   } else {
     identical(self, old self)
   }
@@ -227,7 +195,7 @@ pub fn Job.tick(edit self, press: Press?, edit events: List<Event>) {
   // From the first touch to the end, each call moves the clock and the air on once.
   spec runs = old @stage == :working or (old @stage == :waiting and press is not none)
   claim if runs {
-    @ticks == old @ticks + 1 and @stage != :waiting
+    @sheet.paper.ticks == old @sheet.paper.ticks + 1 and @stage != :waiting
   } else {
     identical(self, old self)
   }
@@ -243,10 +211,9 @@ pub fn Job.tick(edit self, press: Press?, edit events: List<Event>) {
   if @stage == :waiting and press is not none { @stage = :working }
   if @stage != :working { return }
 
-  @ticks += 1
-  @sheet.age_to(@ticks)
-  if clock_seconds(@drying_seconds, @is_slow) is some(seconds) {
-    @sheet.dry_to(dryness_after(@ticks, seconds))
+  @sheet.age_to(@sheet.paper.ticks + 1)
+  if clock_seconds(@clock) is some(seconds) {
+    @sheet.dry_to(dryness_after(@sheet.paper.ticks, seconds))
   }
 
   @sheet.tick(press, edit events)

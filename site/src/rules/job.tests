@@ -128,7 +128,7 @@ test "a late dab buys no time, and the sponge does nothing once the paste has se
   idle(edit job, 55)
   expect job.dab(middle)
   idle(edit job, 6)
-  expect job.stage == :set and job.ticks == 6000 and job.stars() == 0
+  expect job.stage == :set and job.sheet.paper.ticks == 6000 and job.stars() == 0
   expect not job.dab(middle) and job.dabs_left() == 1
 }
 
@@ -192,14 +192,14 @@ test "slow paste dries over twice the time, and then sets with no stars" {
   }
 
   idle(edit job, 2)
-  expect job.stage == :set and job.ticks == 12_000 and job.stars() == 0
+  expect job.stage == :set and job.sheet.paper.ticks == 12_000 and job.stars() == 0
 }
 
 test "a soak in slow paste still lasts ten seconds, and firms over five" {
   var job = job_after(5, true), events = List<Event>()
   expect job.dab(mid_band)
   for (ticks, paste) in [(500, 40), (1500, 40), (1501, 41), (1750, 320), (2000, 600)] {
-    while job.ticks < ticks { job.tick(none, edit events) }
+    while job.sheet.paper.ticks < ticks { job.tick(none, edit events) }
     expect job.sheet.paper.paste_at(spot(65, 50)) == paste
   }
 }
@@ -263,7 +263,8 @@ test "the clock agrees with a plain model, whenever slow paste is flipped" (paus
       if step > 0 { job.tick(none, edit events) }
       if step > 0 and ticks < limit { ticks += 1 }
       dryness = if ticks >= limit { 1000 } else { max(dryness, 1000 * ticks / limit) }
-      expect (job.ticks, job.sheet.paper.dryness, job.is_over()) == (ticks, dryness, ticks >= limit)
+      expect (job.sheet.paper.ticks, job.sheet.paper.dryness, job.is_over())
+        == (ticks, dryness, ticks >= limit)
     }
   }
 }

@@ -175,7 +175,7 @@ test "a player who plans earns three stars in the old wing, and needs more of th
 
 fn ticks_and_dryness_at_the_end(room: Room) -> (Int, Int) {
   job = play(room, plan_for(room), 0.17)
-  (job.ticks, job.sheet.paper.dryness)
+  (job.sheet.paper.ticks, job.sheet.paper.dryness)
 }
 
 // With slow paste off, the same game has to go on taking the same time, or a player's saved times
