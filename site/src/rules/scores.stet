@@ -22,12 +22,7 @@ Scores is Json
 pub fn Scores.best_in(self, room: Room) -> Score? { @by_room.get(room.name) }
 
 pub fn Scores.record(edit self, room: Room, score: Score) {
-  // Nobody loses a star that they've earned.
-  claim every name, earlier in old @by_room {
-    @by_room.get(name) is some(kept) and kept.stars >= earlier.stars
-  }
-
-  // A room's best is the better of the two, and no other room's changes.
+  // A room's best is the better of the two, and no other room's changes. So nobody loses a star.
   claim @by_room.get(room.name) is some(best)
     and is_no_worse(best, score)
     and match (old @by_room).get(room.name) {

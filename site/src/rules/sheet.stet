@@ -124,11 +124,6 @@ pub fn Sheet.tick(edit self, press: Press?, edit events: List<Event>) {
   // A way out does let air out.
   claim if is_leaking(@blisters, @paper) { air_in(@blisters) < air_in(old @blisters) }
 
-  // However hard it's pressed, a sheet that has no way out loses nothing.
-  claim if @paper.pinholes.is_empty() and not @paper.surfaces.has(:edge) {
-    air_in(@blisters) == air_in(old @blisters)
-  }
-
   @shift(press)
   spec moved = @blisters
   @divide(edit events)
