@@ -88,7 +88,7 @@ test "the whole page fits without scrolling, in every room" {
   }
 }
 
-test "the footer's buttons share one row, and a slow time makes the rooms no taller" {
+test "the footer's buttons share one row, and a three-digit time fits on a room's button" {
   set_time_limit(120s)
   tab = open_game()
   tab.resize(320, 568)

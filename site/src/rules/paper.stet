@@ -213,7 +213,7 @@ pub fn Paper.dry_to(edit self, dryness: Dryness) {
   @dryness = max(@dryness, dryness)
 }
 
-// Soaks firm by this clock. It never goes back, so a lower figure is ignored.
+// The job's time, by which soaks firm too. It never goes back, so a lower figure is ignored.
 pub fn Paper.age_to(edit self, ticks: Int) {
   claim identical(self, Paper { ..old self, ticks: max(old @ticks, ticks) })
 

@@ -4,7 +4,7 @@ import ./grid { Point, Spot, center_of }
 const full_weight = 900
 
 // The weight is greatest along a line through `center`, and fades to nothing at `reach` from it.
-// `across` is that line's direction, and a thumb's line has no width.
+// The line runs `half_width` each way along `across`. A thumb's is short, and a scraper's is long.
 pub data Press {
   center: Point,
   reach: F64,

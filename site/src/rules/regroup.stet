@@ -51,7 +51,7 @@ pub spec fn are_all_whole(blisters: [Blister]) -> Bool {
   every blister in blisters { is_one_piece(blister.spots) }
 }
 
-proof fn a_speck_is_one_piece(spots: Set<Spot>) {
+proof fn a_lone_spot_is_one_piece(spots: Set<Spot>) {
   about is_one_piece
 
   require spots.size <= 1
