@@ -41,7 +41,7 @@ fn animate_sheet(pen: CanvasRenderingContext2D) {
     steering.steer(seconds)
     ticks = play.take_ticks(seconds)
     events = play.advance(presses.drag(ticks, seconds))
-    scene.advance(seconds, events, play.job.stage == :smooth)
+    scene.advance(seconds, events, play.job)
     scene.draw(play.job, if presses.is_hand_shown { presses.hand } else { none })
 
     now = await Window.next_frame()

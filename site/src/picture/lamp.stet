@@ -1,8 +1,8 @@
 // A lamp stands close to the wall on the left, so that even a low bump casts a shadow.
 import ../rules/grid { side, spot_count }
 import ../rules/paper { Paper, fully_dry, fully_firm }
+import ./damp { shading_at }
 import ./relief { resampled, sample_count, samples_a_spot, samples_across }
-import ./stains { damps_in }
 
 // How the light's direction is shared between the left and above.
 const from_left = 0.78
@@ -15,13 +15,8 @@ const ray_fall = 0.1
 // and `lift` is the paper's height. `soak` is 1 on soaked paper, and fades to 0 as it firms.
 pub data Glow { light: F64 = 0.0, gloss: F64 = 0.0, lift: F64 = 0.0, soak: F64 = 0.0 }
 
-// `is_changed` marks the samples that the last `shine` altered enough to see. `fade` is 0 while
-// the damp shows in full, and 1 when it has gone.
-pub type Lighting {
-  pub readonly glows: List<Glow>,
-  pub readonly is_changed: List<Bool>,
-  pub readonly fade: F64 = 0.0,
-}
+// `is_changed` marks the samples that the last `shine` altered enough to see.
+pub type Lighting { pub readonly glows: List<Glow>, pub readonly is_changed: List<Bool> }
 
 pub fn Lighting.new() -> Lighting {
   Lighting {
@@ -30,6 +25,7 @@ pub fn Lighting.new() -> Lighting {
   }
 }
 
+// `fade` is 0 while the damp shows in full, and 1 when it has gone.
 pub fn Lighting.shine(edit self, heights: [F64], paper: Paper, fade: F64 = 0.0) {
   shadows = shadow_depths(heights)
   soaks = soaks_in(paper)
@@ -39,15 +35,10 @@ pub fn Lighting.shine(edit self, heights: [F64], paper: Paper, fade: F64 = 0.0) 
       at = row * samples_across + column
       spot = row / samples_a_spot * side + column / samples_a_spot
       lift = if paper.covers(spot) { heights[at] } else { 0.0 }
-      damp = if paper.covers(spot) and not paper.is_hard[spot] {
-        (1.0 - fade) * wetness * dampness(paper.wet_paste[spot])
-      } else {
-        0.0
-      }
-
+      shading = (1.0 - fade) * wetness * shading_at(paper, spot)
       soak = if soaks is some(levels) { levels[at] } else { 0.0 }
       slope = slope_toward_lamp(heights, at)
-      light = reach(column, row) * brightness(slope, shadows[at]) * (1.0 - damp)
+      light = reach(column, row) * brightness(slope, shadows[at]) * (1.0 - shading)
 
       was = @glows[at]
       @is_changed[at] =
@@ -56,12 +47,6 @@ pub fn Lighting.shine(edit self, heights: [F64], paper: Paper, fade: F64 = 0.0) 
         @glows[at] = Glow { light, gloss: gloss(slope, wetness), lift, soak }
       }
     }
-  }
-
-  if fade == @fade { return }
-  @fade = fade
-  for at, damp in damps_in(paper) {
-    if damp > 0.0 { @is_changed[at] = true }
   }
 }
 
@@ -102,9 +87,6 @@ fn gloss(slope: F64, wetness: F64) -> F64 {
   facing = slope.clamp(0.0, 0.6)
   facing * facing * (60.0 + 70.0 * wetness)
 }
-
-// Weak paste is the wettest, and soaks through as a darker patch.
-fn dampness(paste: u8) -> F64 { max(-0.25, (54.0 - F64(paste)) * 0.005) }
 
 // The light fades with distance from the lamp.
 fn reach(column: Int, row: Int) -> F64 {

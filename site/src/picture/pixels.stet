@@ -1,6 +1,6 @@
 // Turns the flat print and its lighting into the canvas's pixels, of four bytes each.
 import random
-import ./lamp { Glow, Lighting }
+import ./lamp { Glow }
 import ./relief { samples_across }
 
 pub const pixels_across = 1000
@@ -16,9 +16,9 @@ const longest_shift = 48
 // The grain repeats after this many pixels, which is prime so that it makes no visible pattern.
 const grain_period = 7919
 
-// The flat wall as it was hung, without its stains, and as it would be if all its paper were
+// The flat wall with its damp stains, without them, and as it would be if all its paper were
 // soaked. A room that has no dabs leaves the last empty.
-pub data Prints { dry: List<u8>, clean: List<u8>, soaked: List<u8> }
+pub data Prints { stained: List<u8>, clean: List<u8>, soaked: List<u8> }
 
 // Speckles a print a little, so that it looks like paper.
 pub fn with_grain(take print: List<u8>) -> List<u8> {
@@ -32,15 +32,15 @@ pub fn with_grain(take print: List<u8>) -> List<u8> {
   print
 }
 
-// Repaints only the squares whose lighting has changed, which is a small part of most frames.
-pub fn repaint(edit pixels: [u8], prints: Prints, lighting: Lighting) {
+// Repaints only the squares that have a stale sample at a corner, which is a small part of most
+// frames. `fade` is how far the stained print has given way to the clean one.
+pub fn repaint(edit pixels: [u8], prints: Prints, glows: [Glow], is_stale: [Bool], fade: F64) {
   for row in 0..samples_across {
     for column in 0..samples_across {
       corners = corners_of(column, row)
-      if corners.any(corner => lighting.is_changed[corner]) {
+      if corners.any(corner => is_stale[corner]) {
         first_byte = pixels_a_sample * (row * row_bytes + column * 4)
-        glows = corners.map(corner => lighting.glows[corner])
-        paint_square(edit pixels, prints, first_byte, glows, lighting.fade)
+        paint_square(edit pixels, prints, first_byte, corners.map(corner => glows[corner]), fade)
       }
     }
   }
@@ -65,7 +65,7 @@ fn paint_square(edit pixels: [u8], prints: Prints, first_byte: Int, corners: [Gl
 
 // Paints one row of a square. Lamplight is warm, and the shadows are a little blue.
 fn paint_run(edit pixels: [u8], prints: Prints, first_byte: Int, from: Glow, to: Glow, fade: F64) {
-  dry = prints.dry
+  stained = prints.stained
   clean = prints.clean
   soaked = prints.soaked
   for across in 0..pixels_a_sample {
@@ -78,9 +78,9 @@ fn paint_run(edit pixels: [u8], prints: Prints, first_byte: Int, from: Glow, to:
     far = if shift > 0.0 { near + row_bytes + 4 } else { near }
     part = shift - shift.floor()
 
-    var red = mix(F64(dry[near]), F64(dry[far]), part)
-    var green = mix(F64(dry[near + 1]), F64(dry[far + 1]), part)
-    var blue = mix(F64(dry[near + 2]), F64(dry[far + 2]), part)
+    var red = mix(F64(stained[near]), F64(stained[far]), part)
+    var green = mix(F64(stained[near + 1]), F64(stained[far + 1]), part)
+    var blue = mix(F64(stained[near + 2]), F64(stained[far + 2]), part)
     if fade > 0.0 {
       red = mix(red, mix(F64(clean[near]), F64(clean[far]), part), fade)
       green = mix(green, mix(F64(clean[near + 1]), F64(clean[far + 1]), part), fade)

@@ -15,7 +15,8 @@ test "a stain is faint, has no outline, and never brightens the paper" {
   set_time_limit(120s)
   ground: [u8; 4] = each([233, 223, 196, 255], [217, 170, 166, 255], [176, 96, 94, 255])
   plain = List.filled_by(4 * pixels_across * pixels_across, at => ground[at % 4])
-  print = with_stains(plain, hanging.hang(:box_room, 0).sheet.paper)
+  pasted = hanging.hang(:box_room, 0).sheet.paper
+  print = with_stains(plain, pasted, stain_depths_in(pasted))
   paper = brightness_at(plain, 0, 0)
   var darkest = paper, brightest = paper, steepest = 0
   for y in 60..940 by 3 {

@@ -1,11 +1,17 @@
-// Damp patches stain the print like weak tea. Each is streaked, as no shadow is, and has no outline
-// that could be taken for a blister's.
-import ../rules/grid { side }
+// The wall shows in two ways how weak the paste was brushed on.
+//
+// - Shading covers all the ordinary paste, which is darker below `middling_paste` and paler above
+//   it. It shows wetness, so it's part of the lighting, and goes as the sheet dries.
+// - Stains mark only the darkest of that, below `damp_paste`, where air will head. That paste is
+//   still the weakest when it's dry, so they're part of the print, and stay.
+//
+// Both go from a smooth sheet, as the scene's `fade` runs from 0 to 1.
+import ../rules/grid { Spot, side }
 import ../rules/paper { Paper }
 import ./pixels { corners_of, mix, pixels_a_sample, pixels_across, to_byte }
 import ./relief { resampled, samples_a_spot, samples_across }
 
-// Paste that was brushed on weaker than this makes a damp patch.
+const middling_paste = 54.0
 const damp_paste = 42.5
 
 const tea = [175.0, 115.0, 0.0]
@@ -15,19 +21,28 @@ const streak_spacing = 16
 // A stain deepens from nothing, until the paste is this much weaker than at its edge.
 const soft_edge = 2.0
 
+fn can_be_damp(paper: Paper, spot: Spot) -> Bool { paper.covers(spot) and not paper.is_hard[spot] }
+
+// The share of the light that a spot loses while the sheet is fully wet.
+pub fn shading_at(paper: Paper, spot: Spot) -> F64 {
+  if not can_be_damp(paper, spot) { return 0.0 }
+  max(-0.25, (middling_paste - F64(paper.wet_paste[spot])) * 0.005)
+}
+
 // A figure for each sample. A square has a stain only if one of its corners is above zero.
-pub fn damps_in(paper: Paper) -> List<F64> {
+pub fn stain_depths_in(paper: Paper) -> List<F64> {
   resampled(paper.wet_paste.map(paste => damp_paste - F64(paste)))
 }
 
-pub fn with_stains(take print: List<u8>, paper: Paper) -> List<u8> {
-  damps = damps_in(paper)
+// A stain is like weak tea. It's streaked, as no shadow is, and has no outline that could be taken
+// for a blister's.
+pub fn with_stains(take print: List<u8>, paper: Paper, depths: [F64]) -> List<u8> {
   for row in 0..samples_across {
     for column in 0..samples_across {
       spot = row / samples_a_spot * side + column / samples_a_spot
-      if paper.covers(spot) and not paper.is_hard[spot] {
+      if can_be_damp(paper, spot) {
         first_pixel = pixels_a_sample * (row * pixels_across + column)
-        stain_square(edit print, first_pixel, corners_of(column, row).map(corner => damps[corner]))
+        stain_square(edit print, first_pixel, corners_of(column, row).map(corner => depths[corner]))
       }
     }
   }
@@ -35,12 +50,12 @@ pub fn with_stains(take print: List<u8>, paper: Paper) -> List<u8> {
   print
 }
 
-fn stain_square(edit print: [u8], first_pixel: Int, damps: [F64]) {
-  if damps.all(damp => damp <= 0.0) { return }
+fn stain_square(edit print: [u8], first_pixel: Int, corners: [F64]) {
+  if corners.all(depth => depth <= 0.0) { return }
 
   for down in 0..pixels_a_sample {
     share = F64(down) / F64(pixels_a_sample)
-    (from, to) = (mix(damps[0], damps[2], share), mix(damps[1], damps[3], share))
+    (from, to) = (mix(corners[0], corners[2], share), mix(corners[1], corners[3], share))
     for across in 0..pixels_a_sample {
       depth = (mix(from, to, F64(across) / F64(pixels_a_sample)) / soft_edge).clamp(0.0, 1.0)
       pixel = first_pixel + down * pixels_across + across
