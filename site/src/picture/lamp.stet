@@ -16,10 +16,16 @@ const ray_fall = 0.1
 pub data Glow { light: F64 = 0.0, gloss: F64 = 0.0, lift: F64 = 0.0, soak: F64 = 0.0 }
 
 // `is_changed` marks the samples that the last `shine` altered enough to see.
-pub type Lighting { pub readonly glows: List<Glow>, pub readonly is_changed: List<Bool> }
+pub type Lighting {
+  // Each spot's shading never changes, and is too slow to work out for every frame.
+  shadings: List<F64>,
+  pub readonly glows: List<Glow>,
+  pub readonly is_changed: List<Bool>,
+}
 
-pub fn Lighting.new() -> Lighting {
+pub fn Lighting.new(paper: Paper) -> Lighting {
   Lighting {
+    shadings: List.filled_by(spot_count, spot => shading_at(paper, spot)),
     glows: List.filled(sample_count, Glow {}),
     is_changed: List.filled(sample_count, true),
   }
@@ -35,7 +41,7 @@ pub fn Lighting.shine(edit self, heights: [F64], paper: Paper, fade: F64 = 0.0) 
       at = row * samples_across + column
       spot = row / samples_a_spot * side + column / samples_a_spot
       lift = if paper.covers(spot) { heights[at] } else { 0.0 }
-      shading = (1.0 - fade) * wetness * shading_at(paper, spot)
+      shading = (1.0 - fade) * wetness * @shadings[spot]
       soak = if soaks is some(levels) { levels[at] } else { 0.0 }
       slope = slope_toward_lamp(heights, at)
       light = reach(column, row) * brightness(slope, shadows[at]) * (1.0 - shading)

@@ -4,7 +4,7 @@ import ../rules/helpers { evenly_pasted }
 import ./relief { Relief }
 
 fn lit(frames: [List<Blister>], paper: Paper) -> Lighting {
-  var relief = Relief(), lighting = Lighting()
+  var relief = Relief(), lighting = Lighting(paper)
   for blisters in frames {
     for _ in 0..15 {
       relief.follow(blisters)

@@ -69,7 +69,7 @@ pub fn Scene.new(pen: Pen, room: Room, paper: Paper) -> Scene {
     stain_depths,
     image,
     relief: Relief(),
-    lighting: Lighting(),
+    lighting: Lighting(paper),
     sighs: Sighs(),
   }
 }
