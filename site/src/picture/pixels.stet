@@ -65,9 +65,6 @@ fn paint_square(edit pixels: [u8], prints: Prints, first_byte: Int, corners: [Gl
 
 // Paints one row of a square. Lamplight is warm, and the shadows are a little blue.
 fn paint_run(edit pixels: [u8], prints: Prints, first_byte: Int, from: Glow, to: Glow, fade: F64) {
-  stained = prints.stained
-  clean = prints.clean
-  soaked = prints.soaked
   for across in 0..pixels_a_sample {
     glow = between(from, to, F64(across) / F64(pixels_a_sample))
     at = first_byte + across * 4
@@ -78,25 +75,31 @@ fn paint_run(edit pixels: [u8], prints: Prints, first_byte: Int, from: Glow, to:
     far = if shift > 0.0 { near + row_bytes + 4 } else { near }
     part = shift - shift.floor()
 
-    var red = mix(F64(stained[near]), F64(stained[far]), part)
-    var green = mix(F64(stained[near + 1]), F64(stained[far + 1]), part)
-    var blue = mix(F64(stained[near + 2]), F64(stained[far + 2]), part)
-    if fade > 0.0 {
-      red = mix(red, mix(F64(clean[near]), F64(clean[far]), part), fade)
-      green = mix(green, mix(F64(clean[near + 1]), F64(clean[far + 1]), part), fade)
-      blue = mix(blue, mix(F64(clean[near + 2]), F64(clean[far + 2]), part), fade)
-    }
-
-    if glow.soak > 0.0 {
-      red = mix(red, mix(F64(soaked[near]), F64(soaked[far]), part), glow.soak)
-      green = mix(green, mix(F64(soaked[near + 1]), F64(soaked[far + 1]), part), glow.soak)
-      blue = mix(blue, mix(F64(soaked[near + 2]), F64(soaked[far + 2]), part), glow.soak)
-    }
-
+    red = level_of(prints, near, far, part, fade, glow.soak)
+    green = level_of(prints, near + 1, far + 1, part, fade, glow.soak)
+    blue = level_of(prints, near + 2, far + 2, part, fade, glow.soak)
     pixels[at] = to_byte(red * (0.33 + 0.69 * glow.light) + glow.gloss)
     pixels[at + 1] = to_byte(green * (0.34 + 0.65 * glow.light) + glow.gloss)
     pixels[at + 2] = to_byte(blue * (0.42 + 0.52 * glow.light) + 0.85 * glow.gloss)
   }
+}
+
+// One color's level on the paper, before it's lit. `near` and `far` are that color's bytes.
+fn level_of(prints: Prints, near: Int, far: Int, part: F64, fade: F64, soak: F64) -> F64 {
+  var level = blend(prints.stained, near, far, part)
+  if fade > 0.0 {
+    level = mix(level, blend(prints.clean, near, far, part), fade)
+  }
+
+  if soak > 0.0 {
+    level = mix(level, blend(prints.soaked, near, far, part), soak)
+  }
+
+  level
+}
+
+fn blend(print: [u8], near: Int, far: Int, part: F64) -> F64 {
+  mix(F64(print[near]), F64(print[far]), part)
 }
 
 fn between(a: Glow, b: Glow, share: F64) -> Glow {
