@@ -18,7 +18,21 @@ body {
   background: radial-gradient(90rem 55rem at 0 35%, #4d3722, transparent 70%) no-repeat var(--night);
 }
 
-/* On a phone everything is in one column. Where there's room, the wall stands beside the rest. */
+/* Layout
+
+   Every window starts with one column, a small title, and the verdict below the wall. It then gets
+   the blocks that are named in its row, and none of those sets what another in that row does. A wide
+   window is 38rem or more across.
+
+   Window                             Such as      Blocks
+   Wide landscape, over 45rem high    1280 by 800  Overlay, Two columns (tall)
+   Wide landscape, over 30rem high    1280 by 640  Overlay, Two columns (short)
+   Wide landscape, up to 30rem high   844 by 340   Overlay, Two columns (very short), Tight
+   Narrow landscape, over 30rem high  607 by 568   Overlay
+   Narrow landscape, up to 30rem      568 by 320   Overlay, Tight
+   Wide and upright                   768 by 950   Overlay, Tight, Upright
+   Narrow and upright                 375 by 553   Tight, Upright
+*/
 
 .game {
   display: grid;
@@ -45,6 +59,7 @@ h1 {
   b { color: var(--ink) }
 }
 
+/* The stage holds the wall and the verdict. */
 .stage {
   align-self: start;
   overflow: hidden;
@@ -64,23 +79,16 @@ h1 {
   user-select: none;
 }
 
-.game > footer {
-  display: flex;
-  flex-wrap: wrap;
-  align-items: end;
-  justify-content: space-between;
-  container-type: inline-size;
-
-  /* All four buttons share one row, so that the page is no taller for them. */
-  button { gap: 0.2rem; padding-inline: 0.15rem; color: var(--faded); font-size: 0.78rem }
-  button[aria-checked="true"] { color: var(--brass) }
-
-  @container (width < 20.5rem) {
-    button:not([role="switch"]) svg { display: none }
-  }
+/* Overlay: the verdict lies over the wall, unless that's so small that it would be hidden. They share
+   a cell, so the stage grows if the verdict is the taller. */
+@media (width >= 38rem), (orientation: landscape) {
+  .stage { display: grid; grid-template-columns: minmax(0, 1fr) }
+  .stage > * { grid-area: 1 / 1 }
+  .stage > [role="status"] { place-self: end center; width: min(25rem, 96%); margin-bottom: 7% }
 }
 
-@media (orientation: landscape) and (min-width: 38rem) {
+/* Two columns: the wall stands beside the rest. */
+@media (orientation: landscape) and (width >= 38rem) {
   .game {
     grid-template-columns: min(100dvh - 2.5rem, 97vw - 24.5rem, 64rem) 21rem;
     align-content: center;
@@ -94,31 +102,56 @@ h1 {
     box-shadow: 0 1rem 3rem #0009;
   }
 
-  .advice { min-height: 3lh }
-  h1 { font-size: 2.7rem }
-  h1 em { display: block; font-size: 0.62em }
+  /* Tall */
+  @media (height > 45rem) {
+    h1 { font-size: 2.7rem }
+    h1 em { display: block; font-size: 0.62em }
+    .advice { min-height: 3lh }
+  }
 
-  /* A laptop's window is short, and should still show the buttons at the bottom. */
-  @media (max-height: 45rem) {
+  /* Short: a laptop's window should still show the buttons at the bottom. */
+  @media (30rem < height <= 45rem) {
     .game { row-gap: 0.5rem }
-    .advice { min-height: 2lh }
     h1 { font-size: 2rem }
+    h1 em { display: block; font-size: 0.62em }
+    .rooms .swatch { height: 0.4rem }
+  }
+
+  /* Very short */
+  @media (height <= 30rem) {
     .rooms .swatch { height: 0.4rem }
   }
 }
 
-/* Where the page may have to scroll, the advice, the wall, the tools and the clock fit in one view. */
-@media (orientation: portrait), (max-height: 30rem) {
+/* Tight: where the page may have to scroll, the advice, the wall, the tools and the clock fit in one
+   view. */
+@media (orientation: portrait), (height <= 30rem) {
   .game { row-gap: 0.5rem }
   h1, .advice { margin: 0 }
-  h1 { font-size: 1.35rem }
-  h1 em { display: inline; font-size: inherit }
   #paste { order: -1 }
 }
 
-/* The wall gives up a fifth at most. The 16rem leaves room for four lines of advice. */
+/* Upright: the wall gives up a fifth at most. The 16rem leaves room for four lines of advice. */
 @media (orientation: portrait) {
   #wall { max-width: max(80%, 100svh - 16rem) }
+}
+
+/* The footer */
+
+.game > footer {
+  display: flex;
+  flex-wrap: wrap;
+  align-items: end;
+  justify-content: space-between;
+  container-type: inline-size;
+
+  /* All four buttons share one row, to keep the page short. */
+  button { gap: 0.2rem; padding-inline: 0.15rem; color: var(--faded); font-size: 0.78rem }
+  button[aria-checked="true"] { color: var(--brass) }
+
+  @container (width < 20.5rem) {
+    button:not([role="switch"]) svg { display: none }
+  }
 }
 
 /* Tools and rooms */
@@ -226,14 +259,6 @@ h1 {
   svg { width: 2.2rem; height: 2.2rem; color: #b9a585; stroke-width: 1.2 }
   button:not(.primary) { background: #eadcbe }
   .earned svg { color: #a8761f; fill: var(--brass) }
-}
-
-/* A small wall would be hidden by the card, so on an upright phone the card goes below it. */
-@media (min-width: 38rem), (orientation: landscape) {
-  /* The card shares the wall's cell, so the stage grows if the card is the taller. */
-  .stage { display: grid; grid-template-columns: minmax(0, 1fr) }
-  .stage > * { grid-area: 1 / 1 }
-  .stage > [role="status"] { place-self: end center; width: min(25rem, 96%); margin-bottom: 7% }
 }
 
 @keyframes arrive {
