@@ -166,6 +166,7 @@ test "the last pin hands back the thumb" {
 
 // Whether Space goes to the wall or to a button
 
+// This is the example in README.md.
 test "Space presses on a page that has just been opened" {
   set_time_limit(120s)
   tab = open_game()
@@ -173,8 +174,8 @@ test "Space presses on a page that has just been opened" {
   tab.key_down("space")
   tab.key_down("right")
   wait(2.1s)
-  expect air_out(tab) == "Out by edges 312 · by pinholes 0"
-  expect paste_gauge(tab) == "Wet paste, 58 s left"
+  expect air_trapped(tab) == "792" and air_out(tab) == "Out by edges 312 · by pinholes 0"
+  expect paste_gauge(tab) == "Wet paste, 58 s left" and tab.is_visible("No creases")
 }
 
 fn prick_by_space(tab: BrowserTab) {
