@@ -173,18 +173,18 @@ These are only tested.
   the thumb and the sponge, and takes a second between strokes and another to change tools. It needs a
   larger share of each room's clock than the last, and over half in the Study and the Gallery. A better
   plan may be quicker, but blind scraper rows don't earn three stars there.
-- The same strokes always move the same air, so saved times can be compared with new ones. That's
-  checked by a recorded game in each room.
+- The same strokes on the same sheet move the same air, so saved times can be compared with new ones.
+  That's checked by recorded strokes in each room.
 
 ### Presses
 
 It's proved that the page asks for a dab or a pin only as it handles a press. It asks for one at most,
-however the press is held or dragged, and for none if the tool is already down.
+and for none if the tool is already down.
 
 The rest is only tested, including when the tool counts as down.
 
-- A press of the sponge makes a dab, and a press of the pin makes a hole. The last of either hands back
-  the thumb when it's lifted, and so does a fresh sheet. A right click does nothing.
+- A press of the sponge or the pin makes one dab or hole, however it's held or dragged. The last of
+  either hands back the thumb when it's lifted, and so does a fresh sheet. A right click presses nothing.
 - A press ends when it's let go, the tool is changed, How to play opens, the window loses the focus or
   the browser takes the pointer away. One that Space is holding also ends if the mouse leaves the wall.
 - A tool that's already down can't be pressed again, and the end of such a press doesn't lift it.

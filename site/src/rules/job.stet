@@ -22,7 +22,7 @@ pub type Job {
   pub readonly pins_allowed: Size,
   pub readonly dabs_allowed: Size,
 }
-  // The stage. A job ends as soon as a tick leaves no air or dry paste, and then nothing changes.
+  // The stage. Once it has run, a job ends just when its air is gone or its paste is dry, for good.
   claim match @stage {
     :waiting => @sheet.paper.ticks == 0 and @sheet.paper.dryness < fully_dry
     :working => @sheet.paper.dryness < fully_dry
